@@ -1,0 +1,16 @@
+# Notes
+
+## Open questions about the spec
+- **Is a family's request a rule or a wish?** It's taken as a rule, since a child can't be left alone. The starting window grows if it has to.
+- **Which matters more, a short window or separating clubmates?** Separating them. The spec only lets entry counts and fixed times excuse consecutive clubmates.
+- **Does a vacancy separate two clubmates?** No, since it may never be filled.
+- **Should the classes of one course start in blocks?** The spec says that classes are interleaved, so they take turns.
+
+## Rules that must always hold
+1. Every runner gets exactly one start, never before the first start, and a runner with a fixed time gets that time.
+2. Nobody starts less than the course's interval after someone else on that course, whatever their classes.
+3. Nobody starts in the same minute as someone who is heading to the same first checkpoint.
+4. Parents start at least as far apart as their family asked.
+5. Clubmates aren't consecutive in a class, unless entry counts or fixed times leave no alternative that the program has found. Then the organizer is told.
+6. A vacancy is a real start: a late entry who takes it breaks neither rule 2 nor rule 3.
+7. The list by minute and the list by club each show every start once, at the same time.
