@@ -1,0 +1,46 @@
+// An event as the organizer entered it, before anything is drawn.
+
+// Minutes since the midnight that begins the day of the race.
+pub type Minute = Size
+
+pub const minutes_per_day = 24 * 60
+
+// The least number of minutes between two starts.
+pub type Gap = Int where 1 <= it <= minutes_per_day
+
+// Each of these is a position in one of an Event's lists.
+pub type CourseId = Size
+pub type ClassId = Size
+pub type ClubId = Size
+pub type EntryId = Size
+
+pub data Course { name: Text, first_checkpoint: Int, interval: Gap }
+pub data Class { name: Text, course: CourseId }
+
+// A runner with no club is nobody's clubmate.
+pub data Runner { name: Text, club: ClubId? = none, fixed_start: Minute? = none }
+
+// Something that needs a start. With no runner, it's a vacancy.
+pub data Entry { class: ClassId, runner: Runner? }
+
+// Two runners who trade off child care. Either may start first.
+pub data Family { one: EntryId, other: EntryId, gap: Gap }
+
+pub data Event {
+  name: Text,
+  first_start: Minute,
+  courses: List<Course>,
+  classes: List<Class>,
+  clubs: List<Text>,
+  entries: List<Entry>,
+  families: List<Family>,
+}
+  where every class in classes { class.course < courses.size }
+    and every entry in entries { entry.class < classes.size }
+    and every family in families { family.one < entries.size and family.other < entries.size }
+
+pub fn Entry.club(self) -> ClubId? { (try @runner).club }
+pub fn Entry.fixed_start(self) -> Minute? { (try @runner).fixed_start }
+
+pub fn Event.course_id(self, entry: EntryId) -> CourseId { @classes[@entries[entry].class].course }
+pub fn Event.course(self, entry: EntryId) -> read Course { @courses[@course_id(entry)] }
