@@ -1,0 +1,22 @@
+// Times as people write them. A night race counts on past midnight, as timetables do, so that 24:10
+// can't be mistaken for a time before the first start.
+import ./event { Minute }
+
+// Reads 9:05, 09:05 or the Finnish 9.05, up to 47:59.
+pub fn parse(text: Str) -> Minute? {
+  [hour_digits, minute_digits] = text.split_in(ascii_set(":.")) else return none
+  if hour_digits.size > 2 or minute_digits.size != 2 { return none }
+  hour = try hour_digits.parse_digits(10)
+  minute = try minute_digits.parse_digits(10)
+  if hour < 48 and minute < 60 { Int(hour) * 60 + Int(minute) } else { none }
+}
+
+pub fn show(minute: Minute) -> Text { "{(minute / 60).zero_pad(2)}:{(minute % 60).zero_pad(2)}" }
+
+expect parse(each("9:05", "09:05", "9.05")) == 545
+expect parse(each("", "9", "9:5", "9:60", "48:00", "-9:05", "9:+5", ":05", "9:05:00")) is none
+expect show(545) == "09:05" and show(1450) == "24:10"
+
+test "every time reads back as it's shown" {
+  for minute in 0..48 * 60 { expect parse(show(minute)) == minute }
+}

@@ -1,0 +1,94 @@
+// The layout of an event file: headings such as [runners], each followed by rows of cells.
+import unicode
+
+pub table Section | layout: Str                                      | most_cells: Int {
+  event           | "setting; value"                                 | 2
+  courses         | "course; first checkpoint; interval in minutes"  | 3
+  classes         | "class; course; vacancies, if any"               | 3
+  runners         | "name; club, if any; class; fixed start, if any" | 4
+  families        | "runner; runner; minutes apart"                  | 3
+}
+
+pub data Row { line: Int, section: Section, cells: List<Text> }
+
+// Something that the organizer has to correct. It has no line if it's about the whole file.
+pub data Mistake { line: Int?, message: Text }
+pub data Mistakes { all: List<Mistake> }
+
+// A cell that was left off the end of the row is blank.
+pub fn Row.cell(self, column: Size) -> Str {
+  if column < @cells.size { @cells[column] } else { "" }
+}
+
+pub fn Row.required(self, column: Size) -> Str {
+  if @cell(column).is_empty() { fail @layout_mistake() }
+  @cell(column)
+}
+
+pub fn Row.mistake(self, message: Str) -> Mistake { Mistake { line: @line, message } }
+
+fn Row.layout_mistake(self) -> Mistake {
+  @mistake("a row in [{@section.name}] should be: {@section.layout}")
+}
+
+// Calls `handle` on every item, and then fails if any of the calls did, so that one run can report
+// many mistakes.
+pub fn try_each<T>(items: [T], handle: fn(T) fails Mistake) {
+  var all = List<Mistake>()
+  for item in items {
+    handle(item) catch mistake { all.push(mistake) }
+  }
+
+  if not all.is_empty() { fail Mistakes { all } }
+}
+
+pub fn read_rows(file: [u8]) -> List<Row> {
+  var rows = List<Row>(), section: Section? = none
+  for index, text in decode(file).lines() {
+    line = index + 1
+    cells = split_cells(text)
+    if cells.is_empty() or cells[0].starts_with("#") { continue }
+    if cells.any(cell => cell.chars.any(c => c.is_unsafe_to_print())) {
+      fail only_mistake(line, "this line has a control character")
+    }
+
+    if cells.size == 1 and cells[0].starts_with("[") {
+      section = read_heading(line, cells[0])
+    } else {
+      current = section else fail only_mistake(line, "expected a heading such as [event]")
+      rows.push(Row { line, section: current, cells })
+    }
+  }
+
+  try_each(rows, row => if row.cells.size > row.section.most_cells { fail row.layout_mistake() })
+  rows
+}
+
+pub fn only_mistake(line: Int?, message: Str) -> Mistakes {
+  Mistakes { all: [Mistake { line, message }] }
+}
+
+fn decode(file: [u8]) -> Str {
+  file.utf8() else {
+    index = file.split('\n').list().find_where(line => line.utf8() is none)
+      else panic("a line break is never inside a character")
+    fail only_mistake(index + 1, "this line isn't UTF-8, so save the file again as UTF-8")
+  }
+}
+
+// Tabs separate cells too, and blank cells at the end are dropped, so that rows can be pasted from
+// a spreadsheet.
+fn split_cells(line: Str) -> List<Text> {
+  var cells = line.split_in(ascii_set(";\t")).map(cell => unicode.words(cell).join(" "))
+  while cells.last() is some(last) and last.is_empty() { _ = cells.pop() }
+  cells
+}
+
+fn read_heading(line: Int, heading: Str) -> Section {
+  for section in Section.all {
+    if heading.lower_ascii() == "[{section.name}]" { return section }
+  }
+
+  known = Section.all.map(section => "[{section.name}]").join(", ")
+  fail only_mistake(line, "{heading} isn't one of the headings {known}")
+}

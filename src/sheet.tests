@@ -1,0 +1,38 @@
+fn mistakes_in(file: [u8]) -> List<Mistake> {
+  _ = read_rows(file) catch e { return e.all }
+  []
+}
+
+test "rows keep their line and section, and comments and blank lines are skipped" {
+  expect read_rows("# Spring\n[courses]\nA; 31; 2\n\n[Runners]\n  # none yet\nAino;;D21") == [
+    Row { line: 3, section: :courses, cells: ["A", "31", "2"] },
+    Row { line: 7, section: :runners, cells: ["Aino", "", "D21"] },
+  ]
+}
+
+test "a spreadsheet's byte-order mark, line endings, tabs and blank cells are accepted" {
+  expect read_rows("\u{feff}[runners];;;\r\n;;;\r\n Aino\u{a0} Ojala \tKR\tD21\t\t\r\n")
+    == [Row { line: 3, section: :runners, cells: ["Aino Ojala", "KR", "D21"] }]
+}
+
+test "a row needs a known heading above it" {
+  expect mistakes_in("A; 31; 2") == only_mistake(1, "expected a heading such as [event]").all
+  expect mistakes_in("\n[radat]")
+    == only_mistake(
+      2,
+      "[radat] isn't one of the headings [event], [courses], [classes], [runners], [families]",
+    ).all
+}
+
+test "every row with too many cells is reported" {
+  expect mistakes_in("[courses]\nA;31;2;x\nB;31;2\nC;31;2;;x").map(mistake => mistake.line)
+    == [2, 4]
+}
+
+test "text that can't be printed faithfully is refused" {
+  latin_1: [u8] = ['M', 0xe4, 'k', 'i']
+  expect mistakes_in(concat(["[runners]\n", latin_1, ";KR;H21"]))
+    == only_mistake(2, "this line isn't UTF-8, so save the file again as UTF-8").all
+  expect mistakes_in("[runners]\nAino\u{1b}[2J;KR;D21")
+    == only_mistake(2, "this line has a control character").all
+}
