@@ -1,0 +1,202 @@
+// Turns the rows of an event file into an Event.
+import unicode
+import ./clock
+import ./event {
+  Class, ClassId, ClubId, Course, CourseId, Entry, EntryId, Event, Family, Gap, Minute, Runner,
+  minutes_per_day,
+}
+import ./rules { Breach }
+import ./sheet { Row, Section }
+
+// Fails with every mistake in the first section that has any. Later sections refer to that one, so
+// their mistakes might only be echoes.
+pub fn parse(file: [u8]) -> Event {
+  // An event that's accepted has no fixed times that clash.
+  claim if succeeds { rules.find_breach(result, fixed_starts(result)) is none }
+
+  rows = sheet.read_rows(file)
+  var reader = Reader {}
+  for section in Section.all {
+    sheet.try_each(rows.filter(row => row.section == section), row => reader.add(row))
+  }
+
+  event = reader.finish()
+  if rules.find_breach(event, fixed_starts(event)) is some(breach) {
+    fail sheet.only_mistake(none, describe(event, breach))
+  }
+
+  event
+}
+
+fn fixed_starts(event: Event) -> List<Minute?> { event.entries.map(entry => entry.fixed_start()) }
+
+// The Maps are keyed by `unicode.name_key`, so that case doesn't matter.
+type Reader {
+  name: Text? = none,
+  first_start: Minute? = none,
+  courses: List<Course> = [],
+  classes: List<Class> = [],
+  clubs: List<Text> = [],
+  entries: List<Entry> = [],
+  families: List<Family> = [],
+  course_ids: Map<Text, CourseId> = Map(),
+  class_ids: Map<Text, ClassId> = Map(),
+  club_ids: Map<Text, ClubId> = Map(),
+  entry_lines: Map<(Text, ClubId?), Int> = Map(),
+  // Each runner is here twice, as "name" and as "name (club)".
+  runner_ids: Map<Text, List<EntryId>> = Map(),
+}
+
+fn Reader.add(edit self, row: Row) {
+  match row.section {
+    :event => @add_setting(row)
+    :courses => @add_course(row)
+    :classes => @add_class(row)
+    :runners => @add_runner(row)
+    :families => @add_family(row)
+  }
+}
+
+fn Reader.add_setting(edit self, row: Row) {
+  setting = row.required(0).lower_ascii()
+  value = row.required(1)
+  match setting {
+    "name" if @name is none => @name = value
+    "first start" if @first_start is none => @first_start = read_time(row, value)
+    "name" | "first start" => fail row.mistake("the {setting} is given twice")
+    else => fail row.mistake("the settings are \"name\" and \"first start\", not \"{setting}\"")
+  }
+}
+
+fn Reader.add_course(edit self, row: Row) {
+  name = row.required(0)
+  first_checkpoint = read_checkpoint(row, row.required(1))
+  interval = read_gap(row, row.required(2))
+  key = unicode.name_key(name)
+  if @course_ids.has(key) { fail row.mistake("there's already a course {name}") }
+  @course_ids[key] = @courses.size
+  @courses.push(Course { name, first_checkpoint, interval })
+}
+
+fn Reader.add_class(edit self, row: Row) {
+  name = row.required(0)
+  course = @course_ids.get(unicode.name_key(row.required(1)))
+    else fail row.mistake("there's no course {row.cell(1)} in [courses]")
+  vacancies = if row.cell(2).is_empty() { 0 } else { read_vacancies(row, row.cell(2)) }
+  key = unicode.name_key(name)
+  if @class_ids.has(key) { fail row.mistake("there's already a class {name}") }
+  class = @classes.size
+  @class_ids[key] = class
+  @classes.push(Class { name, course })
+  @entries.grow_by(vacancies, Entry { class, runner: none })
+}
+
+fn Reader.add_runner(edit self, row: Row) {
+  name = row.required(0)
+  class = @class_ids.get(unicode.name_key(row.required(2)))
+    else fail row.mistake("there's no class {row.cell(2)} in [classes]")
+  fixed_start: Minute? = if row.cell(3).is_empty() { none } else { read_time(row, row.cell(3)) }
+  club = @club_id(row.cell(1))
+  person = (unicode.name_key(name), club)
+  if @entry_lines.get(person) is some(line) {
+    fail row.mistake(
+      "{name} is already entered on line {line}. If these are two people, "
+        + "add something to one name"
+    )
+  }
+
+  @entry_lines[person] = row.line
+  for reference in ["{name}", "{name} ({row.cell(1)})"] {
+    @runner_ids.get_or_insert(unicode.name_key(reference), []).push(@entries.size)
+  }
+
+  @entries.push(Entry { class, runner: Runner { name, club, fixed_start } })
+}
+
+// Adds the club if it's new.
+fn Reader.club_id(edit self, name: Str) -> ClubId? {
+  if name.is_empty() { return none }
+  club = @club_ids.get_or_insert(unicode.name_key(name), @clubs.size)
+  if club == @clubs.size { @clubs.push(name) }
+  club
+}
+
+fn Reader.add_family(edit self, row: Row) {
+  one = @find_runner(row, row.required(0))
+  other = @find_runner(row, row.required(1))
+  gap = read_gap(row, row.required(2))
+  if one == other {
+    fail row.mistake("a family's request needs two different runners")
+  }
+
+  @families.push(Family { one, other, gap })
+}
+
+fn Reader.find_runner(self, row: Row, reference: Str) -> EntryId {
+  matches = @runner_ids.get(unicode.name_key(reference))
+    else fail row.mistake("there's no {reference} in [runners]")
+  [entry] = matches
+    else fail row.mistake("several runners are called {reference}, so write {reference} (club)")
+  entry
+}
+
+fn Reader.finish(take self) -> Event {
+  first_start = @first_start
+    else fail sheet.only_mistake(none, "[event] needs a row such as: first start; 11:00")
+  if @entries.is_empty() {
+    fail sheet.only_mistake(none, "there are no runners or vacancies")
+  }
+
+  Event {
+    name: @name else "Start list",
+    first_start,
+    courses: @courses,
+    classes: @classes,
+    clubs: @clubs,
+    entries: @entries,
+    families: @families,
+  }
+}
+
+fn read_time(row: Row, text: Str) -> Minute {
+  clock.parse(text) else fail row.mistake("expected a time such as 11:05, not \"{text}\"")
+}
+
+fn read_checkpoint(row: Row, text: Str) -> Int {
+  if text.to_int() is some(code) and code >= 0 { return code }
+  fail row.mistake("expected a checkpoint's number such as 31, not \"{text}\"")
+}
+
+fn read_gap(row: Row, text: Str) -> Gap {
+  if text.to_int() is some(minutes) and Gap.of(minutes) is some(gap) { return gap }
+  fail row.mistake("expected whole minutes from 1 to {minutes_per_day}, not \"{text}\"")
+}
+
+// No more than this could start in a day.
+fn read_vacancies(row: Row, text: Str) -> Size {
+  if text.to_int() is some(count) and 0 <= count <= minutes_per_day { return count }
+  fail row.mistake("expected from 0 to {minutes_per_day} vacancies, not \"{text}\"")
+}
+
+fn describe(event: Event, breach: Breach) -> Text {
+  match breach {
+    :before_first_start(entry) =>
+      "{fixed_runner(event, entry)} is before the first start, {clock.show(event.first_start)}"
+    :within_interval(a, b) =>
+      "{fixed_runner(event, a)} and {fixed_runner(event, b)} are within course "
+        + "{event.course(a).name}'s interval of {event.course(a).interval} min"
+    :together_to_checkpoint(a, b) =>
+      "{fixed_runner(event, a)} and {fixed_runner(event, b)} would head to checkpoint "
+        + "{event.course(a).first_checkpoint} together"
+    :family_too_close(family) =>
+      "{fixed_runner(event, family.one)} and {fixed_runner(event, family.other)} asked to be "
+        + "{family.gap} min apart"
+    :fixed_start_moved(_) => panic("the starts that were checked are the fixed ones")
+  }
+}
+
+fn fixed_runner(event: Event, entry: EntryId) -> Text {
+  some(Runner { name, fixed_start: some(start), .. }) =
+    event.entries[entry].runner else panic("only fixed starts were checked")
+  "{name} (fixed at {clock.show(start)})"
+}
