@@ -1,0 +1,14 @@
+// The whole draw, from an event to a start list that has been checked.
+import random
+import ./event { Event }
+import ./rules { StartList }
+import ./timetable
+
+// The same event and seed give the same list. The event's fixed starts mustn't clash.
+pub fn draw(event: Event, seed: Int) -> StartList {
+  claim result.event == event
+
+  var rng = random.new(seed)
+  starts = timetable.fill(event, edit rng)
+  StartList.checked(event, starts) else panic("the draw keeps every rule")
+}

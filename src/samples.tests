@@ -1,0 +1,86 @@
+// Events for tests.
+import ./event { Class, Course, Entry, Event, Family, Minute, Runner }
+import ./event_file
+import ./rules { StartList }
+
+// Reads an event whose first start is 0:00, so that starts are small numbers. The arguments are the
+// sections' rows, separated by commas.
+pub fn event_of(courses: Str, classes: Str, runners: Str = "", families: Str = "") -> Event {
+  rows = "[event],first start;0:00,[courses],{courses},[classes],{classes},[runners],{runners},"
+    + "[families],{families}"
+  event_file.parse(rows.replace(",", "\n")) catch e { panic("{e.all[0].message}") }
+}
+
+pub fn last_start(list: StartList) -> Minute { list.starts.max() else panic("there's an entry") }
+
+// Returns the entries in the order that they start.
+pub fn in_order(list: StartList) -> List<Entry> {
+  ids = List.filled_by(list.starts.size, id => id)
+  ids.sorted_by(id => list.starts[id]).map(id => list.event.entries[id])
+}
+
+// Generated events use few values, so that runners often share a club, a course or a checkpoint.
+pub type Few = Int where 0 <= it <= 2
+pub type Early = Int where 0 <= it <= 20
+pub data CourseSketch { checkpoint: Bool, extra_interval: Few }
+pub type EntrySketch = runner(Few, Few?) | fixed(Few, Few?, Early) | vacancy(Few)
+
+pub data Sketch {
+  courses: [CourseSketch; 3],
+  class_courses: [Few; 3],
+  entries: List<EntrySketch>,
+  families: List<(u8, u8, Early)>,
+}
+
+// Leaves out what an event file would be refused for: a fixed start that clashes, and a family that
+// isn't two runners.
+pub fn Sketch.event(self) -> Event {
+  var event = Event {
+    name: "Generated",
+    first_start: 0,
+    courses: @courses.map(course => Course {
+      name: "",
+      first_checkpoint: Int(course.checkpoint),
+      interval: 1 + course.extra_interval,
+    }),
+    classes: List.filled_by(3, id => Class { name: "Class{id}", course: @class_courses[id] }),
+    clubs: ["Club0", "Club1", "Club2"],
+    entries: [Entry { class: 0, runner: Runner { name: "Runner" } }],
+    families: [],
+  }
+
+  for id, sketch in @entries {
+    name = "Runner{id}"
+    entry = match sketch {
+      :runner(class, club) => Entry { class, runner: Runner { name, club: club_id(club) } }
+      :fixed(class, club, start) => Entry {
+        class,
+        runner: Runner { name, club: club_id(club), fixed_start: start },
+      }
+      :vacancy(class) => Entry { class, runner: none }
+    }
+
+    larger = Event { ..event, entries: event.entries + [entry] }
+    if can_be_drawn(larger) { event = larger }
+  }
+
+  for (a, b, extra_gap) in @families {
+    one = Int(a) % event.entries.size
+    other = Int(b) % event.entries.size
+    if one == other or [one, other].any(id => event.entries[id].runner is none) { continue }
+    larger = Event {
+      ..event,
+      families: event.families + [Family { one, other, gap: 1 + extra_gap }],
+    }
+
+    if can_be_drawn(larger) { event = larger }
+  }
+
+  event
+}
+
+fn club_id(club: Few?) -> Size? { try club }
+
+fn can_be_drawn(event: Event) -> Bool {
+  rules.find_breach(event, event.entries.map(entry => entry.fixed_start())) is none
+}

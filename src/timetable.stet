@@ -1,0 +1,72 @@
+// Gives every entry a start, by going through the minutes in order and filling each one.
+import random { Rng }
+import ./board { Board }
+import ./event { ClassId, CourseId, EntryId, Event, Minute }
+
+// The entries of one class that have no start yet, and how many there were at first.
+type Queue { waiting: List<EntryId> = [], initial_size: Size = 0 }
+
+type Timetable { board: Board, queues: List<Queue>, classes_by_course: List<List<ClassId>> }
+
+// Returns a start for each entry. The fixed starts mustn't clash.
+pub fn fill(event: Event, edit rng: Rng) -> List<Minute> {
+  var timetable = Timetable.new(event), minute = event.first_start
+  while timetable.queues.any(queue => not queue.waiting.is_empty()) {
+    timetable.fill_minute(minute, edit rng)
+    minute += 1
+  }
+
+  timetable.board.all_starts()
+}
+
+fn Timetable.new(event: Event) -> Timetable {
+  var queues = List.filled(event.classes.size, Queue {})
+  for id, entry in event.entries {
+    if entry.fixed_start() is not none { continue }
+    queues[entry.class].waiting.push(id)
+    queues[entry.class].initial_size += 1
+  }
+
+  var classes_by_course = List.filled(event.courses.size, List<ClassId>())
+  for id, class in event.classes { classes_by_course[class.course].push(id) }
+  Timetable { board: Board.new(event), queues, classes_by_course }
+}
+
+// Courses that share a first checkpoint compete for the minute. It goes to the one that has the
+// most time still ahead of it, since that one decides when the window ends.
+fn Timetable.fill_minute(edit self, minute: Minute, edit rng: Rng) {
+  var courses = List.filled_by(@classes_by_course.size, course => course)
+  courses.retain(course => @board.is_open(course, minute))
+  rng.shuffle(edit courses)
+  courses.sort_by_int(course => -@minutes_ahead(course))
+  for course in courses {
+    if @board.is_open(course, minute) { @start_on_course(course, minute, edit rng) }
+  }
+}
+
+fn Timetable.minutes_ahead(self, course: CourseId) -> Int {
+  waiting = @classes_by_course[course].sum(class => @queues[class].waiting.size)
+  (waiting - 1) * @board.event.courses[course].interval
+}
+
+// The classes of a course take turns, in proportion to their sizes.
+fn Timetable.start_on_course(edit self, course: CourseId, minute: Minute, edit rng: Rng) {
+  var classes = @classes_by_course[course].filter(class => not @queues[class].waiting.is_empty())
+  rng.shuffle(edit classes)
+  classes.sort_by(class => -@queues[class].share_left())
+  for class in classes {
+    if @start_in_class(class, minute, edit rng) { return }
+  }
+}
+
+// This counts from the middle of the next turn, so a class of one starts halfway through.
+fn Queue.share_left(self) -> F64 { (F64(@waiting.size) - 0.5) / F64(@initial_size) }
+
+// Returns false if none of the class's entries can start in this minute.
+fn Timetable.start_in_class(edit self, class: ClassId, minute: Minute, edit rng: Rng) -> Bool {
+  edit waiting = @queues[class].waiting
+  rng.shuffle(edit waiting)
+  at = waiting.find_where(entry => @board.suits_family(entry, minute)) else return false
+  @board.place(waiting.swap_remove(at), minute)
+  true
+}
