@@ -1,0 +1,93 @@
+// The printed lists. They leave out the first checkpoints, since runners will read them.
+import unicode
+import ./alphabet
+import ./clock
+import ./event { Entry, EntryId, Event }
+import ./rules { StartList }
+
+pub fn render(list: StartList, seed: Int) -> Text {
+  [
+    "{list.event.name}\n{summary(list, seed)}\n",
+    "BY MINUTE\n",
+    minute_table(list),
+    "BY CLUB\n",
+    club_table(list),
+  ].join("\n")
+}
+
+fn summary(list: StartList, seed: Int) -> Text {
+  runners = list.event.entries.count(entry => entry.runner is not none)
+  vacancies = list.event.entries.size - runners
+  (some(first), some(last)) =
+    (list.starts.min(), list.starts.max()) else panic("an event has an entry")
+  "{runners.with_noun("runner", "runners")} and {vacancies.with_noun("vacancy", "vacancies")}, "
+    + "starting from {clock.show(first)} to {clock.show(last)}. Drawn with seed {seed}."
+}
+
+fn by_minute(list: StartList) -> List<EntryId> {
+  claim result.size == list.starts.size and every id in 0..list.starts.size { result.has(id) }
+  claim every i in 1..result.size { list.starts[result[i - 1]] <= list.starts[result[i]] }
+
+  ids = List.filled_by(list.starts.size, id => EntryId(id))
+  ids.sorted_by(id => (list.starts[id], list.event.course_id(id)))
+}
+
+fn minute_table(list: StartList) -> Text {
+  var rows = List<List<Text>>()
+  for together in by_minute(list).chunks_by(id => list.starts[id]) {
+    if not rows.is_empty() { rows.push([]) }
+    for id in together {
+      entry = list.event.entries[id]
+      var row = start_row(list, id)
+      if entry.club() is some(club) { row.push(list.event.clubs[club]) }
+      rows.push(row)
+    }
+  }
+
+  unicode.format_table(rows, [])
+}
+
+// The clubs come in alphabetical order, then the runners who have none, and then the vacancies.
+fn by_club(list: StartList) -> List<EntryId> {
+  claim result.size == list.starts.size and every id in 0..list.starts.size { result.has(id) }
+
+  ids = List.filled_by(list.starts.size, id => EntryId(id))
+  ids.sorted_by(id => club_sort_key(list, id))
+}
+
+fn club_sort_key(list: StartList, id: EntryId) -> (Int, List<Int>, Int, List<Int>, Int) {
+  entry = list.event.entries[id]
+  start = list.starts[id]
+  runner = entry.runner else return (2, [], entry.class, [], start)
+  name = alphabet.sort_key(runner.name)
+  club = runner.club else return (1, [], 0, name, start)
+  (0, alphabet.sort_key(list.event.clubs[club]), club, name, start)
+}
+
+// Each club has its own table, so that it can be cut out and sent to the club.
+fn club_table(list: StartList) -> Text {
+  var tables = List<Text>()
+  for ids in by_club(list).chunks_by(id => heading(list.event, list.event.entries[id])) {
+    rows = ids.map(id => start_row(list, id))
+    title = heading(list.event, list.event.entries[ids[0]])
+    tables.push("{title}\n{unicode.format_table(rows, [])}")
+  }
+
+  tables.join("\n")
+}
+
+fn heading(event: Event, entry: Entry) -> Str {
+  runner = entry.runner else return "(Vacancies for late entries)"
+  club = runner.club else return "(No club)"
+  event.clubs[club]
+}
+
+fn start_row(list: StartList, id: EntryId) -> List<Text> {
+  entry = list.event.entries[id]
+  [
+    clock.show(list.starts[id]),
+    list.event.classes[entry.class].name,
+    "course {list.event.course(id).name}",
+    entry.runner?.name else "(vacant)",
+  ]
+}

@@ -1,0 +1,74 @@
+import ./draw
+import ./samples { Sketch, event_of }
+
+test "both lists, with clubs and names in Finnish order" {
+  event = event_of(
+    "A;31;2,B;32;1",
+    "H21;A;1,D21;B",
+    "Öhman;Ähtäri;H21,Åberg;Ähtäri;D21,Aho;Åland;D21,Ek;;H21",
+  )
+  list = try StartList.checked(event, [2, 0, 3, 0, 1445])
+  expect render(list, 7) == """
+    Start list
+    4 runners and 1 vacancy, starting from 00:00 to 24:05. Drawn with seed 7.
+
+    BY MINUTE
+
+    00:00  H21  course A  Öhman     Ähtäri
+    00:00  D21  course B  Aho       Åland
+
+    00:02  H21  course A  (vacant)
+
+    00:03  D21  course B  Åberg     Ähtäri
+
+    24:05  H21  course A  Ek
+
+    BY CLUB
+
+    Åland
+    00:00  D21  course B  Aho
+
+    Ähtäri
+    00:03  D21  course B  Åberg
+    00:00  H21  course A  Öhman
+
+    (No club)
+    24:05  H21  course A  Ek
+
+    (Vacancies for late entries)
+    00:02  H21  course A  (vacant)
+
+    """
+}
+
+test "each list shows every start once, with its time, class and club" (sketch: Sketch, seed: Int) {
+  event = sketch.event()
+  list = draw.draw(event, seed)
+  var expected = List<Text>()
+  for id, entry in event.entries {
+    start = "{clock.show(list.starts[id])} Class{entry.class} course"
+    club = if entry.club() is some(number) { " Club{number}" } else { "" }
+    expected.push("{start} {entry.runner?.name else "(vacant)"}{club}")
+  }
+
+  (minutes, some(clubs)) = render(list, seed).cut_text("BY CLUB") else panic("there are two lists")
+  expect starts_shown(minutes).sorted() == expected.sorted()
+  expect starts_shown(clubs).sorted() == expected.sorted()
+}
+
+// Returns the lines that begin with a time. If one is under a club's heading, that's added to it.
+fn starts_shown(printed: Str) -> List<Text> {
+  var starts = List<Text>(), club = ""
+  for line in printed.lines() {
+    words = line.words().list()
+    if words.is_empty() {
+      club = ""
+    } else if line.starts_with("Club") {
+      club = " {line}"
+    } else if clock.parse(words[0]) is not none {
+      starts.push(words.join(" ") + club)
+    }
+  }
+
+  starts
+}
