@@ -147,6 +147,7 @@ fn Reader.finish(take self) -> Event {
     fail sheet.only_mistake(none, "there are no runners or vacancies")
   }
 
+  // allow(slow-guard): The ids are checked once for each file.
   Event {
     name: @name else "Start list",
     first_start,
