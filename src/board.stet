@@ -1,5 +1,6 @@
 // The starts that have been given out so far, indexed to say quickly where another one fits.
-import ./event { CourseId, EntryId, Event, Gap, Minute }
+import ./event { CourseId, Entry, EntryId, Event, Gap, Minute }
+import ./lineup { Lineup }
 
 pub data Partner { entry: EntryId, gap: Gap }
 
@@ -8,6 +9,7 @@ pub type Board {
   pub readonly starts: List<Minute?>,
   // For each entry, the runners that its family asked to keep it apart from.
   pub readonly partners: List<List<Partner>>,
+  pub readonly lineups: List<Lineup>,  // one for each class
   sorted_by_course: List<List<Minute>>,
   busy_checkpoints: Set<(Int, Minute)> = Set(),
 }
@@ -24,11 +26,14 @@ pub fn Board.new(event: Event) -> Board {
     event,
     starts: event.entries.map(_ => none),
     partners,
+    lineups: List.filled(event.classes.size, Lineup.new()),
     sorted_by_course: List.filled(event.courses.size, List<Minute>()),
   }
 
   for id, entry in event.entries {
-    if entry.fixed_start() is some(minute) { board.place(id, minute) }
+    runner = entry.runner else continue
+    board.lineups[entry.class].add_waiting(runner.club)
+    if runner.fixed_start is some(minute) { board.place(id, minute) }
   }
 
   board
@@ -56,6 +61,34 @@ pub fn Board.place(edit self, entry: EntryId, minute: Minute) {
   edit taken = @sorted_by_course[@event.course_id(entry)]
   taken.insert(taken.partition_point(start => start < minute), minute)
   @busy_checkpoints.add((@event.course(entry).first_checkpoint, minute))
+  Entry { class, runner } = @event.entries[entry]
+  if runner is some(person) { @lineups[class].place(minute, person.club) }
+}
+
+pub fn Board.take_back(edit self, entry: EntryId) {
+  minute = @starts[entry].take() else panic("only a start that was given is taken back")
+  edit taken = @sorted_by_course[@event.course_id(entry)]
+  _ = taken.remove(taken.partition_point(start => start < minute))
+  _ = @busy_checkpoints.swap_remove((@event.course(entry).first_checkpoint, minute))
+  Entry { class, runner } = @event.entries[entry]
+  if runner is not none { @lineups[class].take_back(minute) }
+}
+
+// Places the entry, unless its class's outlook would then be more than `most_pairs`.
+pub fn Board.try_place(edit self, entry: EntryId, minute: Minute, most_pairs: Int) -> Bool {
+  @place(entry, minute)
+  if @lineups[@event.entries[entry].class].outlook() <= most_pairs { return true }
+  @take_back(entry)
+  false
+}
+
+// Returns the earliest minute from `low` up to but not including `high` that the entry may have.
+pub fn Board.first_fit(self, entry: EntryId, low: Minute, high: Minute) -> Minute? {
+  for minute in low..high {
+    if @is_open(@event.course_id(entry), minute) and @suits_family(entry, minute) { return minute }
+  }
+
+  none
 }
 
 pub fn Board.all_starts(self) -> List<Minute> {

@@ -1,4 +1,4 @@
-import ./samples { Sketch, event_of, in_order, last_start }
+import ./samples { Sketch, clubs_in_order, event_of, in_order, last_start, pairs_in, runners_of }
 
 // A StartList is proved to keep the rules, so what's left to test is that the draw finds one.
 test "every event gets a start list, and a seed repeats it" (sketch: Sketch, seed: Int) {
@@ -30,4 +30,44 @@ test "the others start around a fixed time" {
 test "the window grows to keep parents apart" {
   list = draw(event_of("A;31;2,B;32;2", "H21;A,D21;B", "Eero;;H21,Aino;;D21", "Eero;Aino;90"), 1)
   expect list.starts.sorted() == [0, 90]
+}
+
+test "without fixed times, a class has only the pairs that its counts force" (
+  sketch: Sketch,
+  seed: Int,
+) {
+  event = sketch.event()
+  list = draw(event, seed)
+  for class in 0..event.classes.size {
+    if event.entries.any(entry => entry.class == class and entry.fixed_start() is not none) {
+      continue
+    }
+
+    clubs = clubs_in_order(list, class)
+    var forced = 0
+    for club in 0..event.clubs.size {
+      members = clubs.count(other => other == club)
+      forced = max(forced, members - (clubs.size - members) - 1)
+    }
+
+    expect pairs_in(clubs) == forced
+  }
+}
+
+test "a vacancy doesn't count as separating clubmates" {
+  list = draw(event_of("A;31;1", "H21;A;3", runners_of("H21", "aaabb")), each(0..10))
+  expect clubs_in_order(list, 0) == [0, 1, 0, 1, 0]
+}
+
+test "a parent who has to separate two clubmates still does" {
+  runners = "{runners_of("H21", "aab")},Aino;;D21;0:00"
+  list = draw(event_of("A;31;2,B;32;2", "H21;A,D21;B", runners, "H21-2;Aino;60"), each(0..5))
+  expect clubs_in_order(list, 0) == [0, 1, 0] and last_start(list) == 62
+}
+
+test "two clubs can alternate up to a fixed start, without waiting for it" {
+  runners = "{runners_of("H21", "aaaaabbbb")},Eero;b;H21;0:14"
+  list = draw(event_of("A;31;2", "H21;A", runners), each(0..10))
+  expect pairs_in(clubs_in_order(list, 0)) == 0 and list.starts.min() == 0
+  expect last_start(list) <= 20
 }

@@ -19,6 +19,27 @@ pub fn in_order(list: StartList) -> List<Entry> {
   ids.sorted_by(id => list.starts[id]).map(id => list.event.entries[id])
 }
 
+// Returns the clubs of a class's runners, in the order that they start.
+pub fn clubs_in_order(list: StartList, class: Int) -> List<Size?> {
+  in_order(list)
+    .filter(entry => entry.class == class and entry.runner is not none)
+    .map(entry => entry.club())
+}
+
+pub fn pairs_in(clubs: [Size?]) -> Int {
+  var pairs = 0
+  for at in 1..clubs.size {
+    if clubs[at] is some(club) and clubs[at - 1] == club { pairs += 1 }
+  }
+
+  pairs
+}
+
+// Returns rows for `event_of`, with one runner for each letter of `clubs`, which names their club.
+pub fn runners_of(class: Str, clubs: Str) -> Text {
+  List.filled_by(clubs.size, at => "{class}-{at};{clubs[at..at + 1]};{class}").join(",")
+}
+
 // Generated events use few values, so that runners often share a club, a course or a checkpoint.
 pub type Few = Int where 0 <= it <= 2
 pub type Early = Int where 0 <= it <= 20

@@ -1,4 +1,8 @@
 // Gives every entry a start, by going through the minutes in order and filling each one.
+//
+// No start is given if it would worsen its class's outlook for clubmates, so the class ends with no
+// more pairs than the outlook promised at the beginning. After a class's last placed runner, some
+// waiting runner always keeps the outlook, so the filling ends.
 import random { Rng }
 import ./board { Board }
 import ./event { ClassId, CourseId, EntryId, Event, Minute }
@@ -66,7 +70,33 @@ fn Queue.share_left(self) -> F64 { (F64(@waiting.size) - 0.5) / F64(@initial_siz
 fn Timetable.start_in_class(edit self, class: ClassId, minute: Minute, edit rng: Rng) -> Bool {
   edit waiting = @queues[class].waiting
   rng.shuffle(edit waiting)
-  at = waiting.find_where(entry => @board.suits_family(entry, minute)) else return false
-  @board.place(waiting.swap_remove(at), minute)
-  true
+  for entry in waiting {
+    if @board.suits_family(entry, minute) and try_start(edit @board, entry, minute, waiting) {
+      waiting.retain(other => @board.starts[other] is none)
+      return true
+    }
+  }
+
+  false
+}
+
+// Before a fixed start, a runner may make a pair that the next one then breaks up. So if the entry
+// can't be placed alone, this tries it together with another from `waiting`.
+fn try_start(edit board: Board, entry: EntryId, minute: Minute, waiting: [EntryId]) -> Bool {
+  class = board.event.entries[entry].class
+  outlook = board.lineups[class].outlook()
+  if board.try_place(entry, minute, outlook) { return true }
+  next_start = board.lineups[class].next_start_after(minute) else return false
+  club = board.event.entries[entry].club()
+  if board.lineups[class].would_follow_clubmate(minute, club) { return false }
+
+  board.place(entry, minute)
+  for follower in waiting {
+    if follower == entry { continue }
+    later = board.first_fit(follower, minute, next_start) else continue
+    if board.try_place(follower, later, outlook) { return true }
+  }
+
+  board.take_back(entry)
+  false
 }
