@@ -1,5 +1,5 @@
 // The starts that have been given out so far, indexed to say quickly where another one fits.
-import ./event { CourseId, Entry, EntryId, Event, Gap, Minute }
+import ./event { ClassId, CourseId, Entry, EntryId, Event, Gap, Minute }
 import ./lineup { Lineup }
 
 pub data Partner { entry: EntryId, gap: Gap }
@@ -10,6 +10,7 @@ pub type Board {
   // For each entry, the runners that its family asked to keep it apart from.
   pub readonly partners: List<List<Partner>>,
   pub readonly lineups: List<Lineup>,  // one for each class
+  entries_by_class: List<List<EntryId>>,
   sorted_by_course: List<List<Minute>>,
   busy_checkpoints: Set<(Int, Minute)> = Set(),
 }
@@ -27,10 +28,12 @@ pub fn Board.new(event: Event) -> Board {
     starts: event.entries.map(_ => none),
     partners,
     lineups: List.filled(event.classes.size, Lineup.new()),
+    entries_by_class: List.filled(event.classes.size, List<EntryId>()),
     sorted_by_course: List.filled(event.courses.size, List<Minute>()),
   }
 
   for id, entry in event.entries {
+    board.entries_by_class[entry.class].push(id)
     runner = entry.runner else continue
     board.lineups[entry.class].add_waiting(runner.club)
     if runner.fixed_start is some(minute) { board.place(id, minute) }
@@ -89,6 +92,10 @@ pub fn Board.first_fit(self, entry: EntryId, low: Minute, high: Minute) -> Minut
   }
 
   none
+}
+
+pub fn Board.waiting_in(self, class: ClassId) -> List<EntryId> {
+  @entries_by_class[class].filter(entry => @starts[entry] is none)
 }
 
 pub fn Board.all_starts(self) -> List<Minute> {

@@ -71,3 +71,20 @@ test "two clubs can alternate up to a fixed start, without waiting for it" {
   expect pairs_in(clubs_in_order(list, 0)) == 0 and list.starts.min() == 0
   expect last_start(list) <= 20
 }
+
+test "the only minute between two fixed clubmates goes to a runner who separates them" {
+  runners = "Eero;a;H21;0:30,Otto;a;H21;0:34,{runners_of("H21", "b")}"
+  list = draw(event_of("A;31;2,B;31;1", "H21;A,D21;B;50", runners), each(0..10))
+  expect list.starts[52] == 32
+}
+
+test "a fixed runner is used to separate a large club's members" {
+  runners = "Eero;b;H21;0:02,Otto;c;H21;0:06,{runners_of("H21", "aaa")}"
+  list = draw(event_of("A;31;2,B;31;1", "H21;A,D21;B;50", runners), each(0..10))
+  expect clubs_in_order(list, 0) == [2, 0, 2, 1, 2]
+}
+
+test "clubmates who are fixed with no room between them stay as they are" {
+  runners = "Eero;a;H21;0:00,Otto;a;H21;0:03,{runners_of("H21", "b")}"
+  expect draw(event_of("A;31;2", "H21;A", runners), 1).starts == [0, 3, 5]
+}

@@ -1,4 +1,4 @@
-// Gives every entry a start, by going through the minutes in order and filling each one.
+// Gives every waiting entry a start, by going through the minutes in order and filling each one.
 //
 // No start is given if it would worsen its class's outlook for clubmates, so the class ends with no
 // more pairs than the outlook promised at the beginning. After a class's last placed runner, some
@@ -8,32 +8,31 @@ import ./board { Board }
 import ./event { ClassId, CourseId, EntryId, Event, Minute }
 
 // The entries of one class that have no start yet, and how many there were at first.
-type Queue { waiting: List<EntryId> = [], initial_size: Size = 0 }
+type Queue { waiting: List<EntryId>, initial_size: Size }
 
 type Timetable { board: Board, queues: List<Queue>, classes_by_course: List<List<ClassId>> }
 
-// Returns a start for each entry. The fixed starts mustn't clash.
-pub fn fill(event: Event, edit rng: Rng) -> List<Minute> {
-  var timetable = Timetable.new(event), minute = event.first_start
+// Returns the board with every entry placed.
+pub fn fill(take board: Board, edit rng: Rng) -> Board {
+  var minute = board.event.first_start, timetable = Timetable.new(board)
   while timetable.queues.any(queue => not queue.waiting.is_empty()) {
     timetable.fill_minute(minute, edit rng)
     minute += 1
   }
 
-  timetable.board.all_starts()
+  timetable.board
 }
 
-fn Timetable.new(event: Event) -> Timetable {
-  var queues = List.filled(event.classes.size, Queue {})
-  for id, entry in event.entries {
-    if entry.fixed_start() is not none { continue }
-    queues[entry.class].waiting.push(id)
-    queues[entry.class].initial_size += 1
-  }
+fn Timetable.new(take board: Board) -> Timetable {
+  event = board.event
+  queues = List.filled_by(event.classes.size, class => {
+    waiting = board.waiting_in(class)
+    Queue { initial_size: waiting.size, waiting }
+  })
 
   var classes_by_course = List.filled(event.courses.size, List<ClassId>())
   for id, class in event.classes { classes_by_course[class.course].push(id) }
-  Timetable { board: Board.new(event), queues, classes_by_course }
+  Timetable { board, queues, classes_by_course }
 }
 
 // Courses that share a first checkpoint compete for the minute. It goes to the one that has the
