@@ -88,3 +88,22 @@ test "clubmates who are fixed with no room between them stay as they are" {
   runners = "Eero;a;H21;0:00,Otto;a;H21;0:03,{runners_of("H21", "b")}"
   expect draw(event_of("A;31;2", "H21;A", runners), 1).starts == [0, 3, 5]
 }
+
+test "one parent starts early, so that the other fits in the window" {
+  runners = "{runners_of("H40", "abcdefghijk")},{runners_of("D40", "abcdefghijk")}"
+  families = "H40-0;D40-0;20,H40-1;D40-1;18"
+  list = draw(event_of("A;31;2,B;32;2", "H40;A,D40;B", runners, families), each(0..10))
+  expect last_start(list) == 20
+}
+
+test "a parent starts before a partner whose fixed start is late" {
+  runners = "Eero;;H40;0:20,{runners_of("D40", "abcdefghijk")}"
+  list = draw(event_of("A;31;2,B;32;2", "H40;A,D40;B", runners, "Eero;D40-3;20"), each(0..10))
+  expect last_start(list) == 20
+}
+
+test "three adults who share the care all start apart" {
+  families = "H40-0;H40-1;30,H40-1;H40-2;30,H40-0;H40-2;30"
+  list = draw(event_of("A;31;2", "H40;A", runners_of("H40", "abc"), families), each(0..5))
+  expect list.starts.sorted() == [0, 30, 60]
+}

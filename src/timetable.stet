@@ -41,22 +41,45 @@ fn Timetable.fill_minute(edit self, minute: Minute, edit rng: Rng) {
   var courses = List.filled_by(@classes_by_course.size, course => course)
   courses.retain(course => @board.is_open(course, minute))
   rng.shuffle(edit courses)
-  courses.sort_by_int(course => -@minutes_ahead(course))
+  courses.sort_by_int(course => -@minutes_ahead(course, minute))
   for course in courses {
     if @board.is_open(course, minute) { @start_on_course(course, minute, edit rng) }
   }
 }
 
-fn Timetable.minutes_ahead(self, course: CourseId) -> Int {
-  waiting = @classes_by_course[course].sum(class => @queues[class].waiting.size)
-  (waiting - 1) * @board.event.courses[course].interval
+fn Timetable.minutes_ahead(self, course: CourseId, minute: Minute) -> Int {
+  classes = @classes_by_course[course]
+  waiting = classes.sum(class => @queues[class].waiting.size)
+  var ahead = (waiting - 1) * @board.event.courses[course].interval
+  for class in classes { ahead = max(ahead, @class_urgency(class, minute)) }
+  ahead
 }
 
-// The classes of a course take turns, in proportion to their sizes.
+fn Timetable.class_urgency(self, class: ClassId, minute: Minute) -> Int {
+  var most = 0
+  for entry in @queues[class].waiting { most = max(most, urgency(@board, entry, minute)) }
+  most
+}
+
+// Returns how far past this minute a family would stretch the window if this parent were passed
+// over. It's 0 for anyone who can't start now, or whose partners have all started.
+fn urgency(board: Board, entry: EntryId, minute: Minute) -> Int {
+  if not board.suits_family(entry, minute) { return 0 }
+  var most = 0
+  for partner in board.partners[entry] {
+    partner_start = board.starts[partner.entry] else minute  // One who's waiting could start now.
+    if partner_start >= minute { most = max(most, partner_start - minute + partner.gap) }
+  }
+
+  most
+}
+
+// The first parent of a family goes early. Otherwise the classes of a course take turns, in
+// proportion to their sizes.
 fn Timetable.start_on_course(edit self, course: CourseId, minute: Minute, edit rng: Rng) {
   var classes = @classes_by_course[course].filter(class => not @queues[class].waiting.is_empty())
   rng.shuffle(edit classes)
-  classes.sort_by(class => -@queues[class].share_left())
+  classes.sort_by(class => (-@class_urgency(class, minute), -@queues[class].share_left()))
   for class in classes {
     if @start_in_class(class, minute, edit rng) { return }
   }
@@ -69,6 +92,7 @@ fn Queue.share_left(self) -> F64 { (F64(@waiting.size) - 0.5) / F64(@initial_siz
 fn Timetable.start_in_class(edit self, class: ClassId, minute: Minute, edit rng: Rng) -> Bool {
   edit waiting = @queues[class].waiting
   rng.shuffle(edit waiting)
+  waiting.sort_by_int(entry => -urgency(@board, entry, minute))
   for entry in waiting {
     if @board.suits_family(entry, minute) and try_start(edit @board, entry, minute, waiting) {
       waiting.retain(other => @board.starts[other] is none)
