@@ -3,7 +3,7 @@ import ./samples { Sketch, clubs_in_order, event_of, in_order, last_start, pairs
 // A StartList is proved to keep the rules, so what's left to test is that the draw finds one.
 test "every event gets a start list, and a seed repeats it" (sketch: Sketch, seed: Int) {
   event = sketch.event()
-  expect draw(event, seed).starts == draw(event, seed).starts
+  expect draw(event, seed, 10).starts == draw(event, seed, 10).starts
 }
 
 test "courses with different first checkpoints start side by side" {
@@ -37,7 +37,7 @@ test "without fixed times, a class has only the pairs that its counts force" (
   seed: Int,
 ) {
   event = sketch.event()
-  list = draw(event, seed)
+  list = draw(event, seed, 10)
   for class in 0..event.classes.size {
     if event.entries.any(entry => entry.class == class and entry.fixed_start() is not none) {
       continue
@@ -106,4 +106,16 @@ test "three adults who share the care all start apart" {
   families = "H40-0;H40-1;30,H40-1;H40-2;30,H40-0;H40-2;30"
   list = draw(event_of("A;31;2", "H40;A", runners_of("H40", "abc"), families), each(0..5))
   expect list.starts.sorted() == [0, 30, 60]
+}
+
+test "two classes share the only minutes that can separate their fixed clubmates" {
+  runners = "Eero;a;H21;0:00,Otto;a;H21;0:05,Sami;b;H21,Aino;a;D21;0:01,Ulla;a;D21;0:03,Iida;b;D21"
+  list = draw(event_of("A;31;1,B;31;1", "H21;A,D21;B", runners), each(0..10))
+  expect list.starts == [0, 5, 4, 1, 3, 2]
+}
+
+// These eight don't fit in eight minutes, since B and C would leave A two minutes in a row.
+test "courses with different intervals mesh at their checkpoint" {
+  list = draw(event_of("A;31;2,B;31;3,C;31;6", "H21;A;3,D21;B;3,H12;C;2"), each(0..5))
+  expect last_start(list) == 8
 }

@@ -43,7 +43,7 @@ test "both lists, with clubs and names in Finnish order" {
 
 test "each list shows every start once, with its time, class and club" (sketch: Sketch, seed: Int) {
   event = sketch.event()
-  list = draw.draw(event, seed)
+  list = draw.draw(event, seed, 1)
   var expected = List<Text>()
   for id, entry in event.entries {
     start = "{clock.show(list.starts[id])} Class{entry.class} course"

@@ -4,39 +4,69 @@
 // since any more would do as well at the end of the class.
 import random { Rng }
 import ./board { Board }
-import ./event { ClassId, Event, Minute }
+import ./event { ClassId, EntryId, Event, Minute }
 
 // The minutes from `low` up to a fixed start of the class, with none of its others in between.
-data Stretch { class: ClassId, low: Minute, fixed_start: Minute }
+data Stretch { class: ClassId, low: Minute, fixed_start: Minute, is_between_clubmates: Bool }
 
-pub fn place(edit board: Board, edit rng: Rng) {
-  var stretches = find_stretches(board.event)
+// With a probability of `stray_chance`, a stretch is used from a random minute on, in case another
+// class needs its first ones.
+pub fn place(edit board: Board, stray_chance: F64, edit rng: Rng) {
+  var stretches = find_stretches(board)
   rng.shuffle(edit stretches)
-  for stretch in stretches { place_one(edit board, stretch, edit rng) }
-}
+  if not rng.chance(stray_chance) {
+    stretches.sort_by(stretch => not stretch.is_between_clubmates)
+  }
 
-fn find_stretches(event: Event) -> List<Stretch> {
-  fixed = event.entries.filter_map(entry => some((try entry.fixed_start(), entry.class)))
-  var stretches = List<Stretch>(), lows = List.filled(event.classes.size, event.first_start)
-  for (fixed_start, class) in fixed.sorted() {
-    if lows[class] < fixed_start {
-      stretches.push(Stretch { class, low: lows[class], fixed_start })
+  for edit stretch in stretches {
+    if rng.chance(stray_chance) {
+      stretch.low = rng.between(stretch.low, stretch.fixed_start - 1)
     }
 
-    lows[class] = fixed_start + 1
+    use_stretch(edit board, stretch, edit rng)
+  }
+}
+
+fn find_stretches(board: Board) -> List<Stretch> {
+  event = board.event
+  var stretches = List<Stretch>(), lows = List.filled(event.classes.size, event.first_start)
+  fixed =
+    event.entries.filter_map(entry => some((try entry.fixed_start(), entry.class, entry.club())))
+  for (fixed_start, class, club) in fixed.sorted_by(start => start.0) {
+    low = replace(edit lows[class], fixed_start + 1)
+    is_between_clubmates = board.lineups[class].would_follow_clubmate(fixed_start, club)
+    if low < fixed_start {
+      stretches.push(Stretch { class, low, fixed_start, is_between_clubmates })
+    }
   }
 
   stretches
 }
 
-// Places a runner in the stretch if one improves the class's outlook.
-fn place_one(edit board: Board, stretch: Stretch, edit rng: Rng) {
+fn use_stretch(edit board: Board, stretch: Stretch, edit rng: Rng) {
   outlook = board.lineups[stretch.class].outlook()
   if outlook == 0 { return }
   var waiting = board.waiting_in(stretch.class)
+  waiting.retain(
+    entry => board.event.entries[entry].runner is not none
+      and not board.lineups[stretch.class].would_follow_clubmate(
+        stretch.low,
+        board.event.entries[entry].club(),
+      )
+  )
   rng.shuffle(edit waiting)
-  for entry in waiting {
+  if place_any(edit board, waiting, stretch, outlook - 1) { return }
+
+  // Splitting this pair may only move it to the end of the class. That's still worth doing, since
+  // a runner in the new pair is free to go in another stretch.
+  if stretch.is_between_clubmates { _ = place_any(edit board, waiting, stretch, outlook) }
+}
+
+fn place_any(edit board: Board, entries: [EntryId], stretch: Stretch, most_pairs: Int) -> Bool {
+  for entry in entries {
     minute = board.first_fit(entry, stretch.low, stretch.fixed_start) else continue
-    if board.try_place(entry, minute, outlook - 1) { return }
+    if board.try_place(entry, minute, most_pairs) { return true }
   }
+
+  false
 }

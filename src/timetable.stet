@@ -10,11 +10,17 @@ import ./event { ClassId, CourseId, EntryId, Event, Minute }
 // The entries of one class that have no start yet, and how many there were at first.
 type Queue { waiting: List<EntryId>, initial_size: Size }
 
-type Timetable { board: Board, queues: List<Queue>, classes_by_course: List<List<ClassId>> }
+type Timetable {
+  board: Board,
+  queues: List<Queue>,
+  classes_by_course: List<List<ClassId>>,
+  stray_chance: F64,
+}
 
-// Returns the board with every entry placed.
-pub fn fill(take board: Board, edit rng: Rng) -> Board {
-  var minute = board.event.first_start, timetable = Timetable.new(board)
+// Returns the board with every entry placed. Each choice of who goes next is left to luck with a
+// probability of `stray_chance`.
+pub fn fill(take board: Board, stray_chance: F64, edit rng: Rng) -> Board {
+  var minute = board.event.first_start, timetable = Timetable.new(board, stray_chance)
   while timetable.queues.any(queue => not queue.waiting.is_empty()) {
     timetable.fill_minute(minute, edit rng)
     minute += 1
@@ -23,7 +29,7 @@ pub fn fill(take board: Board, edit rng: Rng) -> Board {
   timetable.board
 }
 
-fn Timetable.new(take board: Board) -> Timetable {
+fn Timetable.new(take board: Board, stray_chance: F64) -> Timetable {
   event = board.event
   queues = List.filled_by(event.classes.size, class => {
     waiting = board.waiting_in(class)
@@ -32,7 +38,7 @@ fn Timetable.new(take board: Board) -> Timetable {
 
   var classes_by_course = List.filled(event.courses.size, List<ClassId>())
   for id, class in event.classes { classes_by_course[class.course].push(id) }
-  Timetable { board, queues, classes_by_course }
+  Timetable { board, queues, classes_by_course, stray_chance }
 }
 
 // Courses that share a first checkpoint compete for the minute. It goes to the one that has the
@@ -41,7 +47,10 @@ fn Timetable.fill_minute(edit self, minute: Minute, edit rng: Rng) {
   var courses = List.filled_by(@classes_by_course.size, course => course)
   courses.retain(course => @board.is_open(course, minute))
   rng.shuffle(edit courses)
-  courses.sort_by_int(course => -@minutes_ahead(course, minute))
+  if not rng.chance(@stray_chance) {
+    courses.sort_by_int(course => -@minutes_ahead(course, minute))
+  }
+
   for course in courses {
     if @board.is_open(course, minute) { @start_on_course(course, minute, edit rng) }
   }
@@ -79,7 +88,10 @@ fn urgency(board: Board, entry: EntryId, minute: Minute) -> Int {
 fn Timetable.start_on_course(edit self, course: CourseId, minute: Minute, edit rng: Rng) {
   var classes = @classes_by_course[course].filter(class => not @queues[class].waiting.is_empty())
   rng.shuffle(edit classes)
-  classes.sort_by(class => (-@class_urgency(class, minute), -@queues[class].share_left()))
+  if not rng.chance(@stray_chance) {
+    classes.sort_by(class => (-@class_urgency(class, minute), -@queues[class].share_left()))
+  }
+
   for class in classes {
     if @start_in_class(class, minute, edit rng) { return }
   }
@@ -92,7 +104,10 @@ fn Queue.share_left(self) -> F64 { (F64(@waiting.size) - 0.5) / F64(@initial_siz
 fn Timetable.start_in_class(edit self, class: ClassId, minute: Minute, edit rng: Rng) -> Bool {
   edit waiting = @queues[class].waiting
   rng.shuffle(edit waiting)
-  waiting.sort_by_int(entry => -urgency(@board, entry, minute))
+  if not rng.chance(@stray_chance) {
+    waiting.sort_by_int(entry => -urgency(@board, entry, minute))
+  }
+
   for entry in waiting {
     if @board.suits_family(entry, minute) and try_start(edit @board, entry, minute, waiting) {
       waiting.retain(other => @board.starts[other] is none)
