@@ -10,7 +10,7 @@ pub type Board {
   // For each entry, the runners that its family asked to keep it apart from.
   pub readonly partners: List<List<Partner>>,
   pub readonly lineups: List<Lineup>,  // one for each class
-  entries_by_class: List<List<EntryId>>,
+  pub readonly entries_by_class: List<List<EntryId>>,
   sorted_by_course: List<List<Minute>>,
   busy_checkpoints: Set<(Int, Minute)> = Set(),
 }

@@ -4,6 +4,7 @@ import ./board { Board }
 import ./event { Event, Minute }
 import ./rules { StartList }
 import ./separators
+import ./shuffle
 import ./timetable
 
 // An attempt's work is about its entries times its minutes. Counting that, and not the time that
@@ -20,7 +21,8 @@ pub fn draw(event: Event, seed: Int, attempts: Int = most_attempts) -> StartList
   claim result.event == event
 
   var rng = random.new(seed)
-  starts = search(event, attempts, edit rng).all_starts()
+  best = search(event, attempts, edit rng)
+  starts = shuffle.shuffle_classes(best, edit rng)
   StartList.checked(event, starts) else panic("the draw keeps every rule")
 }
 
