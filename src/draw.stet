@@ -1,6 +1,7 @@
 // The whole draw, from an event to a start list that has been checked.
 import random { Rng }
 import ./board { Board }
+import ./clubmates
 import ./event { Event, Minute }
 import ./rules { StartList }
 import ./separators
@@ -19,11 +20,17 @@ Score is Ordered
 // The same event and seed give the same list. The event's fixed starts mustn't clash.
 pub fn draw(event: Event, seed: Int, attempts: Int = most_attempts) -> StartList {
   claim result.event == event
+  claim every class in 0..event.classes.size { clubmates.are_separated(result, class) }
 
   var rng = random.new(seed)
   best = search(event, attempts, edit rng)
   starts = shuffle.shuffle_classes(best, edit rng)
-  StartList.checked(event, starts) else panic("the draw keeps every rule")
+  list = StartList.checked(event, starts) else panic("the draw keeps every rule")
+  for class in 0..event.classes.size {
+    if not clubmates.are_separated(list, class) { panic("the draw separates clubmates") }
+  }
+
+  list
 }
 
 // Returns the best of several attempts. Every second one strays from the greedy choices, which

@@ -1,5 +1,6 @@
 import cli
 import io
+import ./clubmates
 import ./draw
 import ./event_file
 import ./lists
@@ -33,6 +34,7 @@ fn main() -> u8 {
     return io.report(3, "startlist: the lists are incomplete: {e}")
   }
 
+  for note in clubmates.notes(list) { io.print_error("startlist: note: {note}") }
   0
 }
 

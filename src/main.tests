@@ -56,6 +56,16 @@ test "the printed seed repeats the draw, and another seed changes it" with scena
   })
 }
 
+test "the organizer is told about consecutive clubmates, outside the lists" with scenarios {
+  with_tool(() => {
+    result = run_command("-", input: "{tiny_event}\nUlla Ojala; Kuusamon Kurki; D21")
+    expect result.exit_code == 0 and not result.stdout.contains("clubmate")
+    expect result.stderr
+      == "startlist: note: in D21, 1 runner starts straight after a clubmate. "
+        + "One club has too many of its runners for any order to do better.\n"
+  })
+}
+
 test "mistakes are reported with their lines, and no list is printed" with scenarios {
   with_tool(() => {
     expect run_command("-", input: "{tiny_event}\nEero;;H21\nUlla;;D12") == CommandResult {
