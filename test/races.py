@@ -1,0 +1,109 @@
+#!/usr/bin/env python3
+"""Draws races of real sizes with the built program, and judges them by the printed lists alone."""
+import os
+import random
+import re
+import subprocess
+from collections import Counter, defaultdict
+
+FIRST_START = 9 * 60
+
+
+class Race:
+    def __init__(self, seed, runner_count, course_count):
+        rng = random.Random(seed)
+        checkpoints = range(31, 31 + course_count * 2 // 3)
+        self.courses = {
+            f"C{i}": (rng.choice(checkpoints), rng.choice([1, 2, 2, 3])) for i in range(course_count)
+        }
+        self.classes = {f"K{i}": f"C{i % course_count}" for i in range(2 * course_count)}
+
+        # The host club has two runners in five, so some classes can't separate them all.
+        self.runners = {}
+        for i in range(runner_count):
+            club = "Host" if rng.random() < 0.4 else f"Club{rng.randrange(runner_count // 10)}"
+            self.runners[f"R{i}"] = (club, f"K{rng.randrange(len(self.classes))}")
+
+        self.families = [
+            (f"R{i}", f"R{i + 1}", rng.choice([45, 60, 90])) for i in range(0, runner_count // 10, 2)
+        ]
+
+        # There's room for a runner before each fixed start, so none of them excuses any clubmates.
+        self.fixed = {f"R{runner_count - i}": FIRST_START + 8 * i for i in range(1, 11)}
+
+    def file(self):
+        rows = ["[event]", "first start; 9:00", "[courses]"]
+        rows += [f"{name}; {first}; {interval}" for name, (first, interval) in self.courses.items()]
+        rows += ["[classes]"] + [f"{name}; {course}; 1" for name, course in self.classes.items()]
+        rows += ["[runners]"]
+        for name, (club, class_) in self.runners.items():
+            time = "%d:%02d" % divmod(self.fixed[name], 60) if name in self.fixed else ""
+            rows.append(f"{name}; {club}; {class_}; {time}")
+        rows += ["[families]"] + [f"{a}; {b}; {gap}" for a, b, gap in self.families]
+        return "\n".join(rows)
+
+
+def read_starts(printed):
+    rows = re.findall(r"^(\d+):(\d\d) +(\S+) +course \S+ +(\S+)", printed, re.MULTILINE)
+    return [(int(hour) * 60 + int(minute), class_, name) for hour, minute, class_, name in rows]
+
+
+def check_rules(race, starts):
+    names = [name for _, _, name in starts]
+    assert sorted(names) == sorted([*race.runners] + ["(vacant)"] * len(race.classes))
+    minutes = {name: minute for minute, _, name in starts}
+    assert all(minutes[name] == minute for name, minute in race.fixed.items())
+    assert all(abs(minutes[a] - minutes[b]) >= gap for a, b, gap in race.families)
+
+    free_from, heading_to = {}, set()
+    for minute, class_, _ in starts:
+        course = race.classes[class_]
+        checkpoint, interval = race.courses[course]
+        assert minute >= free_from.get(course, FIRST_START)
+        assert (minute, checkpoint) not in heading_to
+        free_from[course] = minute + interval
+        heading_to.add((minute, checkpoint))
+
+
+def check_clubmates(race, starts, notes):
+    orders = defaultdict(list)
+    for _, class_, name in starts:
+        if name != "(vacant)":
+            assert race.runners[name][1] == class_
+            orders[class_].append(race.runners[name][0])
+
+    for class_, clubs in orders.items():
+        pairs = sum(a == b for a, b in zip(clubs, clubs[1:]))
+        assert pairs == max(0, 2 * max(Counter(clubs).values()) - len(clubs) - 1), class_
+        assert (f"in {class_}, {pairs} runner" in notes) == (pairs > 0)
+
+
+def minutes_over_bound(race, starts):
+    """No window is shorter than its longest course, its busiest checkpoint or its widest family."""
+    by_course = Counter(race.classes[class_] for _, class_, _ in starts)
+    by_checkpoint = Counter(race.courses[course][0] for course in by_course.elements())
+    bound = max(
+        *((count - 1) * race.courses[course][1] for course, count in by_course.items()),
+        *(count - 1 for count in by_checkpoint.values()),
+        *(gap for _, _, gap in race.families),
+    )
+    return starts[-1][0] - FIRST_START - bound
+
+
+def draw_and_check(race):
+    run = subprocess.run(
+        [os.environ["PROGRAM"], "-", "--seed", "1"],
+        input=race.file(), capture_output=True, encoding="utf-8", check=True, timeout=60,
+    )
+    by_minute, by_club = map(read_starts, run.stdout.split("BY CLUB"))
+    assert sorted(by_minute) == sorted(by_club)
+    check_rules(race, by_minute)
+    check_clubmates(race, by_minute, run.stderr)
+    return minutes_over_bound(race, by_minute)
+
+
+if __name__ == "__main__":
+    # A club race, a national race, a week-long event's stage, and the largest in the world.
+    for runner_count, course_count in [(100, 5), (600, 15), (4000, 50), (20000, 150)]:
+        over = draw_and_check(Race(runner_count, runner_count, course_count))
+        assert over <= 5, f"with {runner_count} runners, the window is {over} min over its bound"
