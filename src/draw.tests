@@ -119,3 +119,13 @@ test "courses with different intervals mesh at their checkpoint" {
   list = draw(event_of("A;31;2,B;31;3,C;31;6", "H21;A;3,D21;B;3,H12;C;2"), each(0..5))
   expect last_start(list) == 8
 }
+
+test "a way to separate clubmates is never lost once it's found" (sketch: Sketch, seed: Int) {
+  event = sketch.event()
+  var rng = random.new(seed), board = Board.new(event)
+  separators.place(edit board, 0.3, edit rng)
+  found = board.lineups.map(lineup => lineup.outlook())
+  starts = shuffle.shuffle_classes(timetable.fill(board, 0.3, edit rng), edit rng)
+  list = try StartList.checked(event, starts)
+  for class, pairs in found { expect pairs_in(clubs_in_order(list, class)) <= pairs }
+}
