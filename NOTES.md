@@ -14,3 +14,16 @@
 5. Clubmates aren't consecutive in a class, unless entry counts or fixed times leave no alternative that the program has found. Then the organizer is told.
 6. A vacancy is a real start: a late entry who takes it breaks neither rule 2 nor rule 3.
 7. The list by minute and the list by club each show every start once, at the same time.
+
+## Other rules
+- Fixed times that break one of rules 1 to 4 are refused, and nothing is drawn.
+- Names of runners, clubs, classes and courses match whatever their case or spacing. A club is printed as it was first written.
+- The same name twice in one club, or twice with no club, is refused as a double entry, even in different classes.
+- A runner with no club is nobody's clubmate.
+- Intervals and families' gaps are whole minutes from 1 to 1,440, a class has at most 1,440 vacancies, and a time in the file is at most 47:59. Drawn times have no limit.
+- An event with no runners or vacancies is refused.
+- Any number of runners may start in one minute, if they head to different first checkpoints.
+- The classes of a course take turns in proportion to their sizes, except that a class goes early for the first parent of a family.
+- Vacancies are drawn among their class's starts. Where clubmates have to be consecutive, the draw tries to put the vacancies between them.
+- The list by club is in Finnish alphabetical order, by club and then by name as written. Runners with no club follow, and then the vacancies.
+- The lists don't show first checkpoints or families' requests, since they're public.
