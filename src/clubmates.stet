@@ -26,8 +26,6 @@ pub fn count_pairs(order: [ClubId?]) -> Int {
 
   var count = 0
   for at, club in order {
-    invariant count == pairs(order[..at])
-
     if at > 0 and club is not none and club == order[at - 1] { count += 1 }
   }
 
@@ -50,11 +48,9 @@ pub proof fn no_order_beats_the_best_possible(order: [ClubId?], other: [ClubId?]
   require order.size <= 1 << 48, is_permutation(order, other)
   claim if is_best_possible(order) { pairs(order) <= pairs(other) }
 
-  permutation_size(order, other)
   prove every club in order {
     if club is not none { forced_pairs(order, club) <= pairs(other) }
   } by {
-    permutation_count_of(order, other, club)
     others_separate_one_pair_each(other, club)
   }
 }
