@@ -53,12 +53,12 @@ It's UTF-8 text, and example.txt is a whole one. Cells are separated by semicolo
 **Proved:**
 - The draw can't return a list that hasn't passed those checks.
 - The check of the first three accepts exactly the starts that keep them.
-- When a class's order is judged the best that its counts allow, no other order of its runners has fewer consecutive clubmates. Taking that order from the list is only tested.
+- When a class's order is judged the best that its counts allow, no other order of its runners has fewer consecutive clubmates. Taking that order from the list, and telling whether the class has fixed times, are only tested.
 - Sorting by minute or by club neither loses nor repeats a start, and the first is in order of time. Laying them out as text is only tested.
 
 **Only tested:**
 - Reading the event file, and that the draw finds a list whenever the fixed times don't clash.
 - Separating clubmates around fixed times, which matches an exhaustive search on small classes. A better order may still exist in a crowded event.
 - That the window is short. It isn't always the shortest possible.
-- That the order within a class is an even draw among those that keep the rules.
+- That the order within a class is a fair draw: in small classes, each order that keeps the rules comes up about equally often.
 - Races of up to 20,000 runners, which take about a second.
