@@ -1,14 +1,75 @@
 // Judges how well a finished list separates clubmates. It shares no code with the draw.
-import ./event { ClassId, ClubId }
+part proofs/clubmates
+
+import ./event { ClassId, ClubId, EntryId, Event, Minute }
 import ./rules { StartList }
 
-// Returns the clubs of a class's runners, in the order that they start.
-pub fn clubs_in_order(list: StartList, class: ClassId) -> List<ClubId?> {
-  entries = list.event.entries
+// How many runners of a class start straight after a clubmate. This says it by the times alone,
+// with no sorted list that could leave someone out.
+pub spec fn followers(list: StartList, class: Int) -> Int {
+  range_list(0, list.starts.size).count(id => follows_a_clubmate(list, class, id))
+}
+
+pub spec fn follows_a_clubmate(list: StartList, class: Int, id: Int) -> Bool {
+  any ahead in 0..list.starts.size {
+    are_consecutive(list, class, ahead, id)
+      and club_of(list.event, id) is not none
+      and club_of(list.event, id) == club_of(list.event, ahead)
+  }
+}
+
+spec fn are_consecutive(list: StartList, class: Int, ahead: Int, behind: Int) -> Bool {
+  runs_in(list.event, class, ahead)
+    and runs_in(list.event, class, behind)
+    and list.starts[ahead] < list.starts[behind]
+    and not any id in 0..list.starts.size {
+      runs_in(list.event, class, id) and list.starts[ahead] < list.starts[id] < list.starts[behind]
+    }
+}
+
+// A vacancy doesn't run, and so it separates nobody.
+spec fn runs_in(event: Event, class: Int, id: Int) -> Bool {
+  0 <= id < event.entries.size
+    and event.entries[id].class == class
+    and event.entries[id].runner is not none
+}
+
+spec fn runners_of_class(event: Event, class: Int) -> List<Int> {
+  range_list(0, event.entries.size).filter(id => runs_in(event, class, id))
+}
+
+spec fn club_of(event: Event, id: Int) -> ClubId? { (try (try event.entries.get(id)).runner).club }
+
+fn runners_in_order(event: Event, starts: [Minute], class: ClassId) -> List<EntryId> {
+  require starts.size == event.entries.size
+  claim is_permutation(result, runners_of_class(event, class))
+  claim every id in result { runs_in(event, class, id) }
+  claim every j in 0..result.size {
+    every i in 0..j { starts[result[i]] <= starts[result[j]] }
+  }
+
+  entries = event.entries
   runners = List
-    .filled_by(entries.size, id => id)
+    .filled_by(entries.size, id => EntryId(id))
     .filter(id => entries[id].class == class and entries[id].runner is not none)
-  runners.sorted_by(id => list.starts[id]).map(id => entries[id].club())
+  runners.sorted_by(id => starts[id])
+}
+
+// Returns the clubs of a class's runners, in the order that they start.
+pub fn clubs_in_order(event: Event, starts: [Minute], class: ClassId) -> List<ClubId?> {
+  require starts.size == event.entries.size
+  claim is_permutation(result, runners_of_class(event, class).map(id => club_of(event, id)))
+  claim result == runners_in_order(event, starts, class).map(id => club_of(event, id))
+
+  runners = runners_in_order(event, starts, class)
+  proof permutation_map(runners, runners_of_class(event, class), id => club_of(event, id))
+  runners.map(id => event.entries[id].club())
+}
+
+pub proof fn every_follower_is_counted(list: StartList, class: ClassId) {
+  claim pairs(clubs_in_order(list.event, list.starts, class)) == followers(list, class)
+
+  pairs_are_followers(list, class, runners_in_order(list.event, list.starts, class))
 }
 
 // How many runners come straight after a clubmate.
@@ -55,20 +116,9 @@ pub proof fn no_order_beats_the_best_possible(order: [ClubId?], other: [ClubId?]
   }
 }
 
-proof fn others_separate_one_pair_each(order: [ClubId?], club: ClubId?) {
-  claim if club is not none {
-    pairs(order)
-      >= 2 * order.count_of(club)
-        - order.size
-        - if order.size > 0 and order[order.size - 1] == club { 1 } else { 0 }
-  }
-
-  if order.size > 0 { others_separate_one_pair_each(order[..order.size - 1], club) }
-}
-
 // Only a fixed time can excuse a class for more pairs than its entry counts force.
 pub fn are_separated(list: StartList, class: ClassId) -> Bool {
-  is_best_possible(clubs_in_order(list, class))
+  is_best_possible(clubs_in_order(list.event, list.starts, class))
     or list.event.entries.any(entry => entry.class == class and entry.fixed_start() is not none)
 }
 
@@ -76,7 +126,7 @@ pub fn are_separated(list: StartList, class: ClassId) -> Bool {
 pub fn notes(list: StartList) -> List<Text> {
   var lines = List<Text>()
   for id, class in list.event.classes {
-    order = clubs_in_order(list, id)
+    order = clubs_in_order(list.event, list.starts, id)
     count = count_pairs(order)
     if count == 0 { continue }
     reason = if is_best_possible(order) {
