@@ -122,23 +122,42 @@ pub fn are_separated(list: StartList, class: ClassId) -> Bool {
     or list.event.entries.any(entry => entry.class == class and entry.fixed_start() is not none)
 }
 
-// Returns a line for each class in which some clubmates are consecutive.
-pub fn notes(list: StartList) -> List<Text> {
-  var lines = List<Text>()
-  for id, class in list.event.classes {
-    order = clubs_in_order(list.event, list.starts, id)
-    count = count_pairs(order)
-    if count == 0 { continue }
-    reason = if is_best_possible(order) {
-      "One club has too many of its runners for any order to do better"
-    } else {
-      "The draw found nothing better around the fixed times"
-    }
+// `is_forced` means that the entry counts leave no better order, whatever the fixed times.
+pub data Note { class: ClassId, followers: Int, is_forced: Bool }
 
-    lines.push(
-      "in {class.name}, {count.with_noun("runner starts", "runners start")} straight after a clubmate. {reason}."
-    )
+pub fn notes(list: StartList) -> List<Note> {
+  // A class has one note if any of its runners starts straight after a clubmate, and otherwise
+  // none.
+  claim every class in 0..list.event.classes.size {
+    result.count(note => note.class == class) == if followers(list, class) > 0 { 1 } else { 0 }
   }
 
-  lines
+  claim every note in result {
+    note.class < list.event.classes.size
+      and note.followers == followers(list, note.class)
+      and note.is_forced == is_best_possible(clubs_in_order(list.event, list.starts, note.class))
+  }
+
+  var found = List<Note>()
+  for class in 0..list.event.classes.size {
+    order = clubs_in_order(list.event, list.starts, class)
+    count = count_pairs(order)
+    proof every_follower_is_counted(list, class)
+    if count > 0 {
+      found.push(Note { class, followers: count, is_forced: is_best_possible(order) })
+    }
+  }
+
+  found
+}
+
+pub fn Note.message(self, event: Event) -> Text {
+  who = @followers.with_noun("runner starts", "runners start")
+  reason = if @is_forced {
+    "One club has too many of its runners for any order to do better"
+  } else {
+    "The draw found nothing better around the fixed times"
+  }
+
+  "in {event.classes[@class].name}, {who} straight after a clubmate. {reason}."
 }

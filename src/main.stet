@@ -34,7 +34,7 @@ fn main() -> u8 {
     return io.report(3, "startlist: the lists are incomplete: {e}")
   }
 
-  for note in clubmates.notes(list) { io.print_error("startlist: note: {note}") }
+  for note in clubmates.notes(list) { io.print_error("startlist: note: {note.message(event)}") }
   0
 }
 
