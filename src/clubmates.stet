@@ -38,6 +38,10 @@ spec fn runners_of_class(event: Event, class: Int) -> List<Int> {
   range_list(0, event.entries.size).filter(id => runs_in(event, class, id))
 }
 
+spec fn clubs_entered(event: Event, class: Int) -> List<ClubId?> {
+  runners_of_class(event, class).map(id => club_of(event, id))
+}
+
 spec fn club_of(event: Event, id: Int) -> ClubId? { (try (try event.entries.get(id)).runner).club }
 
 fn runners_in_order(event: Event, starts: [Minute], class: ClassId) -> List<EntryId> {
@@ -58,7 +62,7 @@ fn runners_in_order(event: Event, starts: [Minute], class: ClassId) -> List<Entr
 // Returns the clubs of a class's runners, in the order that they start.
 pub fn clubs_in_order(event: Event, starts: [Minute], class: ClassId) -> List<ClubId?> {
   require starts.size == event.entries.size
-  claim is_permutation(result, runners_of_class(event, class).map(id => club_of(event, id)))
+  claim is_permutation(result, clubs_entered(event, class))
   claim result == runners_in_order(event, starts, class).map(id => club_of(event, id))
 
   runners = runners_in_order(event, starts, class)
@@ -112,14 +116,73 @@ pub proof fn no_order_beats_the_best_possible(order: [ClubId?], other: [ClubId?]
   prove every club in order {
     if club is not none { forced_pairs(order, club) <= pairs(other) }
   } by {
-    others_separate_one_pair_each(other, club)
+    pairs_after_a_prefix([], other, club)
   }
 }
 
-// Only a fixed time can excuse a class for more pairs than its entry counts force.
+// Whether the class has no more followers than its entry counts and fixed times can excuse. There's
+// no limit on the last start, so its other runners can always go after the fixed ones, in any
+// order.
 pub fn are_separated(list: StartList, class: ClassId) -> Bool {
-  is_best_possible(clubs_in_order(list.event, list.starts, class))
-    or list.event.entries.any(entry => entry.class == class and entry.fixed_start() is not none)
+  // No order that begins with the fixed runners does better. If there are none, that's every order.
+  claim every other: List<ClubId?> {
+    if result
+        and is_permutation(other, clubs_entered(list.event, class))
+        and fixed_clubs(list, class).is_prefix_of(other) {
+      followers(list, class) <= pairs(other)
+    }
+  }
+
+  // So a note never blames fixed times in a class that has none.
+  claim if fixed_clubs(list, class).is_empty() {
+    result == is_best_possible(clubs_in_order(list.event, list.starts, class))
+  }
+
+  order = clubs_in_order(list.event, list.starts, class)
+  fixed = fixed_clubs(list, class)
+  is_excused = is_best_possible(order) or (not fixed.is_empty() and is_best_after(fixed, order))
+  proof every_follower_is_counted(list, class)
+  prove every other: List<ClubId?> {
+    if is_excused
+        and is_permutation(other, clubs_entered(list.event, class))
+        and fixed.is_prefix_of(other) {
+      pairs(order) <= pairs(other)
+    }
+  } by {
+    permutation_transitive(order, clubs_entered(list.event, class), other)
+    no_order_beats_the_best_possible(order, other)
+    no_order_beats_the_best_after(fixed, order, other)
+  }
+
+  is_excused
+}
+
+// Returns the clubs of a class's runners who have fixed times, in the order that they start.
+fn fixed_clubs(list: StartList, class: ClassId) -> List<ClubId?> {
+  claim result
+    == runners_in_order(list.event, list.starts, class)
+      .filter(
+        id => list.event.entries[id].runner is some(runner) and runner.fixed_start is not none
+      )
+      .map(id => club_of(list.event, id))
+
+  entries = list.event.entries
+  runners_in_order(list.event, list.starts, class)
+    .filter(id => entries[id].fixed_start() is not none)
+    .map(id => entries[id].club())
+}
+
+// Whether `order` is as good as the best order of the same runners that begins with `first`.
+fn is_best_after(first: [ClubId?], order: [ClubId?]) -> Bool {
+  added = count_pairs(order) - count_pairs(first)
+  added <= 0 or order.any(club => club is not none and added <= forced_after(first, order, club))
+}
+
+// Each of the club's runners who isn't in `first` needs someone from another club before them.
+fn forced_after(first: [ClubId?], order: [ClubId?], club: ClubId?) -> Int {
+  members = order.count(other => other == club) - first.count(other => other == club)
+  others = order.size - first.size - members
+  members - others - if first.size > 0 and first[first.size - 1] == club { 0 } else { 1 }
 }
 
 // `is_forced` means that the entry counts leave no better order, whatever the fixed times.

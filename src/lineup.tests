@@ -1,15 +1,6 @@
-import ./samples { pairs_in }
+import ./samples { fewest_pairs }
 
 type Club = ClubId where it <= 2
-
-// Tries every order of the waiting runners after the placed ones.
-fn fewest_pairs(placed: [ClubId?], waiting: [ClubId?]) -> Int {
-  counts = List.filled_by(
-    waiting.size,
-    at => fewest_pairs(placed + [waiting[at]], waiting[..at] + waiting[at + 1..]),
-  )
-  counts.min() else pairs_in(placed)
-}
 
 fn widen(club: Club?) -> ClubId? { try club }
 

@@ -35,6 +35,15 @@ pub fn pairs_in(clubs: [Size?]) -> Int {
   pairs
 }
 
+// Tries every order of the waiting runners after the placed ones.
+pub fn fewest_pairs(placed: [Size?], waiting: [Size?]) -> Int {
+  counts = List.filled_by(
+    waiting.size,
+    at => fewest_pairs(placed + [waiting[at]], waiting[..at] + waiting[at + 1..]),
+  )
+  counts.min() else pairs_in(placed)
+}
+
 // Returns rows for `event_of`, with one runner for each letter of `clubs`, which names their club.
 pub fn runners_of(class: Str, clubs: Str) -> Text {
   List.filled_by(clubs.size, at => "{class}-{at};{clubs[at..at + 1]};{class}").join(",")

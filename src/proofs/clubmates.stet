@@ -1,16 +1,5 @@
 part of clubmates
 
-proof fn others_separate_one_pair_each(order: [ClubId?], club: ClubId?) {
-  claim if club is not none {
-    pairs(order)
-      >= 2 * order.count_of(club)
-        - order.size
-        - if order.size > 0 and order[order.size - 1] == club { 1 } else { 0 }
-  }
-
-  if order.size > 0 { others_separate_one_pair_each(order[..order.size - 1], club) }
-}
-
 proof fn pairs_are_followers(list: StartList, class: Int, order: [Int]) {
   require is_permutation(order, runners_of_class(list.event, class))
   require every id in order { runs_in(list.event, class, id) }
@@ -68,4 +57,38 @@ proof fn only_the_neighbor_is_followed(list: StartList, class: Int, order: [Int]
   prove every ahead in 0..list.starts.size {
     if are_consecutive(list, class, ahead, order[at]) { at > 0 and ahead == order[at - 1] }
   }
+}
+
+proof fn no_order_beats_the_best_after(first: [ClubId?], order: [ClubId?], other: [ClubId?]) {
+  require order.size <= 1 << 48,
+    first.size <= 1 << 48,
+    is_permutation(order, other),
+    first.is_prefix_of(other)
+  claim if is_best_after(first, order) { pairs(order) <= pairs(other) }
+
+  pairs_after_a_prefix(first, other, none)
+  prove every club in order {
+    if club is not none {
+      pairs(first) + forced_after(first, order, club) <= pairs(other)
+    }
+  } by {
+    pairs_after_a_prefix(first, other, club)
+  }
+}
+
+proof fn pairs_after_a_prefix(first: [ClubId?], order: [ClubId?], club: ClubId?) {
+  require first.is_prefix_of(order)
+  claim pairs(order) >= pairs(first)
+  claim if club is not none {
+    pairs(order) - pairs(first) >= surplus(order, club) - surplus(first, club)
+  }
+
+  if order.size > first.size { pairs_after_a_prefix(first, order[..order.size - 1], club) }
+}
+
+// How many more of the club's runners have someone behind them than there are other runners.
+spec fn surplus(order: [ClubId?], club: ClubId?) -> Int {
+  2 * order.count_of(club)
+    - order.size
+    - if order.size > 0 and order[order.size - 1] == club { 1 } else { 0 }
 }
