@@ -1,6 +1,7 @@
 // The whole draw, from an event to a start list that has been checked.
 import random { Rng }
 import ./board { Board }
+import ./choice { score }
 import ./clubmates
 import ./event { Event, Minute }
 import ./rules { StartList }
@@ -13,19 +14,19 @@ import ./timetable
 const work_limit = 50_000_000
 const most_attempts = 500
 
-// Fewer pairs of consecutive clubmates come first, and then a shorter window.
-data Score { pairs: Int, last_start: Minute }
-Score is Ordered
-
 // The same event and seed give the same list. The event's fixed starts mustn't clash.
 pub fn draw(event: Event, seed: Int, attempts: Int = most_attempts) -> StartList {
   claim result.event == event
   claim every class in 0..event.classes.size { clubmates.are_separated(result, class) }
 
+  // No attempt had fewer pairs of consecutive clubmates, or as few and a shorter window.
+  claim every attempt(_, _, _) returned found { score(event, result.starts) <= score(event, found) }
+
   var rng = random.new(seed)
-  best = search(event, attempts, edit rng)
-  starts = shuffle.shuffle_classes(best, edit rng)
+  best = choice.best_of(event, search(event, attempts, edit rng))
+  starts = shuffle.shuffle_classes(event, best, edit rng)
   list = StartList.checked(event, starts) else panic("the draw keeps every rule")
+  if score(event, best) < score(event, starts) { panic("the shuffle loses nothing that was found") }
   for class in 0..event.classes.size {
     if not clubmates.are_separated(list, class) { panic("the draw separates clubmates") }
   }
@@ -33,30 +34,24 @@ pub fn draw(event: Event, seed: Int, attempts: Int = most_attempts) -> StartList
   list
 }
 
-// Returns the best of several attempts. Every second one strays from the greedy choices, which
+// Returns the starts of several attempts. Every second one strays from the greedy choices, which
 // finds lists that they never would.
-fn search(event: Event, attempts: Int, edit rng: Rng) -> Board {
-  var best = attempt(event, 0.0, edit rng)
-  work = event.entries.size * (score(best).last_start - event.first_start + 1)
+fn search(event: Event, attempts: Int, edit rng: Rng) -> List<List<Minute>> {
+  claim every attempt(_, _, _) returned starts { result.has(starts) }
+
+  first = attempt(event, 0.0, edit rng)
+  work = event.entries.size * (score(event, first).last_start - event.first_start + 1)
+  var found: List<List<Minute>> = [first]
   for number in 1..min(attempts, work_limit / work) {
     stray_chance = if number % 2 == 0 { 0.0 } else { rng.float().powi(2) / 2.0 }
-    candidate = attempt(event, stray_chance, edit rng)
-    if score(candidate) < score(best) { best = candidate }
+    found.push(attempt(event, stray_chance, edit rng))
   }
 
-  best
+  found
 }
 
-fn attempt(event: Event, stray_chance: F64, edit rng: Rng) -> Board {
+fn attempt(event: Event, stray_chance: F64, edit rng: Rng) -> List<Minute> {
   var board = Board.new(event)
   separators.place(edit board, stray_chance, edit rng)
-  timetable.fill(board, stray_chance, edit rng)
-}
-
-// Once nobody is waiting, a class's outlook is the pairs that it has.
-fn score(board: Board) -> Score {
-  Score {
-    pairs: board.lineups.sum(lineup => lineup.outlook()),
-    last_start: board.all_starts().max() else panic("an event has an entry"),
-  }
+  timetable.fill(board, stray_chance, edit rng).all_starts()
 }

@@ -125,7 +125,8 @@ test "a way to separate clubmates is never lost once it's found" (sketch: Sketch
   var rng = random.new(seed), board = Board.new(event)
   separators.place(edit board, 0.3, edit rng)
   found = board.lineups.map(lineup => lineup.outlook())
-  starts = shuffle.shuffle_classes(timetable.fill(board, 0.3, edit rng), edit rng)
+  starts =
+    shuffle.shuffle_classes(event, timetable.fill(board, 0.3, edit rng).all_starts(), edit rng)
   list = try StartList.checked(event, starts)
   for class, pairs in found { expect pairs_in(clubs_in_order(list, class)) <= pairs }
 }

@@ -6,7 +6,7 @@
 // likely. A class keeps its minutes, so intervals and first checkpoints aren't affected.
 import random { Rng }
 import ./board { Board }
-import ./event { ClassId, ClubId, EntryId, Minute }
+import ./event { ClassId, ClubId, EntryId, Event, Minute }
 import ./lineup
 
 const changes_per_entry = 60
@@ -18,9 +18,10 @@ Closeness is Ordered
 // `order` has one class's entries by time, and `movable` the positions in it that aren't fixed.
 type ClassDraw { board: read Board, order: List<EntryId>, movable: List<Size> }
 
-// Returns a start for each entry. They must all have been placed.
-pub fn shuffle_classes(board: Board, edit rng: Rng) -> List<Minute> {
-  var starts = board.all_starts(), classes = List.filled_by(board.lineups.size, class => class)
+// Takes a start for each entry, and returns them with each class's minutes dealt again.
+pub fn shuffle_classes(event: Event, take starts: List<Minute>, edit rng: Rng) -> List<Minute> {
+  board = Board.new(event)
+  var classes = List.filled_by(event.classes.size, class => class)
   rng.shuffle(edit classes)
   for class in classes {
     var draw = ClassDraw.new(board, class, starts)

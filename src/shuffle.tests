@@ -1,5 +1,4 @@
 import ./draw
-import ./event { Event }
 import ./samples { clubs_in_order, event_of, in_order, runners_of }
 
 // Counts how often each list comes up. The seeds are fixed, so these tests can't fail by bad luck.
