@@ -1,7 +1,7 @@
 // Chooses among the search's attempts. It counts their pairs from the starts, and doesn't trust the
 // running counts that the search keeps.
 import ./clubmates
-import ./event { Event, Minute }
+import ./event { ClassId, Event, Minute }
 
 // Fewer pairs of consecutive clubmates come first, and then a shorter window.
 pub data Score { pairs: Int, last_start: Minute }
@@ -27,14 +27,54 @@ fn pairs_by_class(event: Event, starts: [Minute]) -> List<Int> {
     count == clubmates.pairs(clubmates.clubs_in_order(event, starts, class))
   }
 
-  List.filled_by(
-    event.classes.size,
-    class => clubmates.count_pairs(clubmates.clubs_in_order(event, starts, class)),
-  )
+  List.filled_by(event.classes.size, class => pairs_in_class(event, starts, class))
 }
 
+fn pairs_in_class(event: Event, starts: [Minute], class: ClassId) -> Int {
+  clubmates.count_pairs(clubmates.clubs_in_order(event, starts, class))
+}
+
+// Returns the best attempt, improved at each first checkpoint where another had fewer pairs.
 pub fn best_of(event: Event, attempts: [List<Minute>]) -> List<Minute> {
   claim every starts in attempts { score(event, result) <= score(event, starts) }
 
-  attempts.min_by(starts => score(event, starts)) else panic("there's an attempt")
+  var best = attempts.min_by(starts => score(event, starts)) else panic("there's an attempt")
+  spec whole = score(event, best)
+  ids = List.filled_by(event.classes.size, class => ClassId(class))
+  for _, classes in ids.group_by(
+    class => event.courses[event.classes[class].course].first_checkpoint
+  ) {
+    invariant score(event, best) <= whole
+
+    improve(event, edit best, attempts, classes)
+  }
+
+  best
+}
+
+// `classes` are all those that head to one first checkpoint. Only families tie their starts to the
+// other classes', so they can come from a different attempt.
+fn improve(event: Event, edit best: List<Minute>, attempts: [List<Minute>], classes: [ClassId]) {
+  claim score(event, best) <= score(event, old best)
+
+  if classes.all(
+    class => clubmates.is_best_possible(clubmates.clubs_in_order(event, best, class))
+  ) {
+    return
+  }
+
+  for other in attempts {
+    saved =
+      classes.sum(class => pairs_in_class(event, best, class) - pairs_in_class(event, other, class))
+    if saved <= 0 { continue }
+    mixed = List.filled_by(best.size, id => if classes.has(event.entries[id].class) {
+      other[id]
+    } else {
+      best[id]
+    })
+
+    suits_families =
+      event.families.all(family => (mixed[family.one] - mixed[family.other]).abs() >= family.gap)
+    if suits_families and score(event, mixed) < score(event, best) { best = mixed }
+  }
 }

@@ -130,3 +130,19 @@ test "a way to separate clubmates is never lost once it's found" (sketch: Sketch
   list = try StartList.checked(event, starts)
   for class, pairs in found { expect pairs_in(clubs_in_order(list, class)) <= pairs }
 }
+
+// Each checkpoint needs a lucky attempt, and hardly any attempt is lucky at all of them.
+test "what different attempts find at different first checkpoints is all used" {
+  ids = List.filled_by(20, id => id)
+  event = event_of(
+    ids.map(id => "A{id};{id};1,B{id};{id};1").join(","),
+    ids.map(id => "H{id};A{id},D{id};B{id}").join(","),
+    ids
+      .map(
+        id => "Eero{id};a;H{id};0:00,Otto{id};a;H{id};0:05,Sami{id};b;H{id},"
+          + "Aino{id};a;D{id};0:01,Ulla{id};a;D{id};0:03,Iida{id};b;D{id}"
+      )
+      .join(","),
+  )
+  expect clubmates.notes(draw(event, each(0..5), 40)) == []
+}
