@@ -55,6 +55,7 @@ pub fn best_of(event: Event, attempts: [List<Minute>]) -> List<Minute> {
 // `classes` are all those that head to one first checkpoint. Only families tie their starts to the
 // other classes', so they can come from a different attempt.
 fn improve(event: Event, edit best: List<Minute>, attempts: [List<Minute>], classes: [ClassId]) {
+  require best.size == event.entries.size, not best.is_empty()
   claim score(event, best) <= score(event, old best)
 
   if classes.all(

@@ -5,6 +5,7 @@ import ./event {
   Class, ClassId, ClubId, Course, CourseId, Entry, EntryId, Event, Family, Gap, Minute, Runner,
   minutes_per_day,
 }
+import ./meaning { key_of }
 import ./rules { Breach }
 import ./sheet { Row, Section }
 
@@ -13,19 +14,29 @@ import ./sheet { Row, Section }
 pub fn parse(file: [u8]) -> Event {
   // An event that's accepted has no fixed times that clash.
   claim if succeeds { rules.find_breach(result, fixed_starts(result)) is none }
+  claim if succeeds { meaning.is_read_from(sheet.read_rows(file), result) }
 
-  rows = sheet.read_rows(file)
-  var reader = Reader {}
-  for section in Section.all {
-    sheet.try_each(rows.filter(row => row.section == section), row => reader.add(row))
-  }
-
-  event = reader.finish()
+  event = read_event(sheet.read_rows(file))
   if rules.find_breach(event, fixed_starts(event)) is some(breach) {
     fail sheet.only_mistake(none, describe(event, breach))
   }
 
   event
+}
+
+fn read_event(rows: [Row]) -> Event {
+  claim if succeeds { meaning.is_read_from(rows, result) }
+
+  var reader = Reader {}
+  for at, section in Section.all {
+    invariant every other: Section {
+      reader.rows_in(other) == if Int(other) < at { meaning.rows_in(rows, other) } else { [] }
+    }
+
+    reader.add_section(section, rows.filter(row => row.section == section))
+  }
+
+  reader.finish()
 }
 
 fn fixed_starts(event: Event) -> List<Minute?> { event.entries.map(entry => entry.fixed_start()) }
@@ -45,10 +56,52 @@ type Reader {
   entry_lines: Map<(Text, ClubId?), Int> = Map(),
   // Each runner is here twice, as "name" and as "name (club)".
   runner_ids: Map<Text, List<EntryId>> = Map(),
+  // The rows that have been accepted, by section.
+  setting_rows: ProofOnly<List<Row>> = proof_only([]),
+  course_rows: ProofOnly<List<Row>> = proof_only([]),
+  class_rows: ProofOnly<List<Row>> = proof_only([]),
+  runner_rows: ProofOnly<List<Row>> = proof_only([]),
+  family_rows: ProofOnly<List<Row>> = proof_only([]),
+}
+  claim if @first_start is some(minute) { meaning.gives_first_start(@setting_rows, minute) }
+  claim meaning.gives_courses(@course_rows, @courses)
+  claim meaning.gives_classes(@class_rows, @classes, @courses)
+  claim meaning.gives_vacancies(@class_rows, @entries)
+  claim meaning.gives_runners(@runner_rows, @entries, @classes, @clubs)
+  claim every entry in @entries { entry.class < @classes.size }
+  claim every key, id in @course_ids { id < @courses.size and key_of(@courses[id].name) == key }
+  claim every key, id in @class_ids { id < @classes.size and key_of(@classes[id].name) == key }
+  claim every key, id in @club_ids { id < @clubs.size and key_of(@clubs[id]) == key }
+  claim every id, name in @clubs { key_of(name) is some(key) and @club_ids.get(key) == id }
+  claim @entry_lines.size == @runner_rows.size
+
+spec fn Reader.rows_in(self, section: Section) -> [Row] {
+  match section {
+    :event => @setting_rows
+    :courses => @course_rows
+    :classes => @class_rows
+    :runners => @runner_rows
+    :families => @family_rows
+  }
 }
 
-fn Reader.add(edit self, row: Row) {
-  match row.section {
+fn Reader.add_section(edit self, section: Section, rows: [Row]) {
+  claim if succeeds { @has_added(old self, section, rows) }
+
+  sheet.try_each(rows, row => @add(section, row))
+}
+
+spec fn Reader.has_added(self, earlier: Reader, section: Section, rows: [Row]) -> Bool {
+  every other: Section {
+    @rows_in(other)
+      == if other == section { earlier.rows_in(other) + rows } else { earlier.rows_in(other) }
+  }
+}
+
+fn Reader.add(edit self, section: Section, row: Row) {
+  claim if succeeds { @has_added(old self, section, [row]) }
+
+  match section {
     :event => @add_setting(row)
     :courses => @add_course(row)
     :classes => @add_class(row)
@@ -66,6 +119,8 @@ fn Reader.add_setting(edit self, row: Row) {
     "name" | "first start" => fail row.mistake("the {setting} is given twice")
     else => fail row.mistake("the settings are \"name\" and \"first start\", not \"{setting}\"")
   }
+
+  @setting_rows = proof_only(@setting_rows + [row])
 }
 
 fn Reader.add_course(edit self, row: Row) {
@@ -76,9 +131,12 @@ fn Reader.add_course(edit self, row: Row) {
   if @course_ids.has(key) { fail row.mistake("there's already a course {name}") }
   @course_ids[key] = @courses.size
   @courses.push(Course { name, first_checkpoint, interval })
+  @course_rows = proof_only(@course_rows + [row])
 }
 
 fn Reader.add_class(edit self, row: Row) {
+  require @entry_lines.is_empty()  // The vacancies come before every runner.
+
   name = row.required(0)
   course = @course_ids.get(unicode.name_key(row.required(1)))
     else fail row.mistake("there's no course {row.cell(1)} in [courses]")
@@ -89,6 +147,14 @@ fn Reader.add_class(edit self, row: Row) {
   @class_ids[key] = class
   @classes.push(Class { name, course })
   @entries.grow_by(vacancies, Entry { class, runner: none })
+  prove every other in 0..=class {
+    meaning.vacancies(@entries, other)
+      == if other == class { vacancies } else { meaning.vacancies(old @entries, other) }
+  } by {
+    meaning.vacancies_add_up(old @entries, @entries, class, other)
+  }
+
+  @class_rows = proof_only(@class_rows + [row])
 }
 
 fn Reader.add_runner(edit self, row: Row) {
@@ -111,6 +177,7 @@ fn Reader.add_runner(edit self, row: Row) {
   }
 
   @entries.push(Entry { class, runner: Runner { name, club, fixed_start } })
+  @runner_rows = proof_only(@runner_rows + [row])
 }
 
 // Adds the club if it's new.
@@ -130,6 +197,7 @@ fn Reader.add_family(edit self, row: Row) {
   }
 
   @families.push(Family { one, other, gap })
+  @family_rows = proof_only(@family_rows + [row])
 }
 
 fn Reader.find_runner(self, row: Row, reference: Str) -> EntryId {
