@@ -1,4 +1,6 @@
 // Turns the rows of an event file into an Event.
+part proofs/event_file
+
 import unicode
 import ./clock
 import ./event {
@@ -14,6 +16,8 @@ import ./sheet { Row, Section }
 pub fn parse(file: [u8]) -> Event {
   // An event that's accepted has no fixed times that clash.
   claim if succeeds { rules.find_breach(result, fixed_starts(result)) is none }
+
+  // No row is lost, repeated or misread.
   claim if succeeds { meaning.is_read_from(sheet.read_rows(file), result) }
 
   event = read_event(sheet.read_rows(file))
@@ -41,6 +45,9 @@ fn read_event(rows: [Row]) -> Event {
 
 fn fixed_starts(event: Event) -> List<Minute?> { event.entries.map(entry => entry.fixed_start()) }
 
+// Each runner is here twice, as "name" and as "name (club)".
+type RunnerIds = Map<Text, List<EntryId>>
+
 // The Maps are keyed by `unicode.name_key`, so that case doesn't matter.
 type Reader {
   name: Text? = none,
@@ -54,8 +61,7 @@ type Reader {
   class_ids: Map<Text, ClassId> = Map(),
   club_ids: Map<Text, ClubId> = Map(),
   entry_lines: Map<(Text, ClubId?), Int> = Map(),
-  // Each runner is here twice, as "name" and as "name (club)".
-  runner_ids: Map<Text, List<EntryId>> = Map(),
+  runner_ids: RunnerIds = Map(),
   // The rows that have been accepted, by section.
   setting_rows: ProofOnly<List<Row>> = proof_only([]),
   course_rows: ProofOnly<List<Row>> = proof_only([]),
@@ -68,34 +74,20 @@ type Reader {
   claim meaning.gives_classes(@class_rows, @classes, @courses)
   claim meaning.gives_vacancies(@class_rows, @entries)
   claim meaning.gives_runners(@runner_rows, @entries, @classes, @clubs)
+  claim meaning.gives_families(@family_rows, @families, @runner_rows, @entries)
+  // The Maps agree with the lists.
   claim every entry in @entries { entry.class < @classes.size }
   claim every key, id in @course_ids { id < @courses.size and key_of(@courses[id].name) == key }
   claim every key, id in @class_ids { id < @classes.size and key_of(@classes[id].name) == key }
   claim every key, id in @club_ids { id < @clubs.size and key_of(@clubs[id]) == key }
   claim every id, name in @clubs { key_of(name) is some(key) and @club_ids.get(key) == id }
   claim @entry_lines.size == @runner_rows.size
-
-spec fn Reader.rows_in(self, section: Section) -> [Row] {
-  match section {
-    :event => @setting_rows
-    :courses => @course_rows
-    :classes => @class_rows
-    :runners => @runner_rows
-    :families => @family_rows
-  }
-}
+  claim lists_runners(@runner_ids, @runner_rows, @first_runner())
 
 fn Reader.add_section(edit self, section: Section, rows: [Row]) {
   claim if succeeds { @has_added(old self, section, rows) }
 
   sheet.try_each(rows, row => @add(section, row))
-}
-
-spec fn Reader.has_added(self, earlier: Reader, section: Section, rows: [Row]) -> Bool {
-  every other: Section {
-    @rows_in(other)
-      == if other == section { earlier.rows_in(other) + rows } else { earlier.rows_in(other) }
-  }
 }
 
 fn Reader.add(edit self, section: Section, row: Row) {
@@ -151,13 +143,15 @@ fn Reader.add_class(edit self, row: Row) {
     meaning.vacancies(@entries, other)
       == if other == class { vacancies } else { meaning.vacancies(old @entries, other) }
   } by {
-    meaning.vacancies_add_up(old @entries, @entries, class, other)
+    vacancies_add_up(old @entries, @entries, class, other)
   }
 
   @class_rows = proof_only(@class_rows + [row])
 }
 
 fn Reader.add_runner(edit self, row: Row) {
+  require @families.is_empty()  // A later namesake would make a request ambiguous.
+
   name = row.required(0)
   class = @class_ids.get(unicode.name_key(row.required(2)))
     else fail row.mistake("there's no class {row.cell(2)} in [classes]")
@@ -172,12 +166,18 @@ fn Reader.add_runner(edit self, row: Row) {
   }
 
   @entry_lines[person] = row.line
-  for reference in ["{name}", "{name} ({row.cell(1)})"] {
-    @runner_ids.get_or_insert(unicode.name_key(reference), []).push(@entries.size)
-  }
-
+  spec earlier_ids = @runner_ids
+  list_runner(edit @runner_ids, row, @entries.size)
+  proof one_more_runner(earlier_ids, @runner_ids, @runner_rows, row, @first_runner())
   @entries.push(Entry { class, runner: Runner { name, club, fixed_start } })
   @runner_rows = proof_only(@runner_rows + [row])
+}
+
+fn list_runner(edit runner_ids: RunnerIds, row: Row, runner: EntryId) {
+  claim adds_runner(old runner_ids, runner_ids, row, runner)
+
+  runner_ids.get_or_insert(unicode.name_key(row.cell(0)), []).push(runner)
+  runner_ids.get_or_insert(unicode.name_key("{row.cell(0)} ({row.cell(1)})"), []).push(runner)
 }
 
 // Adds the club if it's new.
@@ -201,6 +201,10 @@ fn Reader.add_family(edit self, row: Row) {
 }
 
 fn Reader.find_runner(self, row: Row, reference: Str) -> EntryId {
+  claim if succeeds {
+    meaning.names_only(reference, @runner_rows, result - @first_runner())
+  }
+
   matches = @runner_ids.get(unicode.name_key(reference))
     else fail row.mistake("there's no {reference} in [runners]")
   [entry] = matches

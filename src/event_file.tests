@@ -1,3 +1,5 @@
+import ./samples { Sketch }
+
 const preamble = """
   [event]
   first start; 10.00
@@ -107,4 +109,40 @@ test "a damaged file is read or refused, without a panic" (position: u16, new_by
     expect not e.all.is_empty()
     return
   }
+}
+
+// Writes the sections in the opposite order to the one that they're read in.
+fn file_of(event: Event) -> Text {
+  names = event.entries.map(entry => "{entry.runner?.name else ""}")
+  var file = "[families]\n"
+  for family in event.families {
+    file.add("{names[family.one]};{names[family.other]};{family.gap}\n")
+  }
+
+  file.add("[runners]\n")
+  for entry in event.entries {
+    runner = entry.runner else continue
+    club = if runner.club is some(id) { event.clubs[id] } else { "" }
+    start = if runner.fixed_start is some(minute) { clock.show(minute) } else { "" }
+    file.add("{runner.name}\t{club}\t{event.classes[entry.class].name}\t{start}\r\n")
+  }
+
+  file.add("[classes]\n")
+  for id, class in event.classes {
+    vacancies = event.entries.count(entry => entry == Entry { class: id, runner: none })
+    file.add("{class.name}; course{class.course}; {vacancies}\n")
+  }
+
+  file.add("[courses]\n")
+  for id, course in event.courses {
+    file.add("Course{id};{course.first_checkpoint};{course.interval}\n")
+  }
+
+  file + "[event]\nname;{event.name}\nfirst start;{clock.show(event.first_start)}"
+}
+
+// The claims are only about files that are accepted.
+test "every event that can be drawn is accepted, and reads back the same" (sketch: Sketch) {
+  file = file_of(sketch.event())
+  expect file_of(parse(file)) == file
 }

@@ -12,6 +12,12 @@ pub spec fn is_read_from(rows: [Row], event: Event) -> Bool {
     and gives_vacancies(rows_in(rows, :classes), event.entries)
     and gives_runners(rows_in(rows, :runners), event.entries, event.classes, event.clubs)
     and has_each_club_once(event.clubs)
+    and gives_families(
+      rows_in(rows, :families),
+      event.families,
+      rows_in(rows, :runners),
+      event.entries,
+    )
 }
 
 pub spec fn rows_in(rows: [Row], section: Section) -> List<Row> {
@@ -91,21 +97,36 @@ pub spec fn has_each_club_once(clubs: [Text]) -> Bool {
   }
 }
 
+pub spec fn gives_families(
+  rows: [Row],
+  families: [Family],
+  runner_rows: [Row],
+  entries: [Entry],
+) -> Bool {
+  first = entries.size - runner_rows.size
+  families.size == rows.size and every at, row in rows {
+    names_only(row.cell(0), runner_rows, families[at].one - first)
+      and names_only(row.cell(1), runner_rows, families[at].other - first)
+      and row.cell(2).to_int() == families[at].gap
+  }
+}
+
+// The reference fits this runner and nobody else, so a request can't go to a namesake.
+pub spec fn names_only(reference: Str, runner_rows: [Row], runner: Int) -> Bool {
+  key = key_of(reference) else return false
+  0 <= runner < runner_rows.size
+    and every at, row in runner_rows { is_called(row, key) == (at == runner) }
+}
+
+pub spec fn is_called(runner: Row, key: Str) -> Bool {
+  key_of(runner.cell(0)) == key or key_with_club(runner) == key
+}
+
+pub fn key_with_club(runner: Row) -> Text? {
+  unicode.name_key("{runner.cell(0)} ({runner.cell(1)})")
+}
+
 pub spec fn is_same_name(a: Str, b: Str) -> Bool { key_of(a) is some(key) and key_of(b) == key }
 
 // To a proof, this is none if the call doesn't return.
 pub fn key_of(name: Str) -> Text? { unicode.name_key(name) }
-
-pub proof fn vacancies_add_up(earlier: [Entry], entries: [Entry], class: Int, other: Int) {
-  require earlier.is_prefix_of(entries), every entry in earlier { entry.class != class }
-  require every id in earlier.size..entries.size {
-    entries[id].class == class and entries[id].runner is none
-  }
-
-  claim vacancies(entries, other)
-    == if other == class { entries.size - earlier.size } else { vacancies(earlier, other) }
-
-  if entries.size > earlier.size {
-    vacancies_add_up(earlier, entries[..entries.size - 1], class, other)
-  }
-}
