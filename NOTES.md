@@ -21,6 +21,7 @@
 - The same name twice in one club, or twice with no club, is refused as a double entry, even in different classes.
 - A runner with no club is nobody's clubmate.
 - Intervals and families' gaps are whole minutes from 1 to 1,440, a class has at most 1,440 vacancies, and a time in the file is at most 47:59. Drawn times have no limit.
+- Lines end with LF or CR LF. A comment with another kind of line break inside it is refused, since it could hide a row.
 - An event with no runners or vacancies is refused.
 - Any number of runners may start in one minute, if they head to different first checkpoints.
 - The classes of a course take turns in proportion to their sizes, except that a class goes early for the first parent of a family.

@@ -44,9 +44,8 @@ pub fn try_each<T>(items: [T], handle: fn(T) fails Mistake) {
 
 pub fn read_rows(file: [u8]) -> List<Row> {
   var rows = List<Row>(), section: Section? = none
-  for index, text in decode(file).lines() {
+  for index, cells in split_lines(file) {
     line = index + 1
-    cells = split_cells(text)
     if cells.is_empty() or cells[0].starts_with("#") { continue }
     if cells.any(cell => cell.chars.any(c => c.is_unsafe_to_print())) {
       fail only_mistake(line, "this line has a control character")
@@ -66,6 +65,23 @@ pub fn read_rows(file: [u8]) -> List<Row> {
 
 pub fn only_mistake(line: Int?, message: Str) -> Mistakes {
   Mistakes { all: [Mistake { line, message }] }
+}
+
+// Returns the cells of each line.
+fn split_lines(file: [u8]) -> List<List<Text>> {
+  lines = decode(file).lines()
+  if lines.find_where(line => may_hide_a_row(line)) is some(index) {
+    fail only_mistake(index + 1, "this comment has an unusual line break, which could hide a row")
+  }
+
+  lines.map(line => split_cells(line))
+}
+
+// An editor may show a new line after any of these, where we'd still be in the comment.
+fn may_hide_a_row(line: Str) -> Bool {
+  text = unicode.trim(line)
+  text.starts_with("#")
+    and text.chars.any(c => c is '\r' | '\u{b}' | '\u{c}' | '\u{85}' | '\u{2028}' | '\u{2029}')
 }
 
 fn decode(file: [u8]) -> Str {

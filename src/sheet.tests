@@ -36,3 +36,10 @@ test "text that can't be printed faithfully is refused" {
   expect mistakes_in("[runners]\nAino\u{1b}[2J;KR;D21")
     == only_mistake(2, "this line has a control character").all
 }
+
+test "a comment can't swallow a row that an editor shows on the next line" {
+  line_break = each("\r", "\u{85}", "\u{2028}")
+  expect mistakes_in("[runners]\n# Late entries{line_break}Aino;KR;D21")
+    == only_mistake(2, "this comment has an unusual line break, which could hide a row").all
+  expect read_rows("[runners]\n# Late entries\r\r\nAino;KR;D21").size == 1
+}
