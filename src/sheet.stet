@@ -42,9 +42,44 @@ pub fn try_each<T>(items: [T], handle: fn(T) fails Mistake) {
   if not all.is_empty() { fail Mistakes { all } }
 }
 
+// Of the first `done` lines, each that isn't blank, a comment or a heading gives one row, in the
+// section that it's under.
+spec fn are_rows_of(lines: [List<Text>], done: Int, rows: [Row]) -> Bool {
+  (every index in 0..done {
+    rows.count(row => row.line == index + 1) == if is_row(lines[index]) { 1 } else { 0 }
+  })
+    and every row in rows {
+      1 <= row.line <= done
+        and row.cells == lines[row.line - 1]
+        and last_heading(lines, row.line) is some(heading)
+        and heading.lower_ascii() == "[{row.section.name}]"
+    }
+}
+
+spec fn is_row(cells: [Text]) -> Bool {
+  cells.size > 0 and not cells[0].starts_with("#") and not is_heading(cells)
+}
+
+spec fn is_heading(cells: [Text]) -> Bool { cells.size == 1 and cells[0].starts_with("[") }
+
+spec fn last_heading(lines: [List<Text>], done: Int) -> Text? {
+  if done <= 0 or done > lines.size { return none }
+  if is_heading(lines[done - 1]) { lines[done - 1][0] } else { last_heading(lines, done - 1) }
+}
+
 pub fn read_rows(file: [u8]) -> List<Row> {
+  claim if succeeds {
+    are_rows_of(split_lines(file), split_lines(file).size, result)
+  }
+
+  lines = split_lines(file)
   var rows = List<Row>(), section: Section? = none
-  for index, cells in split_lines(file) {
+  for index, cells in lines {
+    invariant are_rows_of(lines, index, rows)
+    invariant if section is some(open) {
+      last_heading(lines, index) is some(heading) and heading.lower_ascii() == "[{open.name}]"
+    }
+
     line = index + 1
     if cells.is_empty() or cells[0].starts_with("#") { continue }
     if cells.any(cell => cell.chars.any(c => c.is_unsafe_to_print())) {
