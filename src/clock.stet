@@ -11,7 +11,24 @@ pub fn parse(text: Str) -> Minute? {
   if hour < 48 and minute < 60 { Int(hour) * 60 + Int(minute) } else { none }
 }
 
-pub fn show(minute: Minute) -> Text { "{(minute / 60).zero_pad(2)}:{(minute % 60).zero_pad(2)}" }
+pub fn show(minute: Minute) -> Text {
+  claim reads_as(result, minute)
+
+  proof number_reads_back(minute / 60, 2)
+  proof number_reads_back(minute % 60, 2)
+  "{(minute / 60).zero_pad(2)}:{(minute % 60).zero_pad(2)}"
+}
+
+// The text is hours, a colon and two digits of minutes. Unlike `parse`, this has no latest time.
+pub spec fn reads_as(text: [u8], minute: Int) -> Bool {
+  colon = text.size - 3
+  colon > 0
+    and text[colon] == ':'
+    and text[..colon].parse_digits(10) is some(hours)
+    and text[colon + 1..].parse_digits(10) is some(minutes)
+    and minutes < 60
+    and hours * 60 + minutes == minute
+}
 
 expect parse(each("9:05", "09:05", "9.05")) == 545
 expect parse(each("", "9", "9:5", "9:60", "48:00", "-9:05", "9:+5", ":05", "9:05:00")) is none

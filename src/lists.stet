@@ -9,7 +9,7 @@ pub fn render(list: StartList, seed: Int) -> Text {
   [
     "{list.event.name}\n{summary(list, seed)}\n",
     "BY MINUTE\n",
-    minute_table(list),
+    unicode.format_table(minute_rows(list), []),
     "BY CLUB\n",
     club_table(list),
   ].join("\n")
@@ -32,19 +32,42 @@ fn by_minute(list: StartList) -> List<EntryId> {
   ids.sorted_by(id => (list.starts[id], list.event.course_id(id)))
 }
 
-fn minute_table(list: StartList) -> Text {
+// An empty row comes between two minutes.
+fn minute_rows(list: StartList) -> List<List<Text>> {
+  claim show_with_clubs(result.filter(row => row.size > 0), list, by_minute(list))
+
+  order = by_minute(list)
   var rows = List<List<Text>>()
-  for together in by_minute(list).chunks_by(id => list.starts[id]) {
-    if not rows.is_empty() { rows.push([]) }
-    for id in together {
-      entry = list.event.entries[id]
-      var row = start_row(list, id)
-      if entry.club() is some(club) { row.push(list.event.clubs[club]) }
-      rows.push(row)
-    }
+  for at, id in order {
+    invariant show_with_clubs(rows.filter(row => row.size > 0), list, order[..at])
+
+    if at > 0 and list.starts[id] != list.starts[order[at - 1]] { rows.push([]) }
+    rows.push(row_with_club(list, id))
   }
 
-  unicode.format_table(rows, [])
+  rows
+}
+
+spec fn show_with_clubs(rows: [List<Text>], list: StartList, ids: [EntryId]) -> Bool {
+  rows.size == ids.size and every at, row in rows { shows_with_club(row, list, ids[at]) }
+}
+
+spec fn shows_with_club(row: [Text], list: StartList, id: Int) -> Bool {
+  opaque
+  shows(row, list, id)
+    and if list.event.entries[id].runner is some(runner) and runner.club is some(club) {
+      row.size == 5 and list.event.clubs.get(club) == row[4]
+    } else {
+      row.size == 4
+    }
+}
+
+fn row_with_club(list: StartList, id: EntryId) -> List<Text> {
+  claim result.size > 0 and shows_with_club(result, list, id)
+
+  var row = start_row(list, id)
+  if list.event.entries[id].club() is some(club) { row.push(list.event.clubs[club]) }
+  row
 }
 
 // The clubs come in alphabetical order, then the runners who have none, and then the vacancies.
@@ -82,7 +105,20 @@ fn heading(event: Event, entry: Entry) -> Str {
   event.clubs[club]
 }
 
+// The row begins with this entry's own time, class, course and name.
+spec fn shows(row: [Text], list: StartList, id: Int) -> Bool {
+  entry = list.event.entries.get(id) else return false
+  class = list.event.classes[entry.class]
+  row.size >= 4
+    and clock.reads_as(row[0], list.starts[id])
+    and row[1] == class.name
+    and row[2] == "course {list.event.courses[class.course].name}"
+    and if entry.runner is some(runner) { row[3] == runner.name } else { row[3] == "(vacant)" }
+}
+
 fn start_row(list: StartList, id: EntryId) -> List<Text> {
+  claim result.size == 4 and shows(result, list, id)
+
   entry = list.event.entries[id]
   [
     clock.show(list.starts[id]),
