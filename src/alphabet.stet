@@ -1,6 +1,40 @@
 // Finnish alphabetical order, in which Å, Ä and Ö follow Z, and other accents don't count.
 import unicode
 
+// Sorts positions in `names`. Those whose names sort alike keep their order.
+pub fn sorted_ids(ids: [Size], names: [Text]) -> List<Size> {
+  claim is_permutation(result, ids) and is_sorted(result, names)
+
+  var keyed = ids.map(id => (sort_key(names[id]), id))
+  spec unsorted = keyed
+  sort_by_key(edit keyed)
+  proof permutation_map(keyed, unsorted, pair => pair.1)
+  prove unsorted.map(pair => pair.1) == ids
+  prove every pair in unsorted { pair.1 < names.size and pair.0 == sort_key(names[pair.1]) }
+  prove every pair in keyed { pair.1 < names.size and pair.0 == sort_key(names[pair.1]) }
+  prove every j in 0..keyed.size {
+    every i in 0..j { keyed[i].0 <= keyed[j].0 }
+  }
+
+  keyed.map(pair => pair.1)
+}
+
+// A proof can only follow this sort if its keys have been worked out already.
+fn sort_by_key(edit keyed: List<(List<Int>, Size)>) {
+  claim is_permutation(keyed, old keyed)
+  claim every j in 0..keyed.size {
+    every i in 0..j { keyed[i].0 <= keyed[j].0 }
+  }
+
+  keyed.sort_with((a, b) => a.0 < b.0)
+}
+
+pub spec fn is_sorted(ids: [Size], names: [Text]) -> Bool {
+  (every id in ids { id < names.size }) and every j in 0..ids.size {
+    every i in 0..j { sort_key(names[ids[i]]) <= sort_key(names[ids[j]]) }
+  }
+}
+
 pub fn sort_key(name: Str) -> List<Int> {
   var key = List<Int>()
   for letter in unicode.name_key(name).chars {

@@ -37,6 +37,9 @@ pub data Event {
 }
   where every class in classes { class.course < courses.size }
     and every entry in entries { entry.class < classes.size }
+    and every entry in entries {
+      if entry.club() is some(club) { club < clubs.size } else { true }
+    }
     and every family in families { family.one < entries.size and family.other < entries.size }
 
 pub fn Entry.club(self) -> ClubId? { (try @runner).club }

@@ -1,17 +1,23 @@
 // The printed lists. They leave out the first checkpoints, since runners will read them.
 import unicode
-import ./alphabet
 import ./clock
-import ./event { Entry, EntryId, Event }
+import ./event { EntryId, Event }
+import ./grouping { Group }
 import ./rules { StartList }
 
 pub fn render(list: StartList, seed: Int) -> Text {
+  // Both lists are there in full, and nothing else is but the headings.
+  claim result
+    == "{list.event.name}\n{summary(list, seed)}\n\nBY MINUTE\n\n{unicode.format_table(minute_rows(list), [])}"
+      + "\nBY CLUB\n\n"
+      + club_tables(list).join("\n")
+
   [
     "{list.event.name}\n{summary(list, seed)}\n",
     "BY MINUTE\n",
     unicode.format_table(minute_rows(list), []),
     "BY CLUB\n",
-    club_table(list),
+    club_tables(list).join("\n"),
   ].join("\n")
 }
 
@@ -70,39 +76,34 @@ fn row_with_club(list: StartList, id: EntryId) -> List<Text> {
   row
 }
 
-// The clubs come in alphabetical order, then the runners who have none, and then the vacancies.
-fn by_club(list: StartList) -> List<EntryId> {
-  claim result.size == list.starts.size and every id in 0..list.starts.size { result.has(id) }
-
-  ids = List.filled_by(list.starts.size, id => EntryId(id))
-  ids.sorted_by(id => club_sort_key(list, id))
-}
-
-fn club_sort_key(list: StartList, id: EntryId) -> (Int, List<Int>, Int, List<Int>, Int) {
-  entry = list.event.entries[id]
-  start = list.starts[id]
-  runner = entry.runner else return (2, [], entry.class, [], start)
-  name = alphabet.sort_key(runner.name)
-  club = runner.club else return (1, [], 0, name, start)
-  (0, alphabet.sort_key(list.event.clubs[club]), club, name, start)
-}
-
-// Each club has its own table, so that it can be cut out and sent to the club.
-fn club_table(list: StartList) -> Text {
-  var tables = List<Text>()
-  for ids in by_club(list).chunks_by(id => heading(list.event, list.event.entries[id])) {
-    rows = ids.map(id => start_row(list, id))
-    title = heading(list.event, list.event.entries[ids[0]])
-    tables.push("{title}\n{unicode.format_table(rows, [])}")
+fn club_tables(list: StartList) -> List<Text> {
+  claim result.size == grouping.by_club(list).size
+  claim every at, listing in grouping.by_club(list) {
+    result[at]
+      == "{heading(list.event, listing.group)}\n{unicode.format_table(start_rows(list, listing.ids), [])}"
   }
 
-  tables.join("\n")
+  grouping.by_club(list).map(listing => {
+    rows = start_rows(list, listing.ids)
+    "{heading(list.event, listing.group)}\n{unicode.format_table(rows, [])}"
+  })
 }
 
-fn heading(event: Event, entry: Entry) -> Str {
-  runner = entry.runner else return "(Vacancies for late entries)"
-  club = runner.club else return "(No club)"
-  event.clubs[club]
+fn heading(event: Event, group: Group) -> Str {
+  claim if group is :club(club) { result == event.clubs[club] }
+
+  match group {
+    :club(club) => event.clubs[club]
+    :no_club => "(No club)"
+    :vacancies => "(Vacancies for late entries)"
+  }
+}
+
+fn start_rows(list: StartList, ids: [EntryId]) -> List<List<Text>> {
+  claim result.size == ids.size
+    and every at, row in result { row.size == 4 and shows(row, list, ids[at]) }
+
+  ids.map(id => start_row(list, id))
 }
 
 // The row begins with this entry's own time, class, course and name.

@@ -41,6 +41,18 @@ test "both lists, with clubs and names in Finnish order" {
     """
 }
 
+test "clubs have their own tables, even if they sort alike or are named like a heading" {
+  event = event_of("A;31;1", "H21;A", "Aho;Été;H21,Ek;Ete;H21,Oja;Été;H21")
+  expect grouping.by_club(draw.draw(event, 1)).map(listing => listing.ids) == [[0, 2], [1]]
+  odd_event = event_of("A;31;1", "H21;A", "Aho;(No club);H21,Ek;;H21")
+  expect club_tables(draw.draw(odd_event, 1)).size == 2
+}
+
+test "vacancies are listed by class, and then by time" {
+  list = try StartList.checked(event_of("A;31;1", "H21;A;2,D21;A;2"), [3, 1, 0, 2])
+  expect grouping.by_club(list) == [grouping.Listing { group: :vacancies, ids: [1, 0, 2, 3] }]
+}
+
 test "each list shows every start once, with its time, class and club" (sketch: Sketch, seed: Int) {
   event = sketch.event()
   list = draw.draw(event, seed, 1)
