@@ -4,6 +4,7 @@ import ./clubmates
 import ./draw
 import ./event_file
 import ./lists
+import ./rules { StartList }
 import ./sheet { Mistake }
 
 // Draws the start times for an orienteering race, and prints them by minute and by club.
@@ -18,6 +19,32 @@ Options is cli.Cli { event as "EVENT", seed as "--seed N" }
 const seed_count = 1_000_000
 
 fn main() -> u8 {
+  // The event that's drawn is the one in the file, and the lists that are printed are that draw's.
+  claim before event_file.parse(file) {
+    any io.Reader.read_all returned bytes { bytes == file }
+  }
+
+  claim before draw.draw(event, _, _) {
+    any event_file.parse(_) returned parsed { parsed == event }
+  }
+
+  claim before lists.render(list, _) {
+    any draw.draw(_, _, _) returned drawn { drawn == list }
+  }
+
+  claim before io.write_stdout(text) {
+    any lists.render(_, _) returned rendered { rendered.bytes == text }
+  }
+
+  claim draw.draw.calls.size <= 1 and io.write_stdout.calls.size <= 1
+  claim never uses Stdout except [io.write_stdout, cli.read, cli.report]
+
+  // Success means that the organizer has both the lists and their notes.
+  claim if result == 0 { io.write_stdout returned _ and report_clubmates called }
+  claim before report_clubmates(list) {
+    any draw.draw(_, _, _) returned drawn { drawn == list }
+  }
+
   options = cli.read<Options>("startlist") catch e { return cli.report(e) }
   file = io.reader_or_stdin(options.event.path()).read_all() catch e {
     return io.report(2, "startlist: {e}")
@@ -34,8 +61,19 @@ fn main() -> u8 {
     return io.report(3, "startlist: the lists are incomplete: {e}")
   }
 
-  for note in clubmates.notes(list) { io.print_error("startlist: note: {note.message(event)}") }
+  report_clubmates(list)
   0
+}
+
+fn report_clubmates(list: StartList) {
+  claim io.print_error.calls.size == clubmates.notes(list).size
+  claim every note in clubmates.notes(list) { io.print_error(note_line(list, note)) called }
+
+  for note in clubmates.notes(list) { io.print_error(note_line(list, note)) }
+}
+
+fn note_line(list: StartList, note: clubmates.Note) -> Text {
+  "startlist: note: {note.message(list.event)}"
 }
 
 fn report_mistake(mistake: Mistake) {
