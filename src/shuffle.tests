@@ -25,6 +25,33 @@ test "parents can have any starts that are far enough apart" {
   expect_even_draw(event_of("A;31;2", "H40;A", runners_of("H40", "abcd"), "H40-0;H40-1;4"), 12)
 }
 
+// Each class has a runner for each letter of `clubs`, and its first runner is a parent.
+fn family_across_classes(clubs: Str) -> Event {
+  runners = "{runners_of("H40", clubs)},{runners_of("D40", clubs)}"
+  event_of("A;31;2,B;32;2", "H40;A,D40;B", runners, "H40-0;D40-0;4")
+}
+
+test "in two classes that are alike, either parent is as likely to start first" {
+  // One parent has the first of three starts and the other the last, which leaves 2 orders a class.
+  expect_even_draw(family_across_classes("abc"), 8)
+}
+
+// The parents' own starts aren't drawn evenly here. The timetable sends one out early, and the
+// shuffle only moves each while the other stays put.
+test "parents in different classes leave the order of the other runners even" {
+  var parents = Set<(Minute, Minute)>(), orders = Map<List<Int>, Int>()
+  for starts, count in tally(family_across_classes("abcd"), 1200) {
+    parents.add((starts[0], starts[4]))
+    for others in [[1, 2, 3], [5, 6, 7]] {
+      orders.get_or_insert(others.sorted_by(id => starts[id]), 0) += count
+    }
+  }
+
+  expect parents.keys().sorted() == [(0, 4), (0, 6), (2, 6), (4, 0), (6, 0), (6, 2)]
+  expect orders.size == 12
+  for _, count in orders { expect 150 <= count <= 250 }
+}
+
 test "a vacancy can be anywhere but at a fixed time" {
   expect_even_draw(event_of("A;31;2", "H21;A;1", "Eero;;H21;0:02,{runners_of("H21", "ab")}"), 6)
 }
