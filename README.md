@@ -38,27 +38,43 @@ It's UTF-8 text, and example.txt is a whole one. Cells are separated by semicolo
     # runner; runner; minutes apart
     Virtanen Mikko; Virtanen Liisa; 45
 
+- A line that begins with # is a comment, even if that's a spreadsheet's `#N/A`.
 - Times are written 18:10 or 18.10. After midnight they count on, as in 24:10.
-- Either parent may start first. To choose, give one a fixed start. For three adults, write a row for each two who need to be apart.
+- Either parent may start first, and that one usually starts early (see "How fair the draw is"). To choose, give one a fixed start. For three adults, write a row for each two who need to be apart.
 - If runners in different clubs have the same name, a family writes `Virtanen Mikko (Korven Kiertäjät)`, or `Virtanen Mikko ()` for one with no club.
+
+## How fair the draw is
+
+The search gives each class its minutes, and the class's runners are then shuffled among them.
+
+**Parents don't get an even draw.** To keep the window short, one parent is sent out early, and the shuffle often can't move them far. In 40 draws of one race of 400 runners, with a window of about 160 minutes, the earlier parent's median start was 3 minutes after the first start, and in 13 of 17 families the same parent went first every time. So the others in their classes get the first starts less often.
+
+Evenness is only tested, and only this far:
+- In one small class, each order that keeps the rules comes up about equally often. That's tried with clubmates, with a fixed time and a vacancy, and with both parents in that class.
+- In a class of 30, a large club starts neither early nor late.
+- With parents in two small classes that are alike, either can start first, and the other runners come in each order about equally often.
 
 ## How far to trust it
 
-**Checked on every draw,** before anything is printed. The search itself isn't proved.
-- Every runner and vacancy has one start, none before the first start, and fixed times are kept.
-- Starts on a course keep its interval, and nobody heading to the same first checkpoint starts together.
-- Parents start at least as far apart as they asked.
-- A class with no fixed times has no more consecutive clubmates than its entry counts force.
+The proofs are about runs that finish. None says that a file is accepted, or that a list is found.
+
+**Checked on every draw,** before anything is printed. The search and the shuffle aren't proved, so if a check fails, the program stops with no list.
+1. Every runner and vacancy has one start, none before the first start, and fixed times are kept.
+2. Starts on a course keep its interval, and nobody heading to the same first checkpoint starts together.
+3. Parents start at least as far apart as they asked.
+4. A class with no fixed times has no more consecutive clubmates than its entry counts force. A class with some has no more than if its other runners all went after the fixed ones, in their best order.
+5. The shuffle hasn't made the list worse than the one that was chosen from the search's attempts.
 
 **Proved:**
-- The draw can't return a list that hasn't passed those checks.
-- The check of the first three accepts exactly the starts that keep them.
-- When a class's order is judged the best that its counts allow, no other order of its runners has fewer consecutive clubmates. Taking that order from the list, and telling whether the class has fixed times, are only tested.
-- Sorting by minute or by club neither loses nor repeats a start, and the first is in order of time. Laying them out as text is only tested.
+- *Reading.* If a file is accepted, each of its courses, classes, runners and families reaches the draw exactly once, and no others do. A runner keeps their name, club, class and fixed time, a family its two runners and its gap, a class its course and vacancies, and a course its first checkpoint and interval. The first start is the file's, and runners who name the same club are clubmates. The proof starts from each line's cells. Splitting the file into those, reading a time and telling whether two names match are only tested.
+- *The checks.* The draw can't return a list that hasn't passed them. The first three accept exactly the starts that keep them, and the fourth accepts no class that breaks it.
+- *The choice.* Given the fifth check, no attempt had fewer consecutive clubmates in all than the list has, or as few and a shorter window.
+- *The notes.* A class gets one note if any of its runners starts straight after a clubmate, and otherwise none. The note has their number, and only blames the entry counts if no order of the class does better. Putting that into words is only tested.
+- *The lists.* Each has exactly one row for every start, with its time, class, course and name. The list by minute is in order of time, and shows the runner's club. The list by club has one table for each club, under its name and with exactly its runners, then those with no club, and then the vacancies. Clubs and runners are sorted by their names' sort keys. That those keys give Finnish order is only tested, as are lining up the columns and the summary above the lists.
+- *The command.* It draws the event that it read, and prints that draw. A draw only exits with 0 after writing both lists and every note.
 
 **Only tested:**
-- Reading the event file, and that the draw finds a list whenever the fixed times don't clash.
-- Separating clubmates around fixed times, which matches an exhaustive search on small classes. A better order may still exist in a crowded event.
+- That a correct file is accepted, and that the draw finds a list whenever the fixed times don't clash.
+- Separating clubmates by the minutes before and between fixed times, which matches an exhaustive search on small classes, and combining what different attempts found at different first checkpoints. A better order may still exist in a crowded event.
 - That the window is short. It isn't always the shortest possible.
-- That the order within a class is a fair draw: in small classes, each order that keeps the rules comes up about equally often.
 - Races of up to 20,000 runners, which take about a second.
