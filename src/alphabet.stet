@@ -8,13 +8,8 @@ pub fn sorted_ids(ids: [Size], names: [Text]) -> List<Size> {
   var keyed = ids.map(id => (sort_key(names[id]), id))
   spec unsorted = keyed
   sort_by_key(edit keyed)
-  proof permutation_map(keyed, unsorted, pair => pair.1)
   prove unsorted.map(pair => pair.1) == ids
   prove every pair in unsorted { pair.1 < names.size and pair.0 == sort_key(names[pair.1]) }
-  prove every pair in keyed { pair.1 < names.size and pair.0 == sort_key(names[pair.1]) }
-  prove every j in 0..keyed.size {
-    every i in 0..j { keyed[i].0 <= keyed[j].0 }
-  }
 
   keyed.map(pair => pair.1)
 }

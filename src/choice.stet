@@ -39,13 +39,10 @@ pub fn best_of(event: Event, attempts: [List<Minute>]) -> List<Minute> {
   claim every starts in attempts { score(event, result) <= score(event, starts) }
 
   var best = attempts.min_by(starts => score(event, starts)) else panic("there's an attempt")
-  spec whole = score(event, best)
   ids = List.filled_by(event.classes.size, class => ClassId(class))
   for _, classes in ids.group_by(
     class => event.courses[event.classes[class].course].first_checkpoint
   ) {
-    invariant score(event, best) <= whole
-
     improve(event, edit best, attempts, classes)
   }
 

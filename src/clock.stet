@@ -14,8 +14,6 @@ pub fn parse(text: Str) -> Minute? {
 pub fn show(minute: Minute) -> Text {
   claim reads_as(result, minute)
 
-  proof number_reads_back(minute / 60, 2)
-  proof number_reads_back(minute % 60, 2)
   "{(minute / 60).zero_pad(2)}:{(minute % 60).zero_pad(2)}"
 }
 

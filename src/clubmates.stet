@@ -149,7 +149,6 @@ pub fn are_separated(list: StartList, class: ClassId) -> Bool {
       pairs(order) <= pairs(other)
     }
   } by {
-    permutation_transitive(order, clubs_entered(list.event, class), other)
     no_order_beats_the_best_possible(order, other)
     no_order_beats_the_best_after(fixed, order, other)
   }

@@ -22,10 +22,8 @@ pub fn by_club(list: StartList) -> List<Listing> {
   names: List<Text> =
     list.event.entries.map(entry => if entry.runner is some(runner) { runner.name } else { "" })
   groups = groups_in_order(list.event)
-  prove every group, _ in members { groups.has(group) }
   var listings = List<Listing>()
   for at, group in groups {
-    invariant every listing in listings { lists_its_group(list, listing) }
     invariant every done in 0..at {
       if members.has(groups[done]) {
         any listing in listings { listing.group == groups[done] }
@@ -34,12 +32,6 @@ pub fn by_club(list: StartList) -> List<Listing> {
 
     invariant every listing in listings {
       every later in at..groups.size { comes_before(list.event, listing.group, groups[later]) }
-    }
-
-    invariant every j in 0..listings.size {
-      every i in 0..j {
-        comes_before(list.event, listings[i].group, listings[j].group)
-      }
     }
 
     ids = members.get(group) else continue
@@ -132,12 +124,8 @@ fn groups_in_order(event: Event) -> List<Group> {
 
   ids = List.filled_by(event.clubs.size, club => ClubId(club))
   clubs = alphabet.sorted_ids(ids, event.clubs)
-  proof permutation_distinct(clubs, ids, club => club)
-  prove every club in 0..event.clubs.size { ids[club] == club and clubs.has(club) }
   groups = clubs.map(club => Group.club(club)) + [:no_club, :vacancies]
-  prove every at, club in clubs { groups[at] == :club(club) }
   prove every club in 0..event.clubs.size { groups.has(:club(club)) }
-  prove groups[clubs.size] == :no_club and groups[clubs.size + 1] == :vacancies
   groups
 }
 

@@ -45,8 +45,6 @@ fn minute_rows(list: StartList) -> List<List<Text>> {
   order = by_minute(list)
   var rows = List<List<Text>>()
   for at, id in order {
-    invariant show_with_clubs(rows.filter(row => row.size > 0), list, order[..at])
-
     if at > 0 and list.starts[id] != list.starts[order[at - 1]] { rows.push([]) }
     rows.push(row_with_club(list, id))
   }

@@ -12,9 +12,6 @@ proof fn pairs_are_followers(list: StartList, class: Int, order: [Int]) {
   prove runners_of_class(list.event, class).all_distinct(id => id)
 
   permutation_distinct(order, runners_of_class(list.event, class), id => id)
-  prove every j in 0..order.size {
-    every i in 0..j { list.starts[order[i]] < list.starts[order[j]] }
-  }
 
   prove every id in 0..list.starts.size {
     if runs_in(list.event, class, id) { order.has(id) }
@@ -52,11 +49,6 @@ proof fn only_the_neighbor_is_followed(list: StartList, class: Int, order: [Int]
   spec club = club_of(list.event, order[at])
   claim follows_a_clubmate(list, class, order[at])
     == (at > 0 and club is not none and club == club_of(list.event, order[at - 1]))
-
-  prove if at > 0 { are_consecutive(list, class, order[at - 1], order[at]) }
-  prove every ahead in 0..list.starts.size {
-    if are_consecutive(list, class, ahead, order[at]) { at > 0 and ahead == order[at - 1] }
-  }
 }
 
 proof fn no_order_beats_the_best_after(first: [ClubId?], order: [ClubId?], other: [ClubId?]) {
