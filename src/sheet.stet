@@ -17,6 +17,8 @@ pub data Mistakes { all: List<Mistake> }
 
 // A cell that was left off the end of the row is blank.
 pub fn Row.cell(self, column: Size) -> Str {
+  claim if @cells.get(column) is some(cell) { result == cell } else { result.is_empty() }
+
   if column < @cells.size { @cells[column] } else { "" }
 }
 
