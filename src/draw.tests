@@ -1,3 +1,4 @@
+import ./clock
 import ./samples { Sketch, clubs_in_order, event_of, in_order, last_start, pairs_in, runners_of }
 
 // A StartList is proved to keep the rules, so what's left to test is that the draw finds one.
@@ -131,18 +132,33 @@ test "a way to separate clubmates is never lost once it's found" (sketch: Sketch
   for class, pairs in found { expect pairs_in(clubs_in_order(list, class)) <= pairs }
 }
 
-// Each checkpoint needs a lucky attempt, and hardly any attempt is lucky at all of them.
+// Returns the runners of classes H and D. Both can separate their clubmates, but only if H leaves
+// its first free minute to D, which takes a lucky attempt.
+fn rival_runners(id: Int, first: Minute) -> Text {
+  times = List.filled_by(6, minute => clock.show(first + minute))
+  "Eero{id};a;H{id};{times[0]},Otto{id};a;H{id};{times[5]},Sami{id};b;H{id},"
+    + "Aino{id};a;D{id};{times[1]},Ulla{id};a;D{id};{times[3]},Iida{id};b;D{id}"
+}
+
+// Hardly any attempt is lucky in all of these.
+const part_count = 20
+
+fn rows_of_parts(rows: fn(Int) -> Text) -> Text { List.filled_by(part_count, rows).join(",") }
+
 test "what different attempts find at different first checkpoints is all used" {
-  ids = List.filled_by(20, id => id)
   event = event_of(
-    ids.map(id => "A{id};{id};1,B{id};{id};1").join(","),
-    ids.map(id => "H{id};A{id},D{id};B{id}").join(","),
-    ids
-      .map(
-        id => "Eero{id};a;H{id};0:00,Otto{id};a;H{id};0:05,Sami{id};b;H{id},"
-          + "Aino{id};a;D{id};0:01,Ulla{id};a;D{id};0:03,Iida{id};b;D{id}"
-      )
-      .join(","),
+    rows_of_parts(id => "A{id};{id};1,B{id};{id};1"),
+    rows_of_parts(id => "H{id};A{id},D{id};B{id}"),
+    rows_of_parts(id => rival_runners(id, 0)),
+  )
+  expect clubmates.notes(draw(event, each(0..5), 40)) == []
+}
+
+test "what different attempts find for classes that share a first checkpoint is all used" {
+  event = event_of(
+    "A;31;1,B;31;1",
+    rows_of_parts(id => "H{id};A,D{id};B"),
+    rows_of_parts(id => rival_runners(id, 6 * id)),
   )
   expect clubmates.notes(draw(event, each(0..5), 40)) == []
 }
