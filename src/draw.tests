@@ -162,3 +162,48 @@ test "what different attempts find for classes that share a first checkpoint is 
   )
   expect clubmates.notes(draw(event, each(0..5), 40)) == []
 }
+
+type Tie = checkpoint | families
+type Taker = nobody | men | women
+
+// Returns an event of many parts, each with two classes whose fixed clubmates start as `fixed`
+// says. A part's pairs depend only on its own minutes, though the tie joins it to the other parts.
+fn event_of_parts(fixed: [Taker], tie: Tie) -> Event {
+  runners = rows_of_parts(id => {
+    var rows: List<Text> = ["Father{id};;parents{id}", "Mother{id};;parents{id}"]
+    for at, taker in fixed {
+      if taker is :nobody { continue }
+      minute = if tie is :checkpoint { id * fixed.size + at } else { at }
+      rows.push("Fixed{id}-{at};a;{taker.name}{id};{clock.show(minute)}")
+      if fixed[..at].has(taker) { rows.push("Free{id}-{at};;{taker.name}{id}") }
+    }
+
+    rows.join(",")
+  })
+
+  event_of(
+    rows_of_parts(id => "A{id};{if tie is :checkpoint { 0 } else { id }};1"),
+    rows_of_parts(id => "men{id};A{id},women{id};A{id},parents{id};A{id}"),
+    runners,
+    rows_of_parts(id => "Father{id};Mother{(id + 1) % part_count};30"),
+  )
+}
+
+fn pairs_in_part(list: StartList, id: Int) -> Int {
+  [3 * id, 3 * id + 1].sum(class => pairs_in(clubs_in_order(list, class)))
+}
+
+test "no part of an event keeps a pair that an attempt avoided at no cost to the rest" (
+  fixed: [Taker; 16],
+  tie: Tie,
+  seed: Int,
+) {
+  set_time_limit(120s)
+  event = event_of_parts(fixed, tie)
+  list = draw(event, seed, 6)
+  var rng = random.new(seed)
+  for starts in search(event, 6, edit rng) {
+    found = try StartList.checked(event, starts)
+    for id in 0..part_count { expect pairs_in_part(list, id) <= pairs_in_part(found, id) }
+  }
+}
