@@ -75,6 +75,6 @@ The proofs are about runs that finish. None says that a file is accepted, or tha
 
 **Only tested:**
 - That a correct file is accepted, and that the draw finds a list whenever the fixed times don't clash.
-- Separating clubmates by the minutes before and between fixed times, which matches an exhaustive search on small classes, and combining what different attempts found at different first checkpoints. A better order may still exist in a crowded event.
+- Separating clubmates by the minutes before and between fixed times, which matches an exhaustive search on small classes, and combining what different attempts found for different classes. A better order may still exist in a crowded event.
 - That the window is short. It isn't always the shortest possible.
 - Races of up to 20,000 runners, which take about a second.

@@ -57,6 +57,32 @@ pub fn Board.suits_family(self, entry: EntryId, minute: Minute) -> Bool {
   )
 }
 
+// Returns the classes that have a start which keeps the entry from this minute.
+pub fn Board.classes_in_the_way(self, entry: EntryId, minute: Minute) -> Set<ClassId> {
+  var classes = Set<ClassId>()
+  for other, placed in @starts {
+    if placed is some(start) and (start - minute).abs() < @least_gap(entry, other) {
+      classes.add(@event.entries[other].class)
+    }
+  }
+
+  classes
+}
+
+fn Board.least_gap(self, a: EntryId, b: EntryId) -> Int {
+  var gap = if @event.course_id(a) == @event.course_id(b) {
+    Int(@event.course(a).interval)
+  } else {
+    Int(@event.course(a).first_checkpoint == @event.course(b).first_checkpoint)
+  }
+
+  for partner in @partners[a] {
+    if partner.entry == b { gap = max(gap, partner.gap) }
+  }
+
+  gap
+}
+
 pub fn Board.place(edit self, entry: EntryId, minute: Minute) {
   require @starts[entry] is none
 
@@ -75,6 +101,14 @@ pub fn Board.take_back(edit self, entry: EntryId) {
   _ = @busy_checkpoints.swap_remove((@event.course(entry).first_checkpoint, minute))
   Entry { class, runner } = @event.entries[entry]
   if runner is not none { @lineups[class].take_back(minute) }
+}
+
+// Leaves the class with only its fixed starts.
+pub fn Board.take_back_class(edit self, class: ClassId) {
+  drawn = @entries_by_class[class].filter(
+    entry => @starts[entry] is not none and @event.entries[entry].fixed_start() is none
+  )
+  for entry in drawn { @take_back(entry) }
 }
 
 // Places the entry, unless its class's outlook would then be more than `most_pairs`.

@@ -3,6 +3,7 @@ import random { Rng }
 import ./board { Board }
 import ./choice { score }
 import ./clubmates
+import ./combine
 import ./event { Event, Minute }
 import ./rules { StartList }
 import ./separators
@@ -23,7 +24,7 @@ pub fn draw(event: Event, seed: Int, attempts: Int = most_attempts) -> StartList
   claim every attempt(_, _, _) returned found { score(event, result.starts) <= score(event, found) }
 
   var rng = random.new(seed)
-  best = choice.best_of(event, search(event, attempts, edit rng))
+  best = find_best(event, attempts, edit rng)
   starts = shuffle.shuffle_classes(event, best, edit rng)
   list = StartList.checked(event, starts) else panic("the draw keeps every rule")
   if score(event, best) < score(event, starts) { panic("the shuffle loses nothing that was found") }
@@ -34,24 +35,40 @@ pub fn draw(event: Event, seed: Int, attempts: Int = most_attempts) -> StartList
   list
 }
 
-// Returns the starts of several attempts. Every second one strays from the greedy choices, which
-// finds lists that they never would.
-fn search(event: Event, attempts: Int, edit rng: Rng) -> List<List<Minute>> {
+// Searches, and then searches again for as long as the attempts can be combined to save a pair.
+fn find_best(event: Event, attempts: Int, edit rng: Rng) -> List<Minute> {
+  claim every attempt(_, _, _) returned starts { score(event, result) <= score(event, starts) }
+
+  var found = search(Board.new(event), attempts, edit rng)
+  var best = choice.best_of(event, found)
+  while combine.improve(event, best, found) is some(board) {
+    pairs = score(event, best).pairs
+    found.append(search(board, attempts, edit rng))
+    best = choice.best_of(event, found)
+    if score(event, best).pairs >= pairs { panic("filling a board keeps its outlook") }
+  }
+
+  best
+}
+
+// Returns the starts of several attempts to fill the board. Every second one strays from the greedy
+// choices, which finds lists that they never would.
+fn search(board: Board, attempts: Int, edit rng: Rng) -> List<List<Minute>> {
   claim every attempt(_, _, _) returned starts { result.has(starts) }
 
-  first = attempt(event, 0.0, edit rng)
+  event = board.event
+  first = attempt(board, 0.0, edit rng)
   work = event.entries.size * (score(event, first).last_start - event.first_start + 1)
   var found: List<List<Minute>> = [first]
   for number in 1..min(attempts, work_limit / work) {
     stray_chance = if number % 2 == 0 { 0.0 } else { rng.float().powi(2) / 2.0 }
-    found.push(attempt(event, stray_chance, edit rng))
+    found.push(attempt(board, stray_chance, edit rng))
   }
 
   found
 }
 
-fn attempt(event: Event, stray_chance: F64, edit rng: Rng) -> List<Minute> {
-  var board = Board.new(event)
+fn attempt(take board: Board, stray_chance: F64, edit rng: Rng) -> List<Minute> {
   separators.place(edit board, stray_chance, edit rng)
   timetable.fill(board, stray_chance, edit rng).all_starts()
 }

@@ -202,7 +202,7 @@ test "no part of an event keeps a pair that an attempt avoided at no cost to the
   event = event_of_parts(fixed, tie)
   list = draw(event, seed, 6)
   var rng = random.new(seed)
-  for starts in search(event, 6, edit rng) {
+  for starts in search(Board.new(event), 6, edit rng) {
     found = try StartList.checked(event, starts)
     for id in 0..part_count { expect pairs_in_part(list, id) <= pairs_in_part(found, id) }
   }

@@ -27,6 +27,34 @@ pub fn place(edit board: Board, stray_chance: F64, edit rng: Rng) {
   }
 }
 
+// Returns a board with the fixed starts, and just enough of an attempt's others that no class's
+// outlook is worse than the pairs that it had there.
+pub fn of_attempt(event: Event, starts: [Minute]) -> Board {
+  from event
+
+  var board = Board.new(event)
+  stretches = find_stretches(board).map(stretch => {
+    inside = board.waiting_in(stretch.class)
+      .filter(entry => stretch.low <= starts[entry] < stretch.fixed_start)
+    (stretch.class, inside)
+  })
+
+  for (_, inside) in stretches {
+    for entry in inside { board.place(entry, starts[entry]) }
+  }
+
+  for (class, inside) in stretches {
+    outlook = board.lineups[class].outlook()
+    for entry in inside { board.take_back(entry) }
+    if board.lineups[class].outlook() <= outlook { continue }
+    if not inside.any(entry => board.try_place(entry, starts[entry], outlook)) {
+      panic("one runner in each stretch is enough")
+    }
+  }
+
+  board
+}
+
 fn find_stretches(board: Board) -> List<Stretch> {
   event = board.event
   var stretches = List<Stretch>(), lows = List.filled(event.classes.size, event.first_start)

@@ -7,6 +7,22 @@ test "two stretches are used together, though neither helps alone" {
   expect pairs_in(clubs_in_order(list, 0)) == 0
 }
 
+test "whatever a class's order, its separators are enough to do as well" {
+  set_time_limit(120s)
+  for pattern in 0..8.pow(5) {
+    // Each runner has one of three clubs or none, and is fixed or not.
+    var rows = List.filled_by(5, at => {
+      kind = pattern / 8.pow(at) % 8
+      "R{at};{["", "a", "b", "c"][kind % 4]};H21;{if kind < 4 { "" } else { "0:0{at}" }}"
+    })
+
+    rows.push("Last;a;H21;0:05")
+    event = event_of("A;31;1", "H21;A", rows.join(","))
+    expect of_attempt(event, [0, 1, 2, 3, 4, 5]).lineups[0].outlook()
+      <= pairs_in(event.entries.map(entry => entry.club()))
+  }
+}
+
 // Tries every way to give the free runners the empty minutes, or to put them at the end.
 fn fewest_pairs(minutes: [Size?], free: [Size], order: [Size?]) -> Int {
   if minutes.is_empty() and free.is_empty() { return pairs_in(order) }
