@@ -43,3 +43,11 @@ test "a comment can't swallow a row that an editor shows on the next line" {
     == only_mistake(2, "this comment has an unusual line break, which could hide a row").all
   expect read_rows("[runners]\n# Late entries\r\r\nAino;KR;D21").size == 1
 }
+
+test "a spreadsheet's error in place of a name isn't skipped as a comment" {
+  expect mistakes_in("[runners]\n#N/A\tKR\tD21")
+    == only_mistake(
+      2,
+      "#N/A looks like a spreadsheet's error. If it's a comment, put a space after the #",
+    ).all
+}
