@@ -146,3 +146,19 @@ test "every event that can be drawn is accepted, and reads back the same" (sketc
   file = file_of(sketch.event())
   expect file_of(parse(file)) == file
 }
+
+test "a spreadsheet's error is reported, whichever cell it's in" {
+  error = each("#N/A", "#REF!", "#NAME?", "#DIV/0!", "#PUUTTUU!", "#PUUTTUU", "#TYHJÄ!", "#SAKNAS!")
+  file =
+    "{preamble}\nÄssä; KR; H21; 10:00\nAino; KR; D21\nUlla; KR; D21\n[families]\nAino; Ässä; 60"
+  lines: List<Text> = file.lines().map(line => "{line}")
+  for index, line in lines {
+    for column in 0..=line.count(";") {
+      var cells = line.split(';').list(), damaged = copy lines
+      cells[column] = error
+      damaged[index] = cells.join(";")
+      found = mistakes_in(damaged.join("\n"))
+      expect found.size == 1 and found[0].starts_with("{index + 1}: {error} ")
+    }
+  }
+}
