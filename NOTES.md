@@ -24,6 +24,7 @@
 - A runner with no club is nobody's clubmate.
 - Intervals and families' gaps are whole minutes from 1 to 1,440, a class has at most 1,440 vacancies, and a time in the file is at most 47:59. Drawn times have no limit.
 - Lines end with LF or CR LF. A comment with another kind of line break inside it is refused, since it could hide a row.
+- A spreadsheet's error is `#N/A`, `#PUUTTUU`, or # and a word in capitals that ends with ! or ?. So the comment `#HUOM!` is refused, and `# HUOM!` isn't.
 - An event with no runners or vacancies is refused.
 - Any number of runners may start in one minute, if they head to different first checkpoints.
 - The classes of a course take turns in proportion to their sizes, except that a class goes early for the first parent of a family.

@@ -38,7 +38,7 @@ It's UTF-8 text, and example.txt is a whole one. Cells are separated by semicolo
     # runner; runner; minutes apart
     Virtanen Mikko; Virtanen Liisa; 45
 
-- A line that begins with # is a comment, even if that's a spreadsheet's `#N/A`.
+- A line that begins with # is a comment. A spreadsheet's error, such as `#N/A` or `#PUUTTUU!`, is refused in any cell.
 - Times are written 18:10 or 18.10. After midnight they count on, as in 24:10.
 - Either parent may start first, and that one usually starts early (see "How fair the draw is"). To choose, give one a fixed start. For three adults, write a row for each two who need to be apart.
 - If runners in different clubs have the same name, a family writes `Virtanen Mikko (Korven Kiertäjät)`, or `Virtanen Mikko ()` for one with no club.

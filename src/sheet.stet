@@ -111,7 +111,32 @@ fn split_lines(file: [u8]) -> List<List<Text>> {
     fail only_mistake(index + 1, "this comment has an unusual line break, which could hide a row")
   }
 
-  lines.map(line => split_cells(line))
+  cells_by_line = lines.map(line => split_cells(line))
+  for index, cells in cells_by_line {
+    if find_error_value(cells) is some(value) {
+      fail only_mistake(
+        index + 1,
+        "{value} looks like a spreadsheet's error. If it's a comment, put a space after the #",
+      )
+    }
+  }
+
+  cells_by_line
+}
+
+// One of these in the first cell would make a row pass for a comment.
+fn find_error_value(cells: [Text]) -> Text? {
+  first = try cells.first()
+  if first.starts_with("#") and not is_error_value(first) { return none }
+  try cells.first_where(cell => is_error_value(cell))
+}
+
+// A formula that fails leaves #N/A, or a word such as #REF! or #NIMI? in the user's language.
+fn is_error_value(cell: Str) -> Bool {
+  if cell is "#N/A" | "#PUUTTUU" { return true }
+  cell.starts_with("#")
+    and (cell.ends_with("!") or cell.ends_with("?"))
+    and not cell.chars.any(c => c == ' ' or unicode.is_lower(c))
 }
 
 // An editor may show a new line after any of these, where we'd still be in the comment.

@@ -51,3 +51,8 @@ test "a spreadsheet's error in place of a name isn't skipped as a comment" {
       "#N/A looks like a spreadsheet's error. If it's a comment, put a space after the #",
     ).all
 }
+
+test "comments aren't taken for a spreadsheet's errors" {
+  comment = each("#", "####", "# HUOM!", "#Huom!", "#H21; A", "#Aino; #N/A; D21", "# #N/A; KR; D21")
+  expect read_rows("[runners]\n{comment}") == []
+}
