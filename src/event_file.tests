@@ -162,3 +162,8 @@ test "a spreadsheet's error is reported, whichever cell it's in" {
     }
   }
 }
+
+test "a club that was pasted with a soft hyphen is still the same club" {
+  expect parse("{preamble}\nAino; Kiertäjät; D21\nUlla; Kier\u{ad}täjät; D21").clubs
+    == ["Kiertäjät"]
+}
