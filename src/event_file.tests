@@ -167,3 +167,19 @@ test "a club that was pasted with a soft hyphen is still the same club" {
   expect parse("{preamble}\nAino; Kiertäjät; D21\nUlla; Kier\u{ad}täjät; D21").clubs
     == ["Kiertäjät"]
 }
+
+test "an invisible character never changes what a file means" {
+  invisible = each("\u{ad}", "\u{200b}", "\u{200d}", "\u{2060}", "\u{feff}")
+  rows = each(
+    "Aino; K R; D21\n# Iida; KR; D21\nUlla; K R; D21\nEero;; H21\n[families]\nAino; Eero; 60",
+    "Aino; KR; D21\nAino; KR; D21",
+    "# Late entries\rAino; KR; D21",
+    "#N/A; KR; D21",
+  )
+  file = "{preamble}\n{rows}"
+  for at in 0..=file.size {
+    pasted = "{file[..at]}{invisible}{file[at..]}"
+    expect mistakes_in(pasted) == mistakes_in(file)
+    if mistakes_in(file).is_empty() { expect parse(pasted) == parse(file) }
+  }
+}
