@@ -20,6 +20,7 @@
 ## Other rules
 - Fixed times that break one of rules 1 to 4 are refused, and nothing is drawn.
 - Names of runners, clubs, classes and courses match whatever their case or spacing. A club is printed as it was first written.
+- Invisible characters, such as soft hyphens and zero-width spaces, are dropped. A row with a control character or a mark that changes the direction of text is refused.
 - The same name twice in one club, or twice with no club, is refused as a double entry, even in different classes.
 - A runner with no club is nobody's clubmate.
 - Intervals and families' gaps are whole minutes from 1 to 1,440, a class has at most 1,440 vacancies, and a time in the file is at most 47:59. Drawn times have no limit.

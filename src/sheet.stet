@@ -106,7 +106,8 @@ pub fn only_mistake(line: Int?, message: Str) -> Mistakes {
 
 // Returns the cells of each line.
 fn split_lines(file: [u8]) -> List<List<Text>> {
-  lines = decode(file).lines()
+  text = without_invisibles(decode(file))
+  lines = text.lines()
   if lines.find_where(line => may_hide_a_row(line)) is some(index) {
     fail only_mistake(index + 1, "this comment has an unusual line break, which could hide a row")
   }
@@ -152,6 +153,14 @@ fn decode(file: [u8]) -> Str {
       else panic("a line break is never inside a character")
     fail only_mistake(index + 1, "this line isn't UTF-8, so save the file again as UTF-8")
   }
+}
+
+// Pasted text brings soft hyphens and zero-width spaces, which would tell apart names that look the
+// same. Marks that change the direction of text stay, so that a row which has one is refused.
+fn without_invisibles(text: Str) -> Text {
+  unicode
+    .split_where(text, c => unicode.is_default_ignorable(c) and not c.is_unsafe_to_print())
+    .join("")
 }
 
 // Tabs separate cells too, and blank cells at the end are dropped, so that rows can be pasted from

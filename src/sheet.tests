@@ -33,7 +33,7 @@ test "text that can't be printed faithfully is refused" {
   latin_1: [u8] = ['M', 0xe4, 'k', 'i']
   expect mistakes_in(concat(["[runners]\n", latin_1, ";KR;H21"]))
     == only_mistake(2, "this line isn't UTF-8, so save the file again as UTF-8").all
-  expect mistakes_in("[runners]\nAino\u{1b}[2J;KR;D21")
+  expect mistakes_in("[runners]\nAino{each("\u{1b}[2J", "\u{202e}")};KR;D21")
     == only_mistake(2, "this line has a control character").all
 }
 
