@@ -1,4 +1,5 @@
 // These tests run the real main on a simulated machine.
+import unix { FakeStderr }
 import server/scenarios { CommandResult, run_command, start_command }
 
 const example: Str = embed "../example.txt"
@@ -95,5 +96,16 @@ test "lost output isn't reported as success" with scenarios {
     process = start_command("example.txt")
     process.close_output()
     expect process.wait_for_exit(1m) == 3
+  })
+}
+
+fn main_with_broken_stderr() -> u8 {
+  with Stderr = FakeStderr { fails: true } { main() }
+}
+
+test "a lost note isn't reported as success" with scenarios {
+  scenarios.run(main_with_broken_stderr, autostart: false, () => {
+    expect run_command("-", input: tiny_event).exit_code == 0
+    expect run_command("-", input: "{tiny_event}\nUlla Ojala; Kuusamon Kurki; D21").exit_code == 3
   })
 }
