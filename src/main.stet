@@ -41,6 +41,10 @@ fn main() -> u8 {
 
   // Success means that the organizer has both the lists and their notes.
   claim if result == 0 { io.write_stdout returned _ and report_clubmates called }
+  claim if result == 0 {
+    every Stderr.write(_) returned answer { answer is :done }
+  }
+
   claim before report_clubmates(list) {
     any draw.draw(_, _, _) returned drawn { drawn == list }
   }
