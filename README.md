@@ -8,7 +8,7 @@ Draws the start times for an orienteering race. It interleaves the classes into 
 
 The lists give their seed, which repeats the draw for the same file. Any change to the entries draws everyone again, so once the lists are published, write a late entry into a vacancy by hand.
 
-If clubmates are consecutive in a class, a note on standard error says why. The exit code is 1 for mistakes in the event, 2 for a wrong option or a file that can't be read, and 3 if the output was lost.
+If clubmates are consecutive in a class, a note on standard error says why. The exit code is 1 for mistakes in the event, 2 for a wrong option or a file that can't be read, and 3 if the lists or a note couldn't be written.
 
 ## The event file
 

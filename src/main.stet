@@ -40,7 +40,10 @@ fn main() -> u8 {
   claim never uses Stdout except [io.write_stdout, cli.read, cli.report]
 
   // Success means that the organizer has both the lists and their notes.
-  claim if result == 0 { io.write_stdout returned _ and report_clubmates called }
+  claim if result == 0 {
+    io.write_stdout returned _ and report_clubmates returned true
+  }
+
   claim if result == 0 {
     every Stderr.write(_) returned answer { answer is :done }
   }
@@ -65,19 +68,25 @@ fn main() -> u8 {
     return io.report(3, "startlist: the lists are incomplete: {e}")
   }
 
-  report_clubmates(list)
-  0
+  if report_clubmates(list) { 0 } else { 3 }
 }
 
-fn report_clubmates(list: StartList) {
-  claim io.print_error.calls.size == clubmates.notes(list).size
-  claim every note in clubmates.notes(list) { io.print_error(note_line(list, note)) called }
+// Returns false if a note couldn't be written, which `io.print_error` would ignore.
+fn report_clubmates(list: StartList) -> Bool {
+  claim if result { Stderr.write.calls.size == clubmates.notes(list).size }
+  claim if result {
+    every note in clubmates.notes(list) { Stderr.write(note_line(list, note).bytes) called }
+  }
 
-  for note in clubmates.notes(list) { io.print_error(note_line(list, note)) }
+  for note in clubmates.notes(list) {
+    if Stderr.write(note_line(list, note)) is not :done { return false }
+  }
+
+  true
 }
 
 fn note_line(list: StartList, note: clubmates.Note) -> Text {
-  "startlist: note: {note.message(list.event)}"
+  "startlist: note: {note.message(list.event)}\n"
 }
 
 fn report_mistake(mistake: Mistake) {
