@@ -58,3 +58,4 @@ test "names sort as they do in Finland" {
 }
 
 expect sort_key("A\u{308}ijä") == sort_key("äijä")
+expect sort_key("Laine") < sort_key("Łukasik") < sort_key("Lyytinen")
