@@ -59,3 +59,10 @@ test "names sort as they do in Finland" {
 
 expect sort_key("A\u{308}ijä") == sort_key("äijä")
 expect sort_key("Laine") < sort_key("Łukasik") < sort_key("Lyytinen")
+
+test "nothing in a European name sorts after Ö" {
+  latin = List.filled_by(0x180 - 0xc0, at => 0xc0 + at).filter_map(code => Char.of(u32(code)))
+  for c in latin.filter(c => unicode.is_letter(c)) + "ǥǧǩʒǯșț’ʹ–\u{331}".char_list() {
+    expect sort_key("A{c}") <= sort_key("Aö")
+  }
+}
