@@ -36,13 +36,34 @@ pub fn sort_key(name: Str) -> List<Int> {
     if place_after_z(letter) is some(place) {
       key.push(Int('z') + place)
     } else {
-      base = unicode.nfd("{if letter == 'ü' { 'y' } else { letter }}").chars.first()
-        else panic("a letter decomposes to at least one character")
-      key.push(Int(base))
+      for plain in unicode.nfkd(sorts_as(letter) else "{letter}").chars {
+        if unicode.category(plain) is not :nonspacing_mark | :modifier_letter {
+          key.push(Int(plain))
+        }
+      }
     }
   }
 
   key
+}
+
+// Taking off accents isn't enough for these.
+table sorts_as(letter: Char) -> Str? {
+  'ü' or 'ű' => "y"
+  'đ' or 'ð' => "d"
+  'ǥ'        => "g"
+  'ħ'        => "h"
+  'ı'        => "i"
+  'ĸ'        => "k"
+  'ł'        => "l"
+  'ŋ'        => "n"
+  'œ'        => "oe"
+  'ŧ'        => "t"
+  'þ'        => "th"
+  'ʒ' or 'ǯ' => "z"
+  '’'        => "'"
+  '–'        => "-"
+  else       => none
 }
 
 table place_after_z(letter: Char) -> Int? {
@@ -58,6 +79,7 @@ test "names sort as they do in Finland" {
 }
 
 expect sort_key("A\u{308}ijä") == sort_key("äijä")
+expect sort_key("İpek O’Brien") == sort_key("Ipek O'Brien")
 expect sort_key("Laine") < sort_key("Łukasik") < sort_key("Lyytinen")
 
 test "nothing in a European name sorts after Ö" {
