@@ -71,7 +71,7 @@ The proofs are about runs that finish. None says that a file is accepted, or tha
 - *The choice.* Given the fifth check, no attempt had fewer consecutive clubmates in all than the list has, or as few and a shorter window.
 - *The notes.* A class gets one note if any of its runners starts straight after a clubmate, and otherwise none. The note has their number, and only blames the entry counts if no order of the class does better. Putting that into words is only tested.
 - *The lists.* Each has exactly one row for every start, with its time, class, course and name. The list by minute is in order of time, and shows the runner's club. The list by club has one table for each club, under its name and with exactly its runners, then those with no club, and then the vacancies. Clubs and runners are sorted by their names' sort keys. That those keys give Finnish order is only tested, as are lining up the columns and the summary above the lists.
-- *The command.* It draws the event that it read, and prints that draw. A draw only exits with 0 after writing both lists and every note.
+- *The command.* It draws the event that it read, and prints that draw, passing on its seed for the summary. A draw only exits with 0 after writing both lists and every note.
 
 **Only tested:**
 - That a correct file is accepted, and that the draw finds a list whenever the fixed times don't clash.

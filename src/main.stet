@@ -28,8 +28,8 @@ fn main() -> u8 {
     any event_file.parse(_) returned parsed { parsed == event }
   }
 
-  claim before lists.render(list, _) {
-    any draw.draw(_, _, _) returned drawn { drawn == list }
+  claim before lists.render(list, printed_seed) {
+    any draw.draw(_, drawn_seed, _) returned drawn { drawn == list and drawn_seed == printed_seed }
   }
 
   claim before io.write_stdout(text) {
