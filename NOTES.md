@@ -3,9 +3,11 @@
 ## Open questions about the spec
 - **Is a family's request a rule or a wish?** It's taken as a rule, since a child can't be left alone. The starting window grows if it has to.
 - **Which matters more, a short window or separating clubmates?** Separating them. The spec only lets entry counts and fixed times excuse consecutive clubmates.
-- **Which matters more, a short window or an even draw for parents?** The window. One parent of a family usually starts near the first start, and it's often the same one in every draw.
+- **Which matters more, a short window or an even draw for parents?** The window. One parent of a family usually starts near the first start, and it's often the same one in every draw. Drawing lots for who goes first would be fairer, and could lengthen the window.
 - **What counts as an alternative that the program has found?** One with fewer consecutive clubmates in the whole event: another attempt, or the way that one attempt separated one class, or all the classes of one first checkpoint. Any class that's in the way is then separated as in that attempt too. A class isn't improved at an equal or greater cost to others, and its note still says that nothing better was found.
 - **Does a vacancy separate two clubmates?** No, since it may never be filled.
+- **Should vacancies be kept away from the first starts?** They're drawn like runners, so one may come too early for someone who enters on the day.
+- **Should a club's name be checked?** There's no list of clubs, so a misspelled or shortened name is another club, whose runners may follow their real clubmates with no note. A dash is a club too.
 - **Should the classes of one course start in blocks?** The spec says that classes are interleaved, so they take turns.
 
 ## Rules that must always hold

@@ -49,6 +49,8 @@ The search gives each class its minutes, and the class's runners are then shuffl
 
 **Parents don't get an even draw.** To keep the window short, one parent is sent out early, and the shuffle often can't move them far. In 40 draws of one race of 400 runners, with a window of about 160 minutes, the earlier parent's median start was 3 minutes after the first start, and in 13 of 17 families the same parent went first every time. So the others in their classes get the first starts less often.
 
+Fixed times can also keep the shuffle from reaching some of a class's best orders, though that's rare.
+
 Evenness is only tested, and only this far:
 - In one small class, each order that keeps the rules comes up about equally often. That's tried with clubmates, with a fixed time and a vacancy, and with both parents in that class.
 - In a class of 30, a large club starts neither early nor late.
@@ -77,4 +79,4 @@ The proofs are about runs that finish. None says that a file is accepted, or tha
 - That a correct file is accepted, and that the draw finds a list whenever the fixed times don't clash.
 - Separating clubmates by the minutes before and between fixed times, which matches an exhaustive search on small classes, and combining what different attempts found for different classes. A better order may still exist in a crowded event.
 - That the window is short. It isn't always the shortest possible.
-- Races of up to 20,000 runners, which take about a second.
+- Races of up to 20,000 runners in 300 classes, which take a second or two. The time grows with the square of a class's size, so one class of 20,000 takes about a minute.
