@@ -30,7 +30,8 @@ test "attempts aren't mixed against a first checkpoint or a family's request" {
 }
 
 test "a class makes way for two others that each gain as much as it loses" {
-  runners = "{class_rows("H", "0:00", "0:09")},{class_rows("D", "0:01", "0:03")},{class_rows("J", "0:04", "0:06")}"
+  runners = "{class_rows("H", "0:00", "0:09")},{class_rows("D", "0:01", "0:03")},"
+    + "{class_rows("J", "0:04", "0:06")}"
   event = event_of("A;31;1", "H;A,D;A,J;A", runners, "H3;D3;9,H3;J3;9")
   expect combined(event, [[0, 9, 2, 1, 3, 11, 4, 6, 12], [0, 9, 14, 1, 3, 2, 4, 6, 5]])
     == [0, 9, none, 1, 3, 2, 4, 6, 5]
