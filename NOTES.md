@@ -1,16 +1,10 @@
 # Notes
 
 ## Open questions about the spec
-- **Is a family's request a rule or a wish?** It's taken as a rule, since a child can't be left alone. The starting window grows if it has to.
-- **Which matters more, a short window or separating clubmates?** Separating them. The spec only lets entry counts and fixed times excuse consecutive clubmates.
-- **Which matters more, a short window or an even draw for parents?** The window. One parent of a family usually starts near the first start, and it's often the same one in every draw. Drawing lots for who goes first would be fairer, and could lengthen the window.
-- **What counts as an alternative that the program has found?** One with fewer consecutive clubmates in the whole event: another attempt, or the way that one attempt separated one class, or all the classes of one first checkpoint. Any class that's in the way is then separated as in that attempt too. A class isn't improved at an equal or greater cost to others, and its note still says that nothing better was found.
-- **Does a vacancy separate two clubmates?** No, since it may never be filled.
-- **Should vacancies be kept away from the first starts?** They're drawn like runners, so one may come too early for someone who enters on the day.
-- **Should a club's name be checked?** There's no list of clubs, so a misspelled or shortened name is another club, whose runners may follow their real clubmates with no note. A dash is a club too.
-- **Should the classes of one course start in blocks?** The spec says that classes are interleaved, so they take turns.
+None.
 
 ## Rules that must always hold
+Rules 1 to 7 hold for drawn and amended lists alike. In an amendment, kept starts count as fixed times.
 1. Every runner gets exactly one start, never before the first start, and a runner with a fixed time gets that time.
 2. Nobody starts less than the course's interval after someone else on that course, whatever their classes.
 3. Nobody starts in the same minute as someone who is heading to the same first checkpoint.
@@ -18,8 +12,17 @@
 5. Clubmates aren't consecutive in a class, unless entry counts or fixed times leave no alternative that the program has found. Then the organizer is told.
 6. A vacancy is a real start: a late entry who takes it breaks neither rule 2 nor rule 3.
 7. The list by minute and the list by club each show every start once, at the same time.
+8. A runner whose own entry hasn't changed never moves from their published start.
+9. Whatever the program prints reads back, and amending lists with the event that produced them changes no start and no vacancy.
+10. An amended class never has more consecutive clubmates than if its late entries without fixed times went after its other runners, in their best order.
 
 ## Other rules
+- A family's request binds, since a child can't be left alone. The starting window grows if it has to.
+- Separating clubmates outranks a short window, which outranks an even draw for parents.
+- In a draw, an alternative that the program has found is one with fewer consecutive clubmates in the whole event: another attempt, or the way that one attempt separated one class, or all the classes of one first checkpoint. Any class that's in the way is then separated as in that attempt too.
+- No class is improved at an equal or greater cost to others, and its note still says that nothing better was found.
+- A vacancy separates nobody, since it may never be filled.
+- There's no list of clubs, so a misspelled or shortened name is another club, whose runners may follow their real clubmates with no note. A dash is a club too.
 - Fixed times that break one of rules 1 to 4 are refused, and nothing is drawn.
 - Names of runners, clubs, classes and courses match whatever their case or spacing. A club is printed as it was first written.
 - Invisible characters, such as soft hyphens and zero-width spaces, are dropped. A row with a control character or a mark that changes the direction of text is refused.
@@ -28,9 +31,16 @@
 - Intervals and families' gaps are whole minutes from 1 to 1,440, a class has at most 1,440 vacancies, and a time in the file is at most 47:59. Drawn times have no limit.
 - Lines end with LF or CR LF. A comment with another kind of line break inside it is refused, since it could hide a row.
 - A spreadsheet's error is `#N/A`, `#PUUTTUU`, or # and a word in capitals that ends with ! or ?. So the comment `#HUOM!` is refused, and `# HUOM!` isn't.
-- An event with no runners or vacancies is refused.
+- An event with no runners or vacancies is refused. In an amendment, the vacancies that count are those that survive from the lists, so every runner may withdraw.
+- A runner named "(vacant)" and a club named "(No club)" or "(Vacancies for late entries)" are refused whatever their case or spacing, as names match.
 - Any number of runners may start in one minute, if they head to different first checkpoints.
 - The classes of a course take turns in proportion to their sizes, except that a class goes early for the first parent of a family.
-- Vacancies are drawn among their class's starts. Where clubmates have to be consecutive, the draw tries to put the vacancies between them.
+- Vacancies are drawn among their class's starts, so one may be early. Where clubmates have to be consecutive, the draw tries to put the vacancies between them.
 - The list by club is in Finnish alphabetical order, by club and then by name as written. Runners with no club follow, and then the vacancies.
 - The lists don't show first checkpoints or families' requests, since they're public.
+- An amendment knows a class by its name, so renaming one makes late entries of its runners, and drops its vacancies.
+- Of two vacancies that clash, the one that's higher in the published list by minute survives. A withdrawn runner's row counts as a vacancy there.
+- Late entries are first all placed in the file's order. Each class that then has consecutive clubmates is tried once more, and this time an entry goes to the end of the class, or waits for later ones, if that keeps clubmates apart. The second try only stands if it leaves fewer. It moves nobody in another class, so a parent who is placed again has to fit around their partner.
+- If kept or fixed starts break several rules, the first is reported.
+- Published lists whose summary miscounts their runners or vacancies are refused, since a runner who was lost from both lists would be moved. A byte order mark, spaces at the ends of lines, and extra or missing line breaks at the end of the file are accepted.
+- A wrong option or an unreadable file is reported before any mistake in the event, and that before any in the lists.
