@@ -7,6 +7,7 @@ import ./event {
   Class, ClassId, ClubId, Course, CourseId, Entry, EntryId, Event, Family, Gap, Minute, Runner,
   minutes_per_day,
 }
+import ./lists
 import ./meaning { key_of }
 import ./rules { Breach }
 import ./sheet { Row, Section }
@@ -153,6 +154,8 @@ fn Reader.add_runner(edit self, row: Row) {
   require @families.is_empty()  // A later namesake would make a request ambiguous.
 
   name = row.required(0)
+  refuse_reserved(row, "runner", name, [lists.vacant])
+  refuse_reserved(row, "club", row.cell(1), [lists.no_club_heading, lists.vacancies_heading])
   class = @class_ids.get(unicode.name_key(row.required(2)))
     else fail row.mistake("there's no class {row.cell(2)} in [classes]")
   fixed_start: Minute? = if row.cell(3).is_empty() { none } else { read_time(row, row.cell(3)) }
@@ -171,6 +174,14 @@ fn Reader.add_runner(edit self, row: Row) {
   proof one_more_runner(earlier_ids, @runner_ids, @runner_rows, row, @first_runner())
   @entries.push(Entry { class, runner: Runner { name, club, fixed_start } })
   @runner_rows = proof_only(@runner_rows + [row])
+}
+
+// Lists that had such a name couldn't be read back.
+fn refuse_reserved(row: Row, noun: Str, name: Str, reserved: [Str]) {
+  key = unicode.name_key(name)
+  if reserved.any(word => unicode.name_key(word) == key) {
+    fail row.mistake("a {noun} can't be called {name}, which has its own meaning in the lists")
+  }
 }
 
 fn list_runner(edit runner_ids: RunnerIds, row: Row, runner: EntryId) {

@@ -79,6 +79,16 @@ test "mistakes in runners" {
     ]
 }
 
+test "a name that has its own meaning in the lists is refused" {
+  reason = "which has its own meaning in the lists"
+  name = each("(vacant)", "(Vacant)")
+  expect mistakes("{name}; {each("", "KR")}; D21")
+    == ["10: a runner can't be called {name}, {reason}"]
+  club = each("(No club)", "(no CLUB)", "(Vacancies for late entries)")
+  expect mistakes("Aino; {club}; D21") == ["10: a club can't be called {club}, {reason}"]
+  expect mistakes("(No club); (vacant); D21\nvacant; No club; D21") == []
+}
+
 test "a family tells namesakes apart by their clubs" {
   runners = "Matti; KR; H21\nMatti; TP; H21\nMatti;; H21\n[families]"
   expect parse("{preamble}\n{runners}\nMatti (tp); Matti (); 60").families

@@ -5,6 +5,11 @@ import ./event { EntryId, Event }
 import ./grouping { Group }
 import ./rules { StartList }
 
+// These stand where a runner's or a club's name would, so nobody may be called by them.
+pub const vacant: Str = "(vacant)"
+pub const no_club_heading: Str = "(No club)"
+pub const vacancies_heading: Str = "(Vacancies for late entries)"
+
 pub fn render(list: StartList, seed: Int) -> Text {
   // Both lists are there in full, and nothing else is but the headings.
   claim result
@@ -92,8 +97,8 @@ fn heading(event: Event, group: Group) -> Str {
 
   match group {
     :club(club) => event.clubs[club]
-    :no_club => "(No club)"
-    :vacancies => "(Vacancies for late entries)"
+    :no_club => no_club_heading
+    :vacancies => vacancies_heading
   }
 }
 
@@ -123,6 +128,6 @@ fn start_row(list: StartList, id: EntryId) -> List<Text> {
     clock.show(list.starts[id]),
     list.event.classes[entry.class].name,
     "course {list.event.course(id).name}",
-    entry.runner?.name else "(vacant)",
+    entry.runner?.name else vacant,
   ]
 }

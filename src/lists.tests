@@ -41,11 +41,9 @@ test "both lists, with clubs and names in Finnish order" {
     """
 }
 
-test "clubs have their own tables, even if they sort alike or are named like a heading" {
+test "clubs have their own tables, even if they sort alike" {
   event = event_of("A;31;1", "H21;A", "Aho;Été;H21,Ek;Ete;H21,Oja;Été;H21")
   expect grouping.by_club(draw.draw(event, 1)).map(listing => listing.ids) == [[0, 2], [1]]
-  odd_event = event_of("A;31;1", "H21;A", "Aho;(No club);H21,Ek;;H21")
-  expect club_tables(draw.draw(odd_event, 1)).size == 2
 }
 
 test "vacancies are listed by class, and then by time" {
