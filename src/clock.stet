@@ -17,6 +17,15 @@ pub fn show(minute: Minute) -> Text {
   "{(minute / 60).zero_pad(2)}:{(minute % 60).zero_pad(2)}"
 }
 
+// Reads what `show` wrote, which may be later than any time in an event file.
+pub fn parse_shown(text: Str) -> Minute? {
+  (hour_digits, some(minute_digits)) = text.cut(':') else return none
+  if minute_digits.size != 2 { return none }
+  hour = try u32.of(try hour_digits.parse_digits(10))
+  minute = try minute_digits.parse_digits(10)
+  if minute < 60 { Int(hour) * 60 + Int(minute) } else { none }
+}
+
 // The text is hours, a colon and two digits of minutes. Unlike `parse`, this has no latest time.
 pub spec fn reads_as(text: [u8], minute: Int) -> Bool {
   colon = text.size - 3
@@ -30,8 +39,10 @@ pub spec fn reads_as(text: [u8], minute: Int) -> Bool {
 
 expect parse(each("9:05", "09:05", "9.05")) == 545
 expect parse(each("", "9", "9:5", "9:60", "48:00", "-9:05", "9:+5", ":05", "9:05:00")) is none
+expect parse_shown(each("", "09", "09:5", "09:60", "-9:05", "9999999999999999:00")) is none
 expect show(545) == "09:05" and show(1450) == "24:10"
 
 test "every time reads back as it's shown" {
   for minute in 0..48 * 60 { expect parse(show(minute)) == minute }
+  for minute in 0..101 * 60 { expect parse_shown(show(minute)) == minute }
 }

@@ -31,8 +31,12 @@ fn summary(list: StartList, seed: Int) -> Text {
   vacancies = list.event.entries.size - runners
   (some(first), some(last)) =
     (list.starts.min(), list.starts.max()) else panic("an event has an entry")
-  "{runners.with_noun("runner", "runners")} and {vacancies.with_noun("vacancy", "vacancies")}, "
+  "{counts(runners, vacancies)}, "
     + "starting from {clock.show(first)} to {clock.show(last)}. Drawn with seed {seed}."
+}
+
+pub fn counts(runners: Int, vacancies: Int) -> Text {
+  "{runners.with_noun("runner", "runners")} and {vacancies.with_noun("vacancy", "vacancies")}"
 }
 
 fn by_minute(list: StartList) -> List<EntryId> {

@@ -56,7 +56,7 @@ test "each list shows every start once, with its time, class and club" (sketch: 
   list = draw.draw(event, seed, 1)
   var expected = List<Text>()
   for id, entry in event.entries {
-    start = "{clock.show(list.starts[id])} Class{entry.class} course"
+    start = "{clock.show(list.starts[id])} Class{entry.class} course Course{event.course_id(id)}"
     club = if entry.club() is some(number) { " Club{number}" } else { "" }
     expected.push("{start} {entry.runner?.name else "(vacant)"}{club}")
   }

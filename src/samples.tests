@@ -68,10 +68,10 @@ pub fn Sketch.event(self) -> Event {
   var event = Event {
     name: "Generated",
     first_start: 0,
-    courses: @courses.map(course => Course {
-      name: "",
-      first_checkpoint: Int(course.checkpoint),
-      interval: 1 + course.extra_interval,
+    courses: List.filled_by(3, id => Course {
+      name: "Course{id}",
+      first_checkpoint: Int(@courses[id].checkpoint),
+      interval: 1 + @courses[id].extra_interval,
     }),
     classes: List.filled_by(3, id => Class { name: "Class{id}", course: @class_courses[id] }),
     clubs: ["Club0", "Club1", "Club2"],

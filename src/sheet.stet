@@ -157,7 +157,7 @@ fn decode(file: [u8]) -> Str {
 
 // Pasted text brings soft hyphens and zero-width spaces, which would tell apart names that look the
 // same. Marks that change the direction of text stay, so that a row which has one is refused.
-fn without_invisibles(text: Str) -> Text {
+pub fn without_invisibles(text: Str) -> Text {
   unicode
     .split_where(text, c => unicode.is_default_ignorable(c) and not c.is_unsafe_to_print())
     .join("")
@@ -166,10 +166,12 @@ fn without_invisibles(text: Str) -> Text {
 // Tabs separate cells too, and blank cells at the end are dropped, so that rows can be pasted from
 // a spreadsheet.
 fn split_cells(line: Str) -> List<Text> {
-  var cells = line.split_in(ascii_set(";\t")).map(cell => unicode.words(cell).join(" "))
+  var cells = line.split_in(ascii_set(";\t")).map(cell => single_spaced(cell))
   while cells.last() is some(last) and last.is_empty() { _ = cells.pop() }
   cells
 }
+
+pub fn single_spaced(text: Str) -> Text { unicode.words(text).join(" ") }
 
 fn read_heading(line: Int, heading: Str) -> Section {
   for section in Section.all {
