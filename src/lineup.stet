@@ -53,6 +53,14 @@ pub fn Lineup.would_follow_clubmate(self, minute: Minute, club: ClubId?) -> Bool
   are_clubmates(@club_at(@position(minute) - 1), club)
 }
 
+// Returns how many pairs a runner of this club would add in this minute, which is -1 if they'd
+// split one.
+pub fn Lineup.would_add(self, minute: Minute, club: ClubId?) -> Int {
+  @pairs_added(@position(minute), club)
+}
+
+pub fn Lineup.minutes(self) -> List<Minute> { @placed.map(placed => placed.minute) }
+
 pub fn Lineup.next_start_after(self, minute: Minute) -> Minute? {
   @placed.get(@position(minute + 1))?.minute
 }
