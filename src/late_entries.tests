@@ -41,3 +41,28 @@ test "a family's gap is kept from a fixed partner, and from an earlier late entr
   event = event_of("A;31;2,B;32;2", "H21;A,D21;B;2", runners, "Eero;Aino;10,Aino;Ulla;30")
   expect late_starts(event, [9, 12]) == [12, 42]
 }
+
+test "a late entry waits for a later one who can separate them from a clubmate" {
+  event = event_of("A;31;2", "H21;A", "Eero;a;H21;0:00,{runners_of("H21", "ab")}")
+  expect late_starts(event, []) == [4, 2]
+}
+
+test "a late entry is saved to separate two later ones" {
+  event = event_of("A;31;2", "H21;A;1", "Eero;c;H21;0:00,{runners_of("H21", "baa")}")
+  expect late_starts(event, [2]) == [4, 2, 6]
+}
+
+test "the second try still uses a vacancy between two clubmates" {
+  runners = "Eero;a;H21;0:00,Otto;a;H21;0:04,Sami;b;H21;0:06,{runners_of("H21", "cbd")}"
+  expect late_starts(event_of("A;31;2", "H21;A;1", runners), [2]) == [2, 10, 8]
+}
+
+test "the file's order stands if another would only be as good" {
+  event = event_of("A;31;2", "H21;A", "Eero;a;H21;0:00,{runners_of("H21", "aaba")}")
+  expect late_starts(event, []) == [2, 4, 6, 8]
+}
+
+test "the second try moves nobody in another class" {
+  runners = "Eero;a;H21;0:00,Otto;a;H21,Aino;a;D21,Sami;b;H21"
+  expect late_starts(event_of("A;31;2", "H21;A,D21;A", runners), []) == [6, 4, 2]
+}
