@@ -47,3 +47,16 @@ pub fn Entry.fixed_start(self) -> Minute? { (try @runner).fixed_start }
 
 pub fn Event.course_id(self, entry: EntryId) -> CourseId { @classes[@entries[entry].class].course }
 pub fn Event.course(self, entry: EntryId) -> read Course { @courses[@course_id(entry)] }
+pub fn Event.fixed_starts(self) -> List<Minute?> { @entries.map(entry => entry.fixed_start()) }
+
+pub fn Event.without_vacancies(self) -> Event {
+  runners =
+    List.filled_by(@entries.size, id => EntryId(id)).filter(id => @entries[id].runner is not none)
+  families = @families.map(family => {
+    (some(one), some(other)) =
+      (runners.find(family.one), runners.find(family.other)) else panic("a family is two runners")
+    Family { one, other, gap: family.gap }
+  })
+
+  Event { ..self, entries: runners.map(id => @entries[id]), families }
+}

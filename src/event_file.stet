@@ -9,21 +9,21 @@ import ./event {
 }
 import ./lists
 import ./meaning { key_of }
-import ./rules { Breach }
+import ./rules
 import ./sheet { Row, Section }
 
 // Fails with every mistake in the first section that has any. Later sections refer to that one, so
 // their mistakes might only be echoes.
 pub fn parse(file: [u8]) -> Event {
   // An event that's accepted has no fixed times that clash.
-  claim if succeeds { rules.find_breach(result, fixed_starts(result)) is none }
+  claim if succeeds { rules.find_breach(result, result.fixed_starts()) is none }
 
   // No row is lost, repeated or misread.
   claim if succeeds { meaning.is_read_from(sheet.read_rows(file), result) }
 
   event = read_event(sheet.read_rows(file))
-  if rules.find_breach(event, fixed_starts(event)) is some(breach) {
-    fail sheet.only_mistake(none, describe(event, breach))
+  if rules.find_breach(event, event.fixed_starts()) is some(breach) {
+    fail sheet.only_mistake(none, breach.message(event, entry => fixed_runner(event, entry)))
   }
 
   event
@@ -43,8 +43,6 @@ fn read_event(rows: [Row]) -> Event {
 
   reader.finish()
 }
-
-fn fixed_starts(event: Event) -> List<Minute?> { event.entries.map(entry => entry.fixed_start()) }
 
 // Each runner is here twice, as "name" and as "name (club)".
 type RunnerIds = Map<Text, List<EntryId>>
@@ -260,23 +258,6 @@ fn read_gap(row: Row, text: Str) -> Gap {
 fn read_vacancies(row: Row, text: Str) -> Size {
   if text.to_int() is some(count) and 0 <= count <= minutes_per_day { return count }
   fail row.mistake("expected from 0 to {minutes_per_day} vacancies, not \"{text}\"")
-}
-
-fn describe(event: Event, breach: Breach) -> Text {
-  match breach {
-    :before_first_start(entry) =>
-      "{fixed_runner(event, entry)} is before the first start, {clock.show(event.first_start)}"
-    :within_interval(a, b) =>
-      "{fixed_runner(event, a)} and {fixed_runner(event, b)} are within course "
-        + "{event.course(a).name}'s interval of {event.course(a).interval} min"
-    :together_to_checkpoint(a, b) =>
-      "{fixed_runner(event, a)} and {fixed_runner(event, b)} would head to checkpoint "
-        + "{event.course(a).first_checkpoint} together"
-    :family_too_close(family) =>
-      "{fixed_runner(event, family.one)} and {fixed_runner(event, family.other)} asked to be "
-        + "{family.gap} min apart"
-    :fixed_start_moved(_) => panic("the starts that were checked are the fixed ones")
-  }
 }
 
 fn fixed_runner(event: Event, entry: EntryId) -> Text {

@@ -1,5 +1,6 @@
 // The rules that every start list keeps. The draw only proposes times, and this module decides
 // whether they may be printed, so it shares no code with the draw.
+import ./clock
 import ./event { EntryId, Event, Family, Minute }
 
 pub type Breach =
@@ -8,6 +9,21 @@ pub type Breach =
   | within_interval(EntryId, EntryId)
   | together_to_checkpoint(EntryId, EntryId)
   | family_too_close(Family)
+
+// Words a breach among fixed starts. `who` names a runner, with their time.
+pub fn Breach.message(self, event: Event, who: fn(EntryId) -> Text) -> Text {
+  match self {
+    :before_first_start(entry) =>
+      "{who(entry)} is before the first start, {clock.show(event.first_start)}"
+    :within_interval(a, b) => "{who(a)} and {who(b)} are within course "
+      + "{event.course(a).name}'s interval of {event.course(a).interval} min"
+    :together_to_checkpoint(a, b) =>
+      "{who(a)} and {who(b)} would head to checkpoint {event.course(a).first_checkpoint} together"
+    :family_too_close(family) =>
+      "{who(family.one)} and {who(family.other)} asked to be {family.gap} min apart"
+    :fixed_start_moved(_) => panic("the starts that were checked are the fixed ones")
+  }
+}
 
 // The rules, for claims. A start that's none hasn't been chosen, and breaks nothing.
 spec fn is_legal(event: Event, starts: [Minute?]) -> Bool {
