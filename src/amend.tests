@@ -12,7 +12,7 @@ const as_published = "0 H21 Eero, 0 D21 Aino, 2 H21 -, 2 D21 -, 4 H21 Otto"
 fn amended(event: Event, earliest: Minute = 0) -> Text {
   first = StartList.checked(event_of(courses, classes, entered), [2, 2, 0, 4, 0])
     else panic("these starts are legal")
-  published = reader.parse(lists.render(first, 1)) catch e { panic("{e.message}") }
+  published = reader.parse(lists.render(first, :drawn(1))) catch e { panic("{e.message}") }
   list = amend(event, published, earliest) catch e { return e.all[0].message }
   ids = List.filled_by(list.starts.size, id => EntryId(id))
   rows = ids.sorted_by(id => (list.starts[id], list.event.course_id(id))).map(id => {

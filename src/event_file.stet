@@ -21,12 +21,24 @@ pub fn parse(file: [u8]) -> Event {
   // No row is lost, repeated or misread.
   claim if succeeds { meaning.is_read_from(sheet.read_rows(file), result) }
 
-  event = read_event(sheet.read_rows(file))
+  event = read(file)
+  if event.entries.is_empty() {
+    fail sheet.only_mistake(none, "there are no runners or vacancies")
+  }
+
   if rules.find_breach(event, event.fixed_starts()) is some(breach) {
     fail sheet.only_mistake(none, breach.message(event, entry => fixed_runner(event, entry)))
   }
 
   event
+}
+
+// Unlike `parse`, this accepts an event that's empty or whose fixed times clash. An amendment
+// judges those together with the published starts.
+pub fn read(file: [u8]) -> Event {
+  claim if succeeds { meaning.is_read_from(sheet.read_rows(file), result) }
+
+  read_event(sheet.read_rows(file))
 }
 
 fn read_event(rows: [Row]) -> Event {
@@ -224,9 +236,6 @@ fn Reader.find_runner(self, row: Row, reference: Str) -> EntryId {
 fn Reader.finish(take self) -> Event {
   first_start = @first_start
     else fail sheet.only_mistake(none, "[event] needs a row such as: first start; 11:00")
-  if @entries.is_empty() {
-    fail sheet.only_mistake(none, "there are no runners or vacancies")
-  }
 
   // allow(slow-guard): The ids are checked once for each file.
   Event {

@@ -10,15 +10,17 @@ pub const vacant: Str = "(vacant)"
 pub const no_club_heading: Str = "(No club)"
 pub const vacancies_heading: Str = "(Vacancies for late entries)"
 
-pub fn render(list: StartList, seed: Int) -> Text {
+pub type Origin = drawn(seed: Int) | amended
+
+pub fn render(list: StartList, origin: Origin) -> Text {
   // Both lists are there in full, and nothing else is but the headings.
   claim result
-    == "{list.event.name}\n{summary(list, seed)}\n\nBY MINUTE\n\n{unicode.format_table(minute_rows(list), [])}"
+    == "{list.event.name}\n{summary(list, origin)}\n\nBY MINUTE\n\n{unicode.format_table(minute_rows(list), [])}"
       + "\nBY CLUB\n\n"
       + club_tables(list).join("\n")
 
   [
-    "{list.event.name}\n{summary(list, seed)}\n",
+    "{list.event.name}\n{summary(list, origin)}\n",
     "BY MINUTE\n",
     unicode.format_table(minute_rows(list), []),
     "BY CLUB\n",
@@ -26,13 +28,18 @@ pub fn render(list: StartList, seed: Int) -> Text {
   ].join("\n")
 }
 
-fn summary(list: StartList, seed: Int) -> Text {
+fn summary(list: StartList, origin: Origin) -> Text {
   runners = list.event.entries.count(entry => entry.runner is not none)
   vacancies = list.event.entries.size - runners
   (some(first), some(last)) =
     (list.starts.min(), list.starts.max()) else panic("an event has an entry")
+  ending = match origin {
+    :drawn(seed) => "Drawn with seed {seed}"
+    :amended => "Amended"
+  }
+
   "{counts(runners, vacancies)}, "
-    + "starting from {clock.show(first)} to {clock.show(last)}. Drawn with seed {seed}."
+    + "starting from {clock.show(first)} to {clock.show(last)}. {ending}."
 }
 
 pub fn counts(runners: Int, vacancies: Int) -> Text {

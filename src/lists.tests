@@ -8,7 +8,7 @@ test "both lists, with clubs and names in Finnish order" {
     "Öhman;Ähtäri;H21,Åberg;Ähtäri;D21,Aho;Åland;D21,Ek;;H21",
   )
   list = try StartList.checked(event, [2, 0, 3, 0, 1445])
-  expect render(list, 7) == """
+  expect render(list, :drawn(7)) == """
     Start list
     4 runners and 1 vacancy, starting from 00:00 to 24:05. Drawn with seed 7.
 
@@ -61,7 +61,8 @@ test "each list shows every start once, with its time, class and club" (sketch: 
     expected.push("{start} {entry.runner?.name else "(vacant)"}{club}")
   }
 
-  (minutes, some(clubs)) = render(list, seed).cut_text("BY CLUB") else panic("there are two lists")
+  (minutes, some(clubs)) =
+    render(list, :drawn(seed)).cut_text("BY CLUB") else panic("there are two lists")
   expect starts_shown(minutes).sorted() == expected.sorted()
   expect starts_shown(clubs).sorted() == expected.sorted()
 }

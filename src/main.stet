@@ -1,19 +1,29 @@
 import cli
 import io
+import ./amend
+import ./clock
 import ./clubmates
 import ./draw
+import ./event { Minute }
 import ./event_file
-import ./lists
+import ./lists { Origin }
+import ./published
 import ./rules { StartList }
 import ./sheet { Mistake }
 
-// Draws the start times for an orienteering race, and prints them by minute and by club.
+// Draws or amends the start times for an orienteering race, and prints them by minute and by club.
 data Options {
   event: cli.FileOrDash,  // the event file, or - for standard input
   seed: Int?,             // repeat the draw that printed this seed
+  keep: cli.File?,        // amend these published lists, without moving anyone
+  earliest: Text?,        // with --keep, place no late entry before this time, unless it's fixed
 }
+  where keep is none or seed is none, "--seed can't be used with --keep, since nothing is drawn",
+    keep is not none or earliest is none, "--from needs --keep"
 
-Options is cli.Cli { event as "EVENT", seed as "--seed N" }
+Options is cli.Cli {
+  event as "EVENT", seed as "--seed N", keep as "--keep LISTS", earliest as "--from TIME"
+}
 
 // A new seed has at most six digits, so that it's easy to copy from a printed list.
 const seed_count = 1_000_000
@@ -28,8 +38,27 @@ fn main() -> u8 {
     any event_file.parse(_) returned parsed { parsed == event }
   }
 
-  claim before lists.render(list, printed_seed) {
-    any draw.draw(_, drawn_seed, _) returned drawn { drawn == list and drawn_seed == printed_seed }
+  // The same goes for an amendment, which starts from the lists that were read.
+  claim before event_file.read(file) {
+    any io.Reader.read_all returned bytes { bytes == file }
+  }
+
+  claim before published.parse(file) {
+    any io.read(_, _) returned bytes { bytes == file }
+  }
+
+  claim before amend.amend(event, kept, _) {
+    (any event_file.read(_) returned parsed { parsed == event })
+      and any published.parse(_) returned parsed { parsed.starts == kept.starts }
+  }
+
+  claim before lists.render(list, origin) {
+    match origin {
+      :drawn(seed) => any draw.draw(_, drawn_seed, _) returned drawn {
+        drawn == list and drawn_seed == seed
+      }
+      :amended => any amend.amend(_, _, _) returned amended { amended == list }
+    }
   }
 
   claim before io.write_stdout(text) {
@@ -38,6 +67,9 @@ fn main() -> u8 {
 
   claim draw.draw.calls.size <= 1 and io.write_stdout.calls.size <= 1
   claim never uses Stdout except [io.write_stdout, cli.read, cli.report]
+
+  // A failure prints no lists.
+  claim if result is 1 | 2 { io.write_stdout never called }
 
   // Success means that the organizer has both the lists and their notes.
   claim if result == 0 {
@@ -49,22 +81,46 @@ fn main() -> u8 {
   }
 
   claim before report_clubmates(list) {
-    any draw.draw(_, _, _) returned drawn { drawn == list }
+    any lists.render(printed, _) returned _ { printed == list }
   }
 
   options = cli.read<Options>("startlist") catch e { return cli.report(e) }
+  earliest = clock.parse(options.earliest else "0:00")
+    else return cli.report(cli.invalid("startlist", "--from needs a time such as 11:05"))
   file = io.reader_or_stdin(options.event.path()).read_all() catch e {
     return io.report(2, "startlist: {e}")
   }
 
-  event = event_file.parse(file) catch mistakes {
-    for mistake in mistakes.all { report_mistake(mistake) }
-    return 1
+  if options.keep is some(lists_file) {
+    amend_lists(file, lists_file, earliest)
+  } else {
+    draw_lists(file, options.seed else Random.below(seed_count))
+  }
+}
+
+fn draw_lists(file: [u8], seed: Int) -> u8 {
+  event = event_file.parse(file) catch mistakes { return report_mistakes("", mistakes.all) }
+  print_lists(draw.draw(event, seed), :drawn(seed))
+}
+
+fn amend_lists(file: [u8], lists_file: cli.File, earliest: Minute) -> u8 {
+  claim never uses Random
+
+  printed = io.read(lists_file.path()) catch e { return io.report(2, "startlist: {e}") }
+  event = event_file.read(file) catch mistakes { return report_mistakes("", mistakes.all) }
+  kept = published.parse(printed) catch mistake {
+    return report_mistakes("{lists_file.text()}: ", [mistake])
   }
 
-  seed = options.seed else Random.below(seed_count)
-  list = draw.draw(event, seed)
-  io.write_stdout(lists.render(list, seed)) catch e {
+  list = amend.amend(event, kept, earliest) catch mistakes {
+    return report_mistakes("", mistakes.all)
+  }
+
+  print_lists(list, :amended)
+}
+
+fn print_lists(list: StartList, origin: Origin) -> u8 {
+  io.write_stdout(lists.render(list, origin)) catch e {
     return io.report(3, "startlist: the lists are incomplete: {e}")
   }
 
@@ -89,7 +145,12 @@ fn note_line(list: StartList, note: clubmates.Note) -> Text {
   "startlist: note: {note.message(list.event)}\n"
 }
 
-fn report_mistake(mistake: Mistake) {
-  place = if mistake.line is some(line) { "line {line}: " } else { "" }
-  io.print_error("startlist: {place}{mistake.message}")
+// Returns the exit code. The prefix names the file, unless that's the event.
+fn report_mistakes(prefix: Str, mistakes: [Mistake]) -> u8 {
+  for mistake in mistakes {
+    place = if mistake.line is some(line) { "line {line}: " } else { "" }
+    io.print_error("startlist: {prefix}{place}{mistake.message}")
+  }
+
+  1
 }

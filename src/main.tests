@@ -1,6 +1,6 @@
 // These tests run the real main on a simulated machine.
 import unix { FakeStderr }
-import server/scenarios { CommandResult, run_command, start_command }
+import server/scenarios { CommandResult, run_command, start_command, write_file }
 
 const example: Str = embed "../example.txt"
 
@@ -107,5 +107,162 @@ test "a lost note isn't reported as success" with scenarios {
   scenarios.run(main_with_broken_stderr, autostart: false, () => {
     expect run_command("-", input: tiny_event).exit_code == 0
     expect run_command("-", input: "{tiny_event}\nUlla Ojala; Kuusamon Kurki; D21").exit_code == 3
+  })
+}
+
+const published_lists = """
+  Test
+  5 runners and 2 vacancies, starting from 18:00 to 18:06. Drawn with seed 46.
+
+  BY MINUTE
+
+  18:00  H21  course A  Aho Eero    Korpi
+
+  18:01  D21  course B  Aho Liisa   Korpi
+
+  18:02  H21  course A  (vacant)
+
+  18:03  D21  course B  (vacant)
+
+  18:04  H21  course A  Berg Olli   Rasti
+
+  18:05  D21  course B  Ek Anna     Rasti
+
+  18:06  H21  course A  Laine Timo  Korpi
+
+  BY CLUB
+
+  Korpi
+  18:00  H21  course A  Aho Eero
+  18:01  D21  course B  Aho Liisa
+  18:06  H21  course A  Laine Timo
+
+  Rasti
+  18:04  H21  course A  Berg Olli
+  18:05  D21  course B  Ek Anna
+
+  (Vacancies for late entries)
+  18:02  H21  course A  (vacant)
+  18:03  D21  course B  (vacant)
+
+  """
+
+const published_event = """
+  [event]
+  name; Test
+  first start; 18:00
+  [courses]
+  A; 31; 2
+  B; 31; 2
+  [classes]
+  H21; A; 1
+  D21; B; 1
+  [runners]
+  Aho Eero; Korpi; H21
+  Berg Olli; Rasti; H21
+  Laine Timo; Korpi; H21
+  Aho Liisa; Korpi; D21
+  Ek Anna; Rasti; D21
+  """
+
+fn run_keeping(event: Str, options: Str = "", printed: Str = published_lists) -> CommandResult {
+  write_file("event.txt", event)
+  write_file("lists.txt", printed)
+  run_command("event.txt --keep lists.txt {options}")
+}
+
+test "a late entry takes a vacancy, and a withdrawal leaves one" with scenarios {
+  with_tool(() => {
+    event = published_event.replace("Ek Anna; Rasti; D21", "Niemi Juha; Suunta; H21")
+    expect run_keeping(event) == CommandResult {
+      stdout: """
+        Test
+        5 runners and 2 vacancies, starting from 18:00 to 18:06. Amended.
+
+        BY MINUTE
+
+        18:00  H21  course A  Aho Eero    Korpi
+
+        18:01  D21  course B  Aho Liisa   Korpi
+
+        18:02  H21  course A  Niemi Juha  Suunta
+
+        18:03  D21  course B  (vacant)
+
+        18:04  H21  course A  Berg Olli   Rasti
+
+        18:05  D21  course B  (vacant)
+
+        18:06  H21  course A  Laine Timo  Korpi
+
+        BY CLUB
+
+        Korpi
+        18:00  H21  course A  Aho Eero
+        18:01  D21  course B  Aho Liisa
+        18:06  H21  course A  Laine Timo
+
+        Rasti
+        18:04  H21  course A  Berg Olli
+
+        Suunta
+        18:02  H21  course A  Niemi Juha
+
+        (Vacancies for late entries)
+        18:03  D21  course B  (vacant)
+        18:05  D21  course B  (vacant)
+
+        """,
+    }
+  })
+}
+
+test "lists that are amended with their own event only get a new summary" with scenarios {
+  with_tool(() => {
+    drawn = run_command("example.txt --seed 1")
+    amended = run_keeping(example, printed: drawn.stdout)
+    expect amended
+      == CommandResult { ..drawn, stdout: drawn.stdout.replace("Drawn with seed 1", "Amended") }
+    expect run_keeping(example, "--from 11.30", amended.stdout) == amended
+  })
+}
+
+test "every runner may withdraw, whatever the event's vacancy counts" with scenarios {
+  with_tool(() => {
+    (event, _) = published_event.replace("; 1\n", "\n").cut_text("[runners]")
+    expect run_keeping(event).stdout.contains("0 runners and 7 vacancies")
+  })
+}
+
+test "a new family request that the published starts break is refused" with scenarios {
+  with_tool(() => {
+    expect run_keeping("{published_event}\n[families]\nAho Eero; Aho Liisa; 45") == CommandResult {
+      exit_code: 1,
+      stderr: "startlist: Aho Eero (published at 18:00) and Aho Liisa (published at 18:01) "
+        + "asked to be 45 min apart\n",
+    }
+  })
+}
+
+test "lists that are cut short are refused, by their file's name" with scenarios {
+  with_tool(() => {
+    expect run_keeping(published_event, printed: published_lists.cut_text("18:05").0)
+      == CommandResult {
+        exit_code: 1,
+        stderr: "startlist: lists.txt: this is cut short, since it has no list by club\n",
+      }
+  })
+}
+
+test "unreadable lists, or a wrong option for an amendment" with scenarios {
+  with_tool(() => {
+    for (result, reason) in [
+      (run_command("example.txt --keep x"), "\"x\": no such file"),
+      (run_command("example.txt --from 11:00"), "--from needs --keep"),
+      (run_keeping(published_event, "--seed 1"), "--seed can't be used with --keep"),
+      (run_keeping(published_event, "--from 48:00"), "--from needs a time"),
+    ] {
+      expect result.exit_code == 2 and result.stdout == "" and result.stderr.contains(reason)
+    }
   })
 }

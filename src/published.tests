@@ -57,7 +57,7 @@ fn reads_back(list: StartList) -> Bool {
     }),
   })
 
-  starts = parse(lists.render(list, 1)).starts
+  starts = parse(lists.render(list, :drawn(1))).starts
   starts.size == expected.size and Set.of(starts) == Set.of(expected)
 }
 
