@@ -1,19 +1,26 @@
+import random { Rng }
+import ./draw
+import ./event { Family }
 import ./lists
+import ./plain_amendment as plain { Slot }
 import ./published as reader
-import ./samples { event_of }
+import ./samples { Early, Sketch, event_of, fewest_pairs, pairs_in }
 
 const courses = "A;31;2,B;32;2"
 const classes = "H21;A;1,D21;B;1"
 const entered = "Eero;a;H21,Otto;b;H21,Aino;;D21"
 const as_published = "0 H21 Eero, 0 D21 Aino, 2 H21 -, 2 D21 -, 4 H21 Otto"
 
+fn read_back(list: StartList) -> Published {
+  reader.parse(lists.render(list, :amended)) catch e { panic("{e.message}") }
+}
+
 // Returns the starts after amending the lists above, with a dash for a vacancy, or else the
 // mistake.
 fn amended(event: Event, earliest: Minute = 0) -> Text {
   first = StartList.checked(event_of(courses, classes, entered), [2, 2, 0, 4, 0])
     else panic("these starts are legal")
-  published = reader.parse(lists.render(first, :drawn(1))) catch e { panic("{e.message}") }
-  list = amend(event, published, earliest) catch e { return e.all[0].message }
+  list = amend(event, read_back(first), earliest) catch e { return e.all[0].message }
   ids = List.filled_by(list.starts.size, id => EntryId(id))
   rows = ids.sorted_by(id => (list.starts[id], list.event.course_id(id))).map(id => {
     entry = list.event.entries[id]
@@ -84,4 +91,106 @@ test "kept starts that break the edited event's rules are refused" {
     == "Otto (published at 00:04) and Aino (fixed at 00:04) would head to checkpoint 31 together"
   expect amended(event_of(courses, classes, entered, "Otto;Aino;5"))
     == "Otto (published at 00:04) and Aino (published at 00:00) asked to be 5 min apart"
+}
+
+// Makes one change to a generated event. Most are late entries, since the others often get the
+// amendment refused.
+fn edited(event: Event, edit rng: Rng) -> Event {
+  var entries = event.entries, families = event.families, first_start = event.first_start
+  var new_courses = event.courses, new_classes = event.classes
+  (one, other) = (rng.below(entries.size), rng.below(entries.size))
+  (few, choice) = (rng.below(3), rng.below(3))
+  late = Runner { name: "Late{entries.size}", club: if rng.chance(0.1) { none } else { choice } }
+  match rng.below(20) {
+    0 => new_courses[few].interval = 1 + choice
+    1 => new_courses[few].first_checkpoint = choice
+    2 => new_classes[few].course = choice
+    3 => new_classes[few].name += "B"
+    4 => first_start = choice
+    5 => entries[one].class = few
+    6 => if edit entries[one].runner is some(runner) { runner.club = choice }
+    7 => if edit entries[one].runner is some(runner) {
+      runner.fixed_start = if choice == 0 { none } else { rng.below(40) }
+    }
+    8 | 9 => if one != other and [one, other].all(id => entries[id].runner is not none) {
+      families.push(Family { one, other, gap: 1 + rng.below(12) })
+    }
+    10..=12 => {
+      entries[one].runner = none
+      families.retain(family => family.one != one and family.other != one)
+    }
+    else => entries.push(Entry { class: min(few, rng.below(3)), runner: late })
+  }
+
+  Event { ..event, first_start, courses: new_courses, classes: new_classes, entries, families }
+}
+
+fn slots_of(event: Event, list: StartList) -> List<Slot> {
+  runners = plain.waiting(event, [])
+  List.filled_by(list.starts.size, id => Slot {
+    minute: list.starts[id],
+    class: list.event.entries[id].class,
+    runner: runners.get(id),
+  })
+}
+
+fn all_pairs(event: Event, slots: [Slot]) -> Int {
+  [0, 1, 2].sum(class => pairs_in(plain.clubs_in(event, slots, class)))
+}
+
+test "amendments agree with a plain model, or leave fewer consecutive clubmates" (
+  sketch: Sketch,
+  seed: Int,
+  earliest: Early,
+) {
+  var event = sketch.event(), rng = random.new(seed)
+  var list = draw.draw(event, seed, 1)
+  for _ in 0..3 {
+    for _ in 0..rng.below(12) { event = edited(event, edit rng) }
+    given = plain.before_late_entries(event, list)
+    if given is none or (given == [] and plain.waiting(event, []).is_empty()) {
+      expect amend(event, read_back(list), earliest) fails sheet.Mistakes { .. }
+      return
+    }
+
+    settled = try given
+    list = amend(event, read_back(list), earliest)
+    slots = slots_of(event, list)
+    in_file_order = plain.with_late_entries(event, settled, earliest)
+    expect Set.of(slots) == Set.of(in_file_order)
+      or all_pairs(event, slots) < all_pairs(event, in_file_order)
+
+    // Even after a departure, the only changes are late entries at starts that they may have.
+    late = plain.waiting(event, settled)
+    var expected = settled
+    for slot in slots {
+      if slot.runner is some(id) and late.has(id) {
+        expect slot.minute >= earliest
+        expected = try plain.with_runner(event, expected, id, slot.minute)
+      }
+    }
+
+    expect Set.of(slots) == Set.of(expected)
+    for class in 0..3 {
+      clubs =
+        late.filter(id => event.entries[id].class == class).map(id => event.entries[id].club())
+      pairs = pairs_in(plain.clubs_in(event, slots, class))
+      if clubs.size <= 6 {  // Trying every order of more would be too slow.
+        expect pairs <= fewest_pairs(plain.clubs_in(event, settled, class), clubs)
+      }
+    }
+
+    expect lists.render(amend(event, read_back(list), rng.below(99)), :amended)
+      == lists.render(list, :amended)
+  }
+}
+
+test "amending a draw with its own event changes nothing" (
+  sketch: Sketch,
+  seed: Int,
+  earliest: Early,
+) {
+  list = draw.draw(sketch.event(), seed, 1)
+  expect lists.render(amend(list.event, read_back(list), earliest), :amended)
+    == lists.render(list, :amended)
 }
