@@ -1,10 +1,11 @@
 #!/usr/bin/env python3
-"""Draws races of real sizes with the built program, and judges them by the printed lists alone."""
+"""Draws and amends races of real sizes with the built program, and judges the printed lists."""
 import os
 import random
 import re
 import subprocess
 from collections import Counter, defaultdict
+from pathlib import Path
 
 FIRST_START = 9 * 60
 
@@ -48,9 +49,9 @@ def read_starts(printed):
     return [(int(hour) * 60 + int(minute), class_, name) for hour, minute, class_, name in rows]
 
 
-def check_rules(race, starts):
+def check_rules(race, starts, vacancy_count):
     names = [name for _, _, name in starts]
-    assert sorted(names) == sorted([*race.runners] + ["(vacant)"] * len(race.classes))
+    assert sorted(names) == sorted([*race.runners] + ["(vacant)"] * vacancy_count)
     minutes = {name: minute for minute, _, name in starts}
     assert all(minutes[name] == minute for name, minute in race.fixed.items())
     assert all(abs(minutes[a] - minutes[b]) >= gap for a, b, gap in race.families)
@@ -90,20 +91,52 @@ def minutes_over_bound(race, starts):
     return starts[-1][0] - FIRST_START - bound
 
 
-def draw_and_check(race):
+def run_program(race, *options):
+    """Returns the run, and its starts in order of time."""
     run = subprocess.run(
-        [os.environ["PROGRAM"], "-", "--seed", "1"],
+        [os.environ["PROGRAM"], "-", *options],
         input=race.file(), capture_output=True, encoding="utf-8", check=True, timeout=60,
     )
     by_minute, by_club = map(read_starts, run.stdout.split("BY CLUB"))
     assert sorted(by_minute) == sorted(by_club)
-    check_rules(race, by_minute)
-    check_clubmates(race, by_minute, run.stderr)
-    return minutes_over_bound(race, by_minute)
+    return run, by_minute
+
+
+def draw_and_check(race):
+    run, starts = run_program(race, "--seed", "1")
+    check_rules(race, starts, len(race.classes))
+    check_clubmates(race, starts, run.stderr)
+    over = minutes_over_bound(race, starts)
+    assert over <= 5, f"with {len(race.runners)} runners, the window is {over} min over its bound"
+    return run.stdout
+
+
+def amend_and_check(race, printed):
+    """One runner in ten withdraws, and twice as many enter late."""
+    tenth = len(race.runners) // 10
+    for i in range(2 * tenth):
+        race.runners[f"Late{i}"] = race.runners[f"R{i}"]
+    for i in range(2 * tenth, 3 * tenth):
+        del race.runners[f"R{i}"]
+    race.families += [("Late0", "Late1", 60), ("Late2", "R0", 45)]
+
+    Path("lists.txt").write_text(printed, encoding="utf-8")
+    run, starts = run_program(race, "--keep", "lists.txt", "--from", "9:20")
+    published = read_starts(printed.split("BY CLUB")[0])
+    names = {(minute, class_): name for minute, class_, name in starts}
+    vacancy_count = 0
+    for minute, class_, name in published:
+        assert name not in race.runners or names[minute, class_] == name
+        vacancy_count += names[minute, class_] == "(vacant)"
+    check_rules(race, starts, vacancy_count)
+    assert all(minute >= FIRST_START + 20 for minute, _, name in starts if name.startswith("Late"))
+
+    Path("lists.txt").write_text(run.stdout, encoding="utf-8")
+    assert run_program(race, "--keep", "lists.txt")[0].stdout == run.stdout
 
 
 if __name__ == "__main__":
     # A club race, a national race, a week-long event's stage, and the largest in the world.
     for runner_count, course_count in [(100, 5), (600, 15), (4000, 50), (20000, 150)]:
-        over = draw_and_check(Race(runner_count, runner_count, course_count))
-        assert over <= 5, f"with {runner_count} runners, the window is {over} min over its bound"
+        race = Race(runner_count, runner_count, course_count)
+        amend_and_check(race, draw_and_check(race))
