@@ -6,15 +6,85 @@ import ./clock
 import ./clubmates
 import ./event { ClassId, Entry, EntryId, Event, Minute, Runner }
 import ./late_entries
-import ./published { Person, Published }
+import ./meaning { key_of }
+import ./published { Person, Published, Start }
 import ./rules { StartList }
 import ./sheet
 
 data Vacancy { class: ClassId, minute: Minute }
 
+// The published start has this runner's name, club and class, and they have no other fixed time.
+spec fn is_unchanged(event: Event, entry: Entry, start: Start) -> Bool {
+  runner = entry.runner else return false
+  shown = start.person else return false
+  class = event.classes.get(entry.class) else return false
+  key_of(runner.name) == shown.name
+    and key_of(class.name) == start.class
+    and (runner.fixed_start is none or runner.fixed_start == start.minute)
+    and if runner.club is some(club) {
+      club < event.clubs.size and shown.club is some(key) and key_of(event.clubs[club]) == key
+    } else {
+      shown.club is none
+    }
+}
+
+// `after` is the same runner in the same class, with any fixed time that they had.
+spec fn is_same_entry(before: Entry, after: Entry) -> Bool {
+  a = before.runner else return after == before
+  b = after.runner else return false
+  after.class == before.class
+    and b.name == a.name
+    and b.club == a.club
+    and (a.fixed_start is none or b.fixed_start == a.fixed_start)
+}
+
+// So a list that keeps the rules of `listed` keeps those of `entered`, and has exactly its runners.
+spec fn has_rules_of(listed: Event, entered: Event) -> Bool {
+  listed.has_setup_of(entered)
+    and listed.families == entered.families
+    and listed.entries.size >= entered.entries.size
+    and every id, entry in listed.entries {
+      if id < entered.entries.size {
+        is_same_entry(entered.entries[id], entry)
+      } else {
+        entry.runner is none
+      }
+    }
+}
+
 // The list's own event has the runners, whose kept starts have become fixed times, and then the
 // vacancies that are left. No late entry without a fixed time starts before `earliest`.
 pub fn amend(event: Event, published: Published, earliest: Minute) -> StartList {
+  spec edited = event.without_vacancies()
+  claim if succeeds { has_rules_of(result.event, edited) }
+  claim if succeeds {
+    every class in 0..event.classes.size { clubmates.are_separated(result, class) }
+  }
+
+  // A runner whose own entry hasn't changed never moves.
+  claim if succeeds {
+    every id, entry in edited.entries {
+      every start in published.starts {
+        if is_unchanged(edited, entry, start) { result.starts[id] == start.minute }
+      }
+    }
+  }
+
+  // Only a kept start is added to the fixed times, which are what excuses consecutive clubmates.
+  claim if succeeds {
+    every id, entry in edited.entries {
+      result.event.entries[id] == entry
+        or any start in published.starts { is_unchanged(edited, entry, start) }
+    }
+  }
+
+  // No late entry is given a minute that has already passed.
+  claim if succeeds {
+    every id in 0..edited.entries.size {
+      result.event.entries[id].fixed_start() is not none or result.starts[id] >= earliest
+    }
+  }
+
   entered = event.without_vacancies()
   runners = with_kept_starts(entered, published)
   if rules.find_breach(runners, runners.fixed_starts()) is some(breach) {
@@ -34,19 +104,30 @@ pub fn amend(event: Event, published: Published, earliest: Minute) -> StartList 
     if not clubmates.are_separated(list, class) { panic("an amendment separates clubmates") }
   }
 
+  for id, entry in runners.entries {
+    if entry.fixed_start() is none and list.starts[id] < earliest {
+      panic("no late entry is placed too early")
+    }
+  }
+
   list
 }
 
 fn with_kept_starts(event: Event, published: Published) -> Event {
-  entries = event.entries.map(entry => {
-    if entry.runner is some(runner) and kept_start(event, published, entry) is some(minute) {
-      Entry { ..entry, runner: Runner { ..runner, fixed_start: minute } }
-    } else {
-      entry
-    }
-  })
+  Event { ..event, entries: event.entries.map(entry => with_kept_start(event, published, entry)) }
+}
 
-  Event { ..event, entries }
+fn with_kept_start(event: Event, published: Published, entry: Entry) -> Entry {
+  claim is_same_entry(entry, result)
+  claim every start in published.starts {
+    if is_unchanged(event, entry, start) { result.fixed_start() == start.minute }
+  }
+
+  claim result == entry or any start in published.starts { is_unchanged(event, entry, start) }
+
+  runner = entry.runner else return entry
+  minute = kept_start(event, published, entry) else return entry
+  Entry { ..entry, runner: Runner { ..runner, fixed_start: minute } }
 }
 
 // A runner keeps their published start, unless they now have another class or another fixed time.

@@ -95,7 +95,7 @@ test "kept starts that break the edited event's rules are refused" {
 
 // Makes one change to a generated event. Most are late entries, since the others often get the
 // amendment refused.
-fn edited(event: Event, edit rng: Rng) -> Event {
+fn with_one_change(event: Event, edit rng: Rng) -> Event {
   var entries = event.entries, families = event.families, first_start = event.first_start
   var new_courses = event.courses, new_classes = event.classes
   (one, other) = (rng.below(entries.size), rng.below(entries.size))
@@ -146,7 +146,7 @@ test "amendments agree with a plain model, or leave fewer consecutive clubmates"
   var event = sketch.event(), rng = random.new(seed)
   var list = draw.draw(event, seed, 1)
   for _ in 0..3 {
-    for _ in 0..rng.below(12) { event = edited(event, edit rng) }
+    for _ in 0..rng.below(12) { event = with_one_change(event, edit rng) }
     given = plain.before_late_entries(event, list)
     if given is none or (given == [] and plain.waiting(event, []).is_empty()) {
       expect amend(event, read_back(list), earliest) fails sheet.Mistakes { .. }

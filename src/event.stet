@@ -49,9 +49,25 @@ pub fn Event.course_id(self, entry: EntryId) -> CourseId { @classes[@entries[ent
 pub fn Event.course(self, entry: EntryId) -> read Course { @courses[@course_id(entry)] }
 pub fn Event.fixed_starts(self) -> List<Minute?> { @entries.map(entry => entry.fixed_start()) }
 
+pub fn Event.runner_ids(self) -> List<EntryId> {
+  claim result == range_list(0, @entries.size).filter(id => @entries[id].runner is not none)
+
+  List.filled_by(@entries.size, id => EntryId(id)).filter(id => @entries[id].runner is not none)
+}
+
 pub fn Event.without_vacancies(self) -> Event {
-  runners =
-    List.filled_by(@entries.size, id => EntryId(id)).filter(id => @entries[id].runner is not none)
+  claim result.has_setup_of(self)
+  claim result.entries == @runner_ids().map(id => @entries[id])
+  claim every entry in result.entries { entry.runner is not none }
+
+  // Each request still binds the same two runners.
+  claim result.families.size == @families.size and every at, family in result.families {
+    @runner_ids().get(family.one) == @families[at].one
+      and @runner_ids().get(family.other) == @families[at].other
+      and family.gap == @families[at].gap
+  }
+
+  runners = @runner_ids()
   families = @families.map(family => {
     (some(one), some(other)) =
       (runners.find(family.one), runners.find(family.other)) else panic("a family is two runners")
@@ -59,4 +75,12 @@ pub fn Event.without_vacancies(self) -> Event {
   })
 
   Event { ..self, entries: runners.map(id => @entries[id]), families }
+}
+
+pub spec fn Event.has_setup_of(self, other: Event) -> Bool {
+  @name == other.name
+    and @first_start == other.first_start
+    and @courses == other.courses
+    and @classes == other.classes
+    and @clubs == other.clubs
 }

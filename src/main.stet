@@ -134,6 +134,10 @@ fn report_clubmates(list: StartList) -> Bool {
     every note in clubmates.notes(list) { Stderr.write(note_line(list, note).bytes) called }
   }
 
+  claim if result {
+    every Stderr.write(_) returned answer { answer is :done }
+  }
+
   for note in clubmates.notes(list) {
     if Stderr.write(note_line(list, note)) is not :done { return false }
   }

@@ -15,8 +15,18 @@ pub type Published {
   pub readonly starts: List<Start> = [],  // in the order of the list by minute
   positions: Map<Person, Size> = Map(),
 }
+  claim every at, start in @starts {
+    if start.person is some(person) { @positions.get(person) == at }
+  }
+  claim every person, at in @positions { at < @starts.size and @starts[at].person == person }
 
 pub fn Published.start_of(self, person: Person) -> read Start? {
+  claim every start in @starts {
+    if start.person == person { result == start }
+  }
+
+  claim if result is some(start) { @starts.has(start) and start.person == person }
+
   @starts[try @positions.get(person)]
 }
 
