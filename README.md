@@ -6,9 +6,9 @@ Draws the start times for an orienteering race. It interleaves the classes into 
     out/startlist example.txt > lists.txt    # a new draw
     out/startlist example.txt --seed 1       # the same draw every time
 
-The lists give their seed, which repeats the draw for the same file. Any change to the entries draws everyone again, so once the lists are published, write a late entry into a vacancy by hand.
+The lists give their seed, which repeats the draw for the same file. Any change to the entries draws everyone again, so once the lists are published, amend them with `--keep` (see "Amending published lists").
 
-If clubmates are consecutive in a class, a note on standard error says why. The exit code is 1 for mistakes in the event, 2 for a wrong option or a file that can't be read, and 3 if the lists or a note couldn't be written.
+If clubmates are consecutive in a class, a note on standard error says why. The exit code is 1 for mistakes in the event or the published lists, 2 for a wrong option or a file that can't be read, and 3 if the lists or a note couldn't be written.
 
 ## The event file
 
@@ -42,6 +42,25 @@ It's UTF-8 text, and example.txt is a whole one. Cells are separated by semicolo
 - Times are written 18:10 or 18.10. After midnight they count on, as in 24:10.
 - Either parent may start first, and that one usually starts early (see "How fair the draw is"). To choose, give one a fixed start. For three adults, write a row for each two who need to be apart.
 - If runners in different clubs have the same name, a family writes `Virtanen Mikko (Korven Kiertäjät)`, or `Virtanen Mikko ()` for one with no club.
+- A runner can't be called `(vacant)`, nor a club `(No club)` or `(Vacancies for late entries)`.
+
+## Amending published lists
+
+Edit the event file, and give the program the lists that you published. Say that those came from example.txt with seed 1. Salo Joonas withdraws, so you delete his row, and you add a late entry to `[runners]`:
+
+    Niemi Juha; Suon Samoojat; H21
+
+Then print the lists again. Use a new file, since the shell would empty lists.txt before it's read:
+
+    out/startlist example.txt --keep lists.txt > amended.txt
+
+Niemi takes the vacancy at 11:09, Salo's 11:24 becomes vacant, and nobody else moves. On the day, add `--from 11:15` to place no late entry before then, and Niemi gets 11:24. Nothing is random. Next time, keep amended.txt.
+
+- **Who stays.** Runners are recognized by name and club. Each keeps their start, unless the event gives them another class or a different fixed time. Those changes count as a withdrawal and a late entry.
+- **A respelled name or club** counts as that too. To keep the runner's start, give it as their fixed time. Nieminen Oskari was published at 11:18, so correct him with `Nieminen Oskar; ; H21; 11:18`.
+- **Vacancies** stay, and the event's vacancy counts are ignored. One is dropped if its class is gone, it's before the first start, or it clashes with a kept or fixed runner or a surviving vacancy that was printed above it.
+- **Late entries** with fixed times get them, whatever `--from` says. The others are placed in the file's order, in a vacancy of their class or a new minute that disturbs nobody, and keep their families' gaps. The fewest consecutive clubmates decides, then a vacancy before a new minute, and then the earliest. The program only departs from that to leave fewer consecutive clubmates in all. In the notes, kept starts count as fixed times.
+- **If kept starts break the edited event's rules,** as after a longer interval or a new family request, no lists are printed, and the message names the runners. To move one, give them a fixed time.
 
 ## How fair the draw is
 
@@ -67,16 +86,22 @@ The proofs are about runs that finish. None says that a file is accepted, or tha
 4. A class with no fixed times has no more consecutive clubmates than its entry counts force. A class with some has no more than if its other runners all went after the fixed ones, in their best order.
 5. The shuffle hasn't made the list worse than the one that was chosen from the search's attempts.
 
+**Checked on every amendment:** the first four of those, with kept starts counting as fixed times, and that no late entry without a fixed time starts before `--from`.
+
 **Proved:**
 - *Reading.* If a file is accepted, each of its courses, classes, runners and families reaches the draw exactly once, and no others do. A runner keeps their name, club, class and fixed time, a family its two runners and its gap, a class its course and vacancies, and a course its first checkpoint and interval. The first start is the file's, and runners who name the same club are clubmates. The proof starts from each line's cells. Splitting the file into those, reading a time and telling whether two names match are only tested.
-- *The checks.* The draw can't return a list that hasn't passed them. The first three accept exactly the starts that keep them, and the fourth accepts no class that breaks it.
+- *The checks.* A draw or an amendment can't return a list that hasn't passed them. The first three accept exactly the starts that keep them, and the fourth accepts no class that breaks it.
 - *The choice.* Given the fifth check, no attempt had fewer consecutive clubmates in all than the list has, or as few and a shorter window.
 - *The notes.* A class gets one note if any of its runners starts straight after a clubmate, and otherwise none. The note has their number, and only blames the entry counts if no order of the class does better. Putting that into words is only tested.
 - *The lists.* Each has exactly one row for every start, with its time, class, course and name. The list by minute is in order of time, and shows the runner's club. The list by club has one table for each club, under its name and with exactly its runners, then those with no club, and then the vacancies. Clubs and runners are sorted by their names' sort keys. That those keys give Finnish order is only tested, as are lining up the columns and the summary above the lists.
-- *The command.* It draws the event that it read, and prints that draw, passing on its seed for the summary. A draw only exits with 0 after writing both lists and every note.
+- *Amending.* A runner keeps their published start if it has their name, club and class, and they have no other fixed time. The amended list has exactly the edited event's runners, and is checked against its first start, courses, fixed times and families. The proof starts from the starts that were read from the lists. Reading those, and telling whether two names match, are only tested.
+- *The command.* It draws the event that it read, and prints that draw, passing on its seed for the summary. It amends the lists that it read for the event that it read, with no random numbers, and prints that amendment. Either only exits with 0 after writing both lists and every note, and prints no lists if it exits with 1 or 2.
 
 **Only tested:**
 - That a correct file is accepted, and that the draw finds a list whenever the fixed times don't clash.
 - Separating clubmates by the minutes before and between fixed times, which matches an exhaustive search on small classes, and combining what different attempts found for different classes. A better order may still exist in a crowded event.
+- That printed lists read back, that damaged ones are refused, and that amending lists with their own event changes no start and no vacancy.
+- Which vacancies survive an amendment, which starts its late entries get, and when it's refused. These are compared with a plain model on generated events. Passing on the time from `--from` is tested by example.
 - That the window is short. It isn't always the shortest possible.
 - Races of up to 20,000 runners in 300 classes, which take a second or two. The time grows with the square of a class's size, so one class of 20,000 takes about a minute.
+- Amending such a race with 4,000 late entries takes a few seconds, and replacing every runner in one class of 20,000 about half a minute. The slowest case that's known is thousands of late entries in one class, with one club's half of them last in the file: 3,000 take about ten seconds, and the time grows with the cube.
