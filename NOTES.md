@@ -1,7 +1,9 @@
 # Notes
 
 ## Open questions about the spec
-None.
+Initials don't always say who a runner is. Call runners *lookalikes* if they have the same initials, club and class, as twins may.
+- May the lists show something more, such as a bib number, to tell private lookalikes apart? The ticket allows only initials, so for now they find their starts by their alphabetical order in the list by club, or ask the organizer.
+- That would also close a gap in rule 8. If a private runner withdraws and a lookalike enters in the same amendment, the files can be just what they'd be if nobody had, and rule 9 has those accepted. The newcomer is then taken for a published runner, whatever `--from` says. If there are several such rows, they stay as printed, but the alphabet may now give a lookalike who stayed another of them. README.md tells the organizer to amend for the withdrawal first.
 
 ## Rules that must always hold
 Rules 1 to 7 hold for drawn and amended lists alike. In an amendment, kept starts count as fixed times.
@@ -15,6 +17,8 @@ Rules 1 to 7 hold for drawn and amended lists alike. In an amendment, kept start
 8. A runner whose own entry hasn't changed never moves from their published start.
 9. Whatever the program prints reads back, and amending lists with the event that produced them changes no start and no vacancy.
 10. An amended class never has more consecutive clubmates than if its late entries without fixed times went after its other runners, in their best order.
+11. Neither list shows more of a private runner's name than their initials.
+12. With the same seed, making a runner private changes nobody's start.
 
 ## Other rules
 - A family's request binds, since a child can't be left alone. The starting window grows if it has to.
@@ -38,6 +42,11 @@ Rules 1 to 7 hold for drawn and amended lists alike. In an amendment, kept start
 - Vacancies are drawn among their class's starts, so one may be early. Where clubmates have to be consecutive, the draw tries to put the vacancies between them.
 - The list by club is in Finnish alphabetical order, by club and then by name as written. Runners with no club follow, and then the vacancies.
 - The lists don't show first checkpoints or families' requests, since they're public.
+- A no-break space divides a name's words as any space does. A name that begins with [ can't be listed in `[private]`, where it reads as a heading.
+- Private lookalikes whose names sort alike, such as Müller and Myller, are listed by their exact spelling and not by time, so that their rows can be told apart.
+- In an amendment, a row of initials can belong to any runner with those initials, club and class, unless the lists have their full name or they have another fixed time. So asking for privacy, or giving it up, keeps a runner's start.
+- If one of those runners is still shown by initials and has no fixed time, those who are now shown by name count as late entries. So giving up privacy just as a private lookalike enters counts as a changed entry.
+- If fixed times claim all of the lookalikes' rows, the other lookalikes are late entries. Otherwise they get the rows in the order of the list by club, if there's one each and no fixed time disagrees. Failing that, the amendment is refused until they have fixed times, since a guess could move someone.
 - An amendment knows a class by its name, so renaming one makes late entries of its runners, and drops its vacancies.
 - Of two vacancies that clash, the one that's higher in the published list by minute survives. A withdrawn runner's row counts as a vacancy there.
 - Late entries are first all placed in the file's order. Each class that then has consecutive clubmates is tried once more, and this time an entry goes to the end of the class, or waits for later ones, if that keeps clubmates apart. The second try only stands if it leaves fewer. It moves nobody in another class, so a parent who is placed again has to fit around their partner.
