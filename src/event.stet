@@ -1,4 +1,5 @@
 // An event as the organizer entered it, before anything is drawn.
+import ./initials
 
 // Minutes since the midnight that begins the day of the race.
 pub type Minute = Size
@@ -18,7 +19,12 @@ pub data Course { name: Text, first_checkpoint: Int, interval: Gap }
 pub data Class { name: Text, course: CourseId }
 
 // A runner with no club is nobody's clubmate.
-pub data Runner { name: Text, club: ClubId? = none, fixed_start: Minute? = none }
+pub data Runner {
+  name: Text,
+  club: ClubId? = none,
+  fixed_start: Minute? = none,
+  is_private: Bool = false,
+}
 
 // Something that needs a start. With no runner, it's a vacancy.
 pub data Entry { class: ClassId, runner: Runner? }
@@ -41,6 +47,11 @@ pub data Event {
       if entry.club() is some(club) { club < clubs.size } else { true }
     }
     and every family in families { family.one < entries.size and family.other < entries.size }
+
+// What the public may see. Messages for the organizer use the full name.
+pub fn Runner.shown_name(self) -> Text {
+  if @is_private { initials.of(@name) } else { @name }
+}
 
 pub fn Entry.club(self) -> ClubId? { (try @runner).club }
 pub fn Entry.fixed_start(self) -> Minute? { (try @runner).fixed_start }

@@ -3,6 +3,7 @@ import unicode
 import ./clock
 import ./event { EntryId, Event }
 import ./grouping { Group }
+import ./meaning
 import ./rules { StartList }
 
 // These stand where a runner's or a club's name would, so nobody may be called by them.
@@ -120,7 +121,7 @@ fn start_rows(list: StartList, ids: [EntryId]) -> List<List<Text>> {
   ids.map(id => start_row(list, id))
 }
 
-// The row begins with this entry's own time, class, course and name.
+// The row begins with this entry's own time, class, course, and name or initials.
 spec fn shows(row: [Text], list: StartList, id: Int) -> Bool {
   entry = list.event.entries.get(id) else return false
   class = list.event.classes[entry.class]
@@ -128,7 +129,11 @@ spec fn shows(row: [Text], list: StartList, id: Int) -> Bool {
     and clock.reads_as(row[0], list.starts[id])
     and row[1] == class.name
     and row[2] == "course {list.event.courses[class.course].name}"
-    and if entry.runner is some(runner) { row[3] == runner.name } else { row[3] == "(vacant)" }
+    and if entry.runner is some(runner) {
+      meaning.public_name(runner) == row[3]
+    } else {
+      row[3] == "(vacant)"
+    }
 }
 
 fn start_row(list: StartList, id: EntryId) -> List<Text> {
@@ -139,6 +144,6 @@ fn start_row(list: StartList, id: EntryId) -> List<Text> {
     clock.show(list.starts[id]),
     list.event.classes[entry.class].name,
     "course {list.event.course(id).name}",
-    entry.runner?.name else vacant,
+    entry.runner?.shown_name() else vacant,
   ]
 }

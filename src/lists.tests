@@ -1,5 +1,6 @@
+import random
 import ./draw
-import ./samples { Sketch, event_of }
+import ./samples { Sketch, event_of, with_privacy }
 
 test "both lists, with clubs and names in Finnish order" {
   event = event_of(
@@ -65,6 +66,22 @@ test "each list shows every start once, with its time, class and club" (sketch: 
     render(list, :drawn(seed)).cut_text("BY CLUB") else panic("there are two lists")
   expect starts_shown(minutes).sorted() == expected.sorted()
   expect starts_shown(clubs).sorted() == expected.sorted()
+}
+
+test "privacy changes no start, and nothing in the lists but names and padding" (
+  sketch: Sketch,
+  seed: Int,
+) {
+  var rng = random.new(seed)
+  event = with_privacy(sketch.event(), _ => rng.chance(0.5))
+  (open, hidden) = (draw.draw(sketch.event(), seed, 3), draw.draw(event, seed, 3))
+  expect hidden.starts == open.starts
+
+  private = event.entries.filter_map(entry => entry.runner).filter(runner => runner.is_private)
+  expected = render(open, :drawn(seed))
+    .words()
+    .map(word => if private.any(runner => runner.name == word) { "R." } else { "{word}" })
+  expect render(hidden, :drawn(seed)).words().list().join(" ") == expected.join(" ")
 }
 
 // Returns the lines that begin with a time. If one is under a club's heading, that's added to it.

@@ -11,6 +11,16 @@ pub fn event_of(courses: Str, classes: Str, runners: Str = "", families: Str = "
   event_file.parse(rows.replace(",", "\n")) catch e { panic("{e.all[0].message}") }
 }
 
+// Makes exactly the chosen runners private.
+pub fn with_privacy(event: Event, is_chosen: fn(Runner) -> Bool) -> Event {
+  var entries = event.entries
+  for edit entry in entries {
+    if edit entry.runner is some(runner) { runner.is_private = is_chosen(runner) }
+  }
+
+  Event { ..event, entries }
+}
+
 pub fn last_start(list: StartList) -> Minute { list.starts.max() else panic("there's an entry") }
 
 // Returns the entries in the order that they start.
