@@ -2,25 +2,34 @@
 import unicode
 import ./clock
 import ./event { Minute }
+import ./initials
 import ./lists
 import ./sheet { Mistake }
 
 // Every name here is a `unicode.name_key`, so that it matches as in an event file.
-pub data Person { name: Text, club: Text? }
+pub data Person {
+  name: Text,
+  club: Text?,
+  is_initials: Bool = false,  // If so, this may fit several runners.
+}
 
 // With no person, it's a vacancy.
 pub data Start { minute: Minute, class: Text, course: Text, person: Person? }
 
+fn Start.shows_initials(self) -> Bool { @person is some(person) and person.is_initials }
+
 pub type Published {
-  pub readonly starts: List<Start> = [],  // in the order of the list by minute
+  pub readonly starts: List<Start> = [],       // in the order of the list by minute
+  pub readonly by_initials: List<Start> = [],  // those that show initials, as in the list by club
   positions: Map<Person, Size> = Map(),
 }
   claim every at, start in @starts {
-    if start.person is some(person) { @positions.get(person) == at }
+    if start.person is some(person) and not person.is_initials { @positions.get(person) == at }
   }
   claim every person, at in @positions { at < @starts.size and @starts[at].person == person }
 
 pub fn Published.start_of(self, person: Person) -> read Start? {
+  require not person.is_initials
   claim every start in @starts {
     if start.person == person { result == start }
   }
@@ -61,13 +70,14 @@ pub fn parse(file: [u8]) -> Published {
   }
 
   // A runner who was lost from both lists would pass for a late entry, and be moved.
-  runners = published.positions.size
+  runners = by_minute.count(row => row.start.person is not none)
   counts = lists.counts(runners, by_minute.size - runners)
   if not lines[1].text.starts_with("{counts},") {
     fail mistake(2, "the summary doesn't agree with the lists, which have {counts}")
   }
 
-  published
+  by_initials = by_club.map(row => row.start).filter(start => start.shows_initials())
+  Published { ..published, by_initials }
 }
 
 fn mistake(line: Int?, message: Str) -> Mistake { Mistake { line, message } }
@@ -120,7 +130,11 @@ fn read_row(line: Line, cells: [Str], club: Str?) -> Row {
     person: Person? = if name == lists.vacant and club is none {
       none
     } else {
-      Person { name: key(name), club: club.map(text => key(text)) }
+      Person {
+        name: key(name),
+        club: club.map(text => key(text)),
+        is_initials: initials.look_like(sheet.without_invisibles(name)),
+      }
     }
 
     start = Start { minute, class: key(class), course: key(course), person }
@@ -134,23 +148,27 @@ fn key(name: Str) -> Text {
   unicode.name_key(sheet.single_spaced(sheet.without_invisibles(name)))
 }
 
+// Clubmates may share their initials, but not a start.
 fn without_repeats(rows: [Row]) -> Published {
-  var published = Published {}
-  for row in rows { published.add(row) }
+  var published = Published {}, seen = Set<Start>()
+  for row in rows {
+    if row.start.shows_initials() and not seen.add(row.start) { fail row.repeated() }
+    published.add(row)
+  }
+
   published
 }
 
 fn Published.add(edit self, row: Row) {
-  if row.start.person is some(person) {
-    if @positions.has(person) {
-      fail mistake(row.line, "this runner is in the same list twice")
-    }
-
+  if row.start.person is some(person) and not person.is_initials {
+    if @positions.has(person) { fail row.repeated() }
     @positions[person] = @starts.size
   }
 
   @starts.push(row.start)
 }
+
+fn Row.repeated(self) -> Mistake { mistake(@line, "this runner is in the same list twice") }
 
 // Returns the line of the first row that has no equal left among the others.
 fn first_unmatched(rows: [Row], others: [Row]) -> Int? {

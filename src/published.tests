@@ -1,7 +1,7 @@
 import ./draw
 import ./event { Event }
 import ./rules { StartList }
-import ./samples { Sketch, event_of }
+import ./samples { Sketch, event_of, with_privacy }
 
 const sample = """
   Test
@@ -110,6 +110,18 @@ test "a runner who is in one list twice is refused" {
   expect refusal(with_line(8, "18:01  D21  course B  AHO EERO  korpi"))
     == "8: this runner is in the same list twice"
   expect refusal(with_line(18, "Korpi")) == "19: this runner is in the same list twice"
+}
+
+test "clubmates may have the same initials, but not the same start" {
+  printed = sample.replace("Aho Eero", "A. E.").replace("Rasti", "Korpi")
+  expect parse(printed).by_initials.map(start => start.minute) == [1080, 1084]
+  expect refusal(printed.replace("18:04", "18:00")) == "11: this runner is in the same list twice"
+}
+
+test "initials are read back in the order of their full names" {
+  event = event_of("A;31;1", "H21;A", "Autio;a;H21,Alanen;a;H21,Aho;a;H21")
+  list = try StartList.checked(with_privacy(event, runner => runner.name != "Alanen"), [0, 1, 2])
+  expect parse(lists.render(list, :amended)).by_initials.map(start => start.minute) == [2, 0]
 }
 
 test "lists that disagree are refused" {
