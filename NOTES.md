@@ -45,8 +45,8 @@ Rules 1 to 7 hold for drawn and amended lists alike. In an amendment, kept start
 - A no-break space divides a name's words as any space does. A name that begins with [ can't be listed in `[private]`, where it reads as a heading.
 - Private lookalikes whose names sort alike, such as Müller and Myller, are listed by their exact spelling and not by time, so that their rows can be told apart.
 - In an amendment, a row of initials can belong to any runner with those initials, club and class, unless the lists have their full name or they have another fixed time. So asking for privacy, or giving it up, keeps a runner's start.
-- If one of those runners is still shown by initials and has no fixed time, those who are now shown by name count as late entries. So giving up privacy just as a private lookalike enters counts as a changed entry.
-- If fixed times claim all of the lookalikes' rows, the other lookalikes are late entries. Otherwise they get the rows in the order of the list by club, if there's one each and no fixed time disagrees. Failing that, the amendment is refused until they have fixed times, since a guess could move someone.
+- If one of those runners is still shown by initials and has no fixed time, or fixed times claim all of their rows, those who are now shown by name count as late entries. So giving up privacy just as a private lookalike enters counts as a changed entry.
+- Lookalikes get their rows in the order of the list by club, if there's one each and no fixed time disagrees. Failing that, the amendment is refused until they have fixed times, since a guess could move someone.
 - An amendment knows a class by its name, so renaming one makes late entries of its runners, and drops its vacancies.
 - Of two vacancies that clash, the one that's higher in the published list by minute survives. A withdrawn runner's row counts as a vacancy there.
 - Late entries are first all placed in the file's order. Each class that then has consecutive clubmates is tried once more, and this time an entry goes to the end of the class, or waits for later ones, if that keeps clubmates apart. The second try only stands if it leaves fewer. It moves nobody in another class, so a parent who is placed again has to fit around their partner.

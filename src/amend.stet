@@ -7,7 +7,8 @@ import ./clubmates
 import ./event { ClassId, Entry, EntryId, Event, Minute, Runner }
 import ./late_entries
 import ./meaning { key_of }
-import ./published { Person, Published, Start }
+import ./published { Published, Start }
+import ./recognize
 import ./rules { StartList }
 import ./sheet
 
@@ -86,12 +87,16 @@ pub fn amend(event: Event, published: Published, earliest: Minute) -> StartList 
   }
 
   entered = event.without_vacancies()
-  runners = with_kept_starts(entered, published)
+  kept = recognize.kept_starts(entered, published)
+  runners = with_kept_starts(entered, kept)
   if rules.find_breach(runners, runners.fixed_starts()) is some(breach) {
-    fail sheet.only_mistake(none, breach.message(runners, id => describe(entered, published, id)))
+    fail sheet.only_mistake(
+      none,
+      breach.message(runners, id => describe(entered.entries[id], kept[id])),
+    )
   }
 
-  (starts, vacancies) = place(runners, unclaimed_starts(entered, published), earliest)
+  (starts, vacancies) = place(runners, unclaimed_starts(entered, published, kept), earliest)
   if starts.is_empty() and vacancies.is_empty() {
     fail sheet.only_mistake(none, "there are no runners or vacancies")
   }
@@ -113,51 +118,27 @@ pub fn amend(event: Event, published: Published, earliest: Minute) -> StartList 
   list
 }
 
-fn with_kept_starts(event: Event, published: Published) -> Event {
-  Event { ..event, entries: event.entries.map(entry => with_kept_start(event, published, entry)) }
+fn with_kept_starts(event: Event, kept: [Start?]) -> Event {
+  entries = List.filled_by(event.entries.size, id => with_kept_start(event.entries[id], kept[id]))
+  Event { ..event, entries }
 }
 
-fn with_kept_start(event: Event, published: Published, entry: Entry) -> Entry {
+fn with_kept_start(entry: Entry, kept: Start?) -> Entry {
   claim is_same_entry(entry, result)
-  claim every start in published.starts {
-    if is_unchanged(event, entry, start) { result.fixed_start() == start.minute }
-  }
-
-  claim result == entry or any start in published.starts { is_unchanged(event, entry, start) }
 
   runner = entry.runner else return entry
-  minute = kept_start(event, published, entry) else return entry
-  Entry { ..entry, runner: Runner { ..runner, fixed_start: minute } }
-}
-
-// A runner keeps their published start, unless they now have another class or another fixed time.
-fn kept_start(event: Event, published: Published, entry: Entry) -> Minute? {
-  runner = try entry.runner
-  start = try published.start_of(person(event, runner))
-  if start.class != unicode.name_key(event.classes[entry.class].name) { return none }
-  if runner.fixed_start is some(fixed) and fixed != start.minute { return none }
-  start.minute
-}
-
-fn person(event: Event, runner: Runner) -> Person {
-  Person {
-    name: unicode.name_key(runner.name),
-    club: runner.club.map(club => unicode.name_key(event.clubs[club])),
-  }
+  start = kept else return entry
+  Entry { ..entry, runner: Runner { ..runner, fixed_start: start.minute } }
 }
 
 // Returns the published starts that nobody keeps and whose classes remain, in their printed order.
-fn unclaimed_starts(event: Event, published: Published) -> List<Vacancy> {
-  var staying = Set<Person>(), class_ids = Map<Text, ClassId>()
+fn unclaimed_starts(event: Event, published: Published, kept: [Start?]) -> List<Vacancy> {
+  claimed = Set.of(kept.filter_map(start => start))
+  var class_ids = Map<Text, ClassId>()
   for id, class in event.classes { class_ids[unicode.name_key(class.name)] = id }
-  for entry in event.entries {
-    if entry.runner is some(runner) and kept_start(event, published, entry) is not none {
-      staying.add(person(event, runner))
-    }
-  }
 
   published.starts.filter_map(start => {
-    if start.person is some(runner) and staying.has(runner) { return none }
+    if claimed.has(start) { return none }
     some(Vacancy { class: try class_ids.get(start.class), minute: start.minute })
   })
 }
@@ -190,9 +171,9 @@ fn with_vacancies(event: Event, vacancies: [Vacancy]) -> Event {
 }
 
 // Says where a runner's time came from, so that the organizer knows what can be changed.
-fn describe(event: Event, published: Published, id: EntryId) -> Text {
-  runner = event.entries[id].runner else panic("only runners were checked")
-  time = match (runner.fixed_start, kept_start(event, published, event.entries[id])) {
+fn describe(entry: Entry, kept_start: Start?) -> Text {
+  runner = entry.runner else panic("only runners were checked")
+  time = match (runner.fixed_start, kept_start?.minute) {
     (some(fixed), some(_)) => "fixed at {clock.show(fixed)}, as published"
     (some(fixed), none) => "fixed at {clock.show(fixed)}"
     (none, some(kept)) => "published at {clock.show(kept)}"

@@ -4,7 +4,7 @@ import ./event { Family }
 import ./lists
 import ./plain_amendment as plain { Slot }
 import ./published as reader
-import ./samples { Early, Sketch, event_of, fewest_pairs, pairs_in }
+import ./samples { Early, Sketch, event_of, fewest_pairs, pairs_in, with_privacy }
 
 const courses = "A;31;2,B;32;2"
 const classes = "H21;A;1,D21;B;1"
@@ -193,4 +193,53 @@ test "amending a draw with its own event changes nothing" (
   list = draw.draw(sketch.event(), seed, 1)
   expect lists.render(amend(list.event, read_back(list), earliest), :amended)
     == lists.render(list, :amended)
+}
+
+// Generated runners have the same initials, so these events are full of lookalikes.
+test "privacy changes no amendment, though an edit may leave a start unclear" (
+  sketch: Sketch,
+  seed: Int,
+  earliest: Early,
+) {
+  var rng = random.new(seed)
+  var event = with_privacy(sketch.event(), _ => rng.chance(0.7))
+  var list = draw.draw(event, seed, 1)
+  for _ in 0..6 {
+    same = amend(event, read_back(list), earliest)
+    expect lists.render(same, :amended) == lists.render(list, :amended)
+    expect runner_starts(same) == runner_starts(list)
+
+    edited =
+      with_privacy(with_one_change(event, edit rng), runner => runner.is_private or rng.chance(0.3))
+    named = try StartList.checked(with_privacy(list.event, _ => false), list.starts)
+    expected = amend(with_privacy(edited, _ => false), read_back(named), earliest) catch _ {
+      expect amend(edited, read_back(list), earliest) fails sheet.Mistakes { .. }
+      continue
+    }
+
+    list = amend(edited, read_back(list), earliest) catch e {
+      expect e.all[0].message.starts_with("the lists show only")
+      expect has_private_lookalikes(event) or has_private_lookalikes(edited)
+      continue
+    }
+
+    expect slots_of(edited, list) == slots_of(edited, expected)
+    event = edited
+  }
+}
+
+fn runner_starts(list: StartList) -> List<Minute> {
+  list.event.runner_ids().map(id => list.starts[id])
+}
+
+fn has_private_lookalikes(event: Event) -> Bool {
+  var seen = Set<(u8, Size?, ClassId)>()
+  for entry in event.entries {
+    runner = entry.runner else continue
+    if runner.is_private and not seen.add((runner.name[0], runner.club, entry.class)) {
+      return true
+    }
+  }
+
+  false
 }

@@ -1,0 +1,84 @@
+import ./lists
+import ./published as reader
+import ./rules { StartList }
+import ./samples { event_of, with_privacy }
+
+// A runner is private unless they're among the `named`.
+fn entered(runners: Str, named: Str = "") -> Event {
+  with_privacy(
+    event_of("A;31;1", "H21;A,H35;A", runners),
+    runner => not named.words().has(runner.name),
+  )
+}
+
+// Publishes the first event's runners at minutes 0, 1, 2 and so on. Returns the minutes that the
+// edited event's runners keep, with a dash for a late entry, or else the mistake.
+fn kept(first: Event, edited: Event) -> Text {
+  list = StartList.checked(first, List.filled_by(first.entries.size, id => Minute(id)))
+    else panic("these starts are legal")
+  published = reader.parse(lists.render(list, :amended)) catch e { panic("{e.message}") }
+  starts = kept_starts(edited, published) catch e { return e.all[0].message }
+  starts.map(start => if start is some(row) { "{row.minute}" } else { "-" }).join(" ")
+}
+
+const twins = "Blom;a;H21,Berg;a;H21"
+
+fn after_berg(runners: Str, named: Str = "") -> Text {
+  kept(entered("Berg;a;H21"), entered(runners, named))
+}
+
+fn after_twins(runners: Str, named: Str = "") -> Text {
+  kept(entered(twins), entered(runners, named))
+}
+
+test "a runner keeps their start, whether or not they were or are private" {
+  runners = "Ek;;H21,Berg;a;H21"
+  expect kept(entered(runners, each("", "Ek", "Berg")), entered(runners, each("", "Ek", "Berg")))
+    == "0 1"
+  expect after_berg(each("berg;A;H21", "Berg;a;H21;0:00")) == "0"
+}
+
+test "other initials, or another club, class or fixed time, make a late entry" {
+  expect after_berg(
+    each("Berg Olli;a;H21", "Berg;b;H21", "Berg;;H21", "Berg;a;H35", "Berg;a;H21;0:01")
+  ) == "-"
+}
+
+test "a club, a class or a published name tells apart the same initials" {
+  expect kept(entered("Berg;a;H21,Blom;b;H21,Back;a;H35"), entered("Back;a;H35,Blom;b;H21"))
+    == "2 1"
+  expect kept(entered(twins, "Blom"), entered(twins, each("", "Berg"))) == "0 1"
+  expect kept(entered("Blom;a;H35,Berg;a;H21", "Blom"), entered(twins)) == "- 1"
+}
+
+test "lookalikes keep their own starts, whatever the file's order" {
+  expect after_twins("Berg;a;H21{each("", ";0:01")},Blom;a;H21", each("", "Berg Blom")) == "1 0"
+}
+
+test "a runner who was entered by initials is a lookalike too" {
+  event = entered("Berg;a;H21,B.;a;H21", each("B.", "B. Berg"))
+  expect kept(event, event) == "0 1"
+}
+
+test "a late entry who isn't private never takes a private runner's start" {
+  expect after_berg("Back;a;H21{each("", ";0:00")},Berg;a;H21", "Back") == "- 0"
+  expect after_twins("Back;a;H21,{twins}", "Back") == "- 0 1"
+}
+
+test "a guess that could move a lookalike is refused" {
+  expect after_twins("Blom;a;H21")
+    == "the lists show only B. at 00:00, 00:01, so it's unclear which start, if any, belongs to "
+      + "Blom. Give each a fixed time: their published start, or a free one if they're a late entry"
+  expect after_berg(twins).contains("belongs to Blom or Berg.")
+  expect after_berg("Blom;a;H21;0:00,Berg;a;H21").contains("belongs to Berg.")
+  expect after_twins("Blom;a;H21,Bruun;a;H21", "Bruun").contains("belongs to Blom.")
+  expect after_twins("Blom;a;H21,Berg;a;{each("H35", "H21;0:00", "H21;0:05")}")
+    .contains("belongs to Blom.")
+}
+
+test "fixed times settle whose the starts are" {
+  expect after_twins("Blom;a;H21;0:00") == "0"
+  expect after_twins("Blom;a;H21;0:00,Berg;a;H21", "Berg") == "0 1"
+  expect after_twins("{twins},Back;a;H21;0:05") == "0 1 -"
+  expect after_berg("Blom;a;H21,Berg;a;H21;0:00", "Blom") == "- 0"
+}
