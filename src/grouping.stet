@@ -1,6 +1,7 @@
 // Who is under which heading in the list by club, and in what order.
+import unicode
 import ./alphabet
-import ./event { ClubId, EntryId, Event }
+import ./event { ClassId, ClubId, EntryId, Event }
 import ./rules { StartList }
 
 // Each of these has its own table, so that it can be cut out and sent to the club.
@@ -129,7 +130,7 @@ fn groups_in_order(event: Event) -> List<Group> {
   groups
 }
 
-// Vacancies have no names, and go by class. Any other tie goes by time.
+// Vacancies have no names, and go by class. Any other tie goes by time, except among lookalikes.
 fn sorted_listing(list: StartList, group: Group, ids: [EntryId], names: [Text]) -> Listing {
   proved require ids.size > 0
     and ids == members_of(list.event, group)
@@ -139,9 +140,30 @@ fn sorted_listing(list: StartList, group: Group, ids: [EntryId], names: [Text]) 
   by_time = ids.sorted_by(
     id => (if group is :vacancies { list.event.entries[id].class } else { 0 }, list.starts[id])
   )
-  sorted = alphabet.sorted_ids(by_time, names)
-  proof permutation_transitive(sorted, by_time, ids)
+  untied = lookalikes_by_spelling(list.event, by_time)
+  sorted = alphabet.sorted_ids(untied, names)
+  proof permutation_transitive(untied, by_time, ids)
+  proof permutation_transitive(sorted, untied, ids)
   Listing { group, ids: sorted }
+}
+
+// An amendment tells lookalikes apart by the order of their rows, so that can't depend on their
+// times. Those whose names sort alike are gathered where the first of them was.
+fn lookalikes_by_spelling(event: Event, ids: [EntryId]) -> List<EntryId> {
+  claim is_permutation(result, ids)
+
+  var firsts = Map<(ClassId, Text, List<Int>), Int>(), keys = Map<EntryId, (Int, Text)>()
+  for at, id in ids {
+    runner = event.entries[id].runner else return ids
+    tie = (
+      event.entries[id].class,
+      unicode.name_key(runner.shown_name()),
+      alphabet.sort_key(runner.name),
+    )
+    keys[id] = (firsts.get_or_insert(tie, at), unicode.name_key(runner.name))
+  }
+
+  ids.sorted_by(id => keys.get(id) else panic("every runner has a key"))
 }
 
 spec fn are_runner_names(names: [Text], event: Event) -> Bool {

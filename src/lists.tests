@@ -47,6 +47,18 @@ test "clubs have their own tables, even if they sort alike" {
   expect grouping.by_club(draw.draw(event, 1)).map(listing => listing.ids) == [[0, 2], [1]]
 }
 
+test "names that sort alike are listed by time, unless their rows look alike" {
+  for (class, is_private, ids) in [
+    ("H21", false, [1, 0]),
+    ("H35", true, [1, 0]),
+    ("H21", true, [0, 1]),
+  ] {
+    event = event_of("A;31;1", "H21;A,H35;A", "Myller;a;H21,Müller;a;{class}")
+    list = try StartList.checked(with_privacy(event, _ => is_private), [1, 0])
+    expect grouping.by_club(list)[0].ids.map(id => Int(id)) == ids
+  }
+}
+
 test "vacancies are listed by class, and then by time" {
   list = try StartList.checked(event_of("A;31;1", "H21;A;2,D21;A;2"), [3, 1, 0, 2])
   expect grouping.by_club(list) == [grouping.Listing { group: :vacancies, ids: [1, 0, 2, 3] }]

@@ -94,8 +94,11 @@ fn share_out(lookalikes: [Candidate], starts: [Start]) -> List<(EntryId, Start)>
 // there's one for each runner.
 fn pair_in_order(lookalikes: [Candidate], starts: [Start]) -> List<(EntryId, Start)> {
   if lookalikes.size != starts.size { fail unclear(lookalikes, starts) }
+  in_order = lookalikes.sorted_by(
+    one => (alphabet.sort_key(one.runner.name), unicode.name_key(one.runner.name))
+  )
   var pairs = List<(EntryId, Start)>()
-  for at, one in lookalikes.sorted_by(one => alphabet.sort_key(one.runner.name)) {
+  for at, one in in_order {
     if not may_keep(one.runner, starts[at]) { fail unclear(lookalikes, starts) }
     pairs.push((one.id, starts[at]))
   }

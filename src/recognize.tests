@@ -55,6 +55,12 @@ test "lookalikes keep their own starts, whatever the file's order" {
   expect after_twins("Berg;a;H21{each("", ";0:01")},Blom;a;H21", each("", "Berg Blom")) == "1 0"
 }
 
+test "lookalikes keep their own starts, even if their names sort alike" {
+  orders = ["Müller;a;H21,Myller;a;H21", "Myller;a;H21,Müller;a;H21"]
+  (first, edited) = (each(orders), each(orders))
+  expect kept(entered(first), entered(edited)) == if first == edited { "0 1" } else { "1 0" }
+}
+
 test "a runner who was entered by initials is a lookalike too" {
   event = entered("Berg;a;H21,B.;a;H21", each("B.", "B. Berg"))
   expect kept(event, event) == "0 1"
