@@ -79,6 +79,7 @@ type Reader {
   class_rows: ProofOnly<List<Row>> = proof_only([]),
   runner_rows: ProofOnly<List<Row>> = proof_only([]),
   family_rows: ProofOnly<List<Row>> = proof_only([]),
+  private_rows: ProofOnly<List<Row>> = proof_only([]),
 }
   claim if @first_start is some(minute) { meaning.gives_first_start(@setting_rows, minute) }
   claim meaning.gives_courses(@course_rows, @courses)
@@ -110,6 +111,7 @@ fn Reader.add(edit self, section: Section, row: Row) {
     :classes => @add_class(row)
     :runners => @add_runner(row)
     :families => @add_family(row)
+    :private => @add_private(row)
   }
 }
 
@@ -219,6 +221,13 @@ fn Reader.add_family(edit self, row: Row) {
 
   @families.push(Family { one, other, gap })
   @family_rows = proof_only(@family_rows + [row])
+}
+
+fn Reader.add_private(edit self, row: Row) {
+  id = @find_runner(row, row.required(0))
+  edit runner = @entries[id].runner else panic("only runners have names")
+  runner.is_private = true
+  @private_rows = proof_only(@private_rows + [row])
 }
 
 fn Reader.find_runner(self, row: Row, reference: Str) -> EntryId {

@@ -101,6 +101,13 @@ test "a family tells namesakes apart by their clubs" {
     ]
 }
 
+test "a private runner is named as in a family, and twice is the same as once" {
+  runners = "Matti; KR; H21\nMatti; TP; H21\nMatti;; H21\nAino;; D21"
+  event = parse("[Private]\nAINO\t\t\nMatti (tp)\n{preamble}\n{runners}\n[private]\nAino ()")
+  expect event.entries.filter_map(entry => entry.runner?.is_private) == [false, true, false, true]
+  expect parse("{preamble}\n{runners}\n[private]") == parse("{preamble}\n{runners}")
+}
+
 test "fixed times that break a rule are refused" {
   expect mistakes("Eero;; H21; 9:59") == ["Eero (fixed at 09:59) is before the first start, 10:00"]
   expect mistakes("Eero;; H21; 10:02\nOtto;; H21; 10:00")

@@ -7,6 +7,7 @@ pub table Section | layout: Str                                      | most_cell
   classes         | "class; course; vacancies, if any"               | 3
   runners         | "name; club, if any; class; fixed start, if any" | 4
   families        | "runner; runner; minutes apart"                  | 3
+  private         | "runner"                                         | 1
 }
 
 pub data Row { line: Int, section: Section, cells: List<Text> }

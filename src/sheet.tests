@@ -20,7 +20,7 @@ test "a row needs a known heading above it" {
   expect mistakes_in("\n[radat]")
     == only_mistake(
       2,
-      "[radat] isn't one of the headings [event], [courses], [classes], [runners], [families]",
+      "[radat] isn't one of the headings [event], [courses], [classes], [runners], [families], [private]",
     ).all
 }
 

@@ -9,6 +9,7 @@ spec fn Reader.rows_in(self, section: Section) -> [Row] {
     :classes => @class_rows
     :runners => @runner_rows
     :families => @family_rows
+    :private => @private_rows
   }
 }
 
