@@ -32,7 +32,10 @@ class Race:
         # There's room for a runner before each fixed start, so none of them excuses any clubmates.
         self.fixed = {f"R{runner_count - i}": FIRST_START + 8 * i for i in range(1, 11)}
 
-    def file(self):
+        # These all have the same initial, and none of them withdraws.
+        self.private = [f"R{i}" for i in [*range(10), *range(runner_count // 2, runner_count)]]
+
+    def file(self, private):
         rows = ["[event]", "first start; 9:00", "[courses]"]
         rows += [f"{name}; {first}; {interval}" for name, (first, interval) in self.courses.items()]
         rows += ["[classes]"] + [f"{name}; {course}; 1" for name, course in self.classes.items()]
@@ -41,7 +44,7 @@ class Race:
             time = "%d:%02d" % divmod(self.fixed[name], 60) if name in self.fixed else ""
             rows.append(f"{name}; {club}; {class_}; {time}")
         rows += ["[families]"] + [f"{a}; {b}; {gap}" for a, b, gap in self.families]
-        return "\n".join(rows)
+        return "\n".join([*rows, "[private]", *private])
 
 
 def read_starts(printed):
@@ -91,15 +94,23 @@ def minutes_over_bound(race, starts):
     return starts[-1][0] - FIRST_START - bound
 
 
-def run_program(race, *options):
+def run_program(race, *options, private=()):
     """Returns the run, and its starts in order of time."""
     run = subprocess.run(
         [os.environ["PROGRAM"], "-", *options],
-        input=race.file(), capture_output=True, encoding="utf-8", check=True, timeout=60,
+        input=race.file(private), capture_output=True, encoding="utf-8", check=True, timeout=60,
     )
     by_minute, by_club = map(read_starts, run.stdout.split("BY CLUB"))
     assert sorted(by_minute) == sorted(by_club)
     return run, by_minute
+
+
+def check_privacy(race, printed, *options):
+    """The same run with private runners differs only in their names, and in padding."""
+    hidden = run_program(race, *options, private=race.private)[0].stdout
+    private = set(race.private)
+    assert hidden.split() == ["R." if word in private else word for word in printed.split()]
+    Path("private.txt").write_text(hidden, encoding="utf-8")
 
 
 def draw_and_check(race):
@@ -108,6 +119,7 @@ def draw_and_check(race):
     check_clubmates(race, starts, run.stderr)
     over = minutes_over_bound(race, starts)
     assert over <= 5, f"with {len(race.runners)} runners, the window is {over} min over its bound"
+    check_privacy(race, run.stdout, "--seed", "1")
     return run.stdout
 
 
@@ -130,6 +142,7 @@ def amend_and_check(race, printed):
         vacancy_count += names[minute, class_] == "(vacant)"
     check_rules(race, starts, vacancy_count)
     assert all(minute >= FIRST_START + 20 for minute, _, name in starts if name.startswith("Late"))
+    check_privacy(race, run.stdout, "--keep", "private.txt", "--from", "9:20")
 
     Path("lists.txt").write_text(run.stdout, encoding="utf-8")
     assert run_program(race, "--keep", "lists.txt")[0].stdout == run.stdout
