@@ -6,28 +6,12 @@ import ./clock
 import ./clubmates
 import ./event { ClassId, Entry, EntryId, Event, Minute, Runner }
 import ./late_entries
-import ./meaning { key_of }
 import ./published { Published, Start }
 import ./recognize
 import ./rules { StartList }
 import ./sheet
 
 data Vacancy { class: ClassId, minute: Minute }
-
-// The published start has this runner's name, club and class, and they have no other fixed time.
-spec fn is_unchanged(event: Event, entry: Entry, start: Start) -> Bool {
-  runner = entry.runner else return false
-  shown = start.person else return false
-  class = event.classes.get(entry.class) else return false
-  key_of(runner.name) == shown.name
-    and key_of(class.name) == start.class
-    and (runner.fixed_start is none or runner.fixed_start == start.minute)
-    and if runner.club is some(club) {
-      club < event.clubs.size and shown.club is some(key) and key_of(event.clubs[club]) == key
-    } else {
-      shown.club is none
-    }
-}
 
 // `after` is the same runner in the same class, with any fixed time that they had.
 spec fn is_same_entry(before: Entry, after: Entry) -> Bool {
@@ -36,6 +20,7 @@ spec fn is_same_entry(before: Entry, after: Entry) -> Bool {
   after.class == before.class
     and b.name == a.name
     and b.club == a.club
+    and b.is_private == a.is_private
     and (a.fixed_start is none or b.fixed_start == a.fixed_start)
 }
 
@@ -66,7 +51,22 @@ pub fn amend(event: Event, published: Published, earliest: Minute) -> StartList 
   claim if succeeds {
     every id, entry in edited.entries {
       every start in published.starts {
-        if is_unchanged(edited, entry, start) { result.starts[id] == start.minute }
+        if recognize.is_named_at(edited, entry, start) { result.starts[id] == start.minute }
+      }
+    }
+  }
+
+  // One who was published by initials keeps that start, or one whose row looks the same.
+  claim if succeeds {
+    every id, entry in edited.entries {
+      every start in published.by_initials {
+        if recognize.is_hidden_at(edited, published, entry, start) {
+          any row in published.by_initials {
+            row.person == start.person
+              and row.class == start.class
+              and result.starts[id] == row.minute
+          }
+        }
       }
     }
   }
@@ -75,7 +75,8 @@ pub fn amend(event: Event, published: Published, earliest: Minute) -> StartList 
   claim if succeeds {
     every id, entry in edited.entries {
       result.event.entries[id] == entry
-        or any start in published.starts { is_unchanged(edited, entry, start) }
+        or (any start in published.starts { recognize.is_named_at(edited, entry, start) })
+        or any start in published.by_initials { recognize.may_be_at(edited, entry, start) }
     }
   }
 
@@ -89,6 +90,12 @@ pub fn amend(event: Event, published: Published, earliest: Minute) -> StartList 
   entered = event.without_vacancies()
   kept = recognize.kept_starts(entered, published)
   runners = with_kept_starts(entered, kept)
+  prove every id, entry in entered.entries {
+    kept[id] is none
+      or (any start in published.starts { recognize.is_named_at(entered, entry, start) })
+      or any start in published.by_initials { recognize.may_be_at(entered, entry, start) }
+  }
+
   if rules.find_breach(runners, runners.fixed_starts()) is some(breach) {
     fail sheet.only_mistake(
       none,
@@ -119,13 +126,21 @@ pub fn amend(event: Event, published: Published, earliest: Minute) -> StartList 
 }
 
 fn with_kept_starts(event: Event, kept: [Start?]) -> Event {
+  proved require recognize.suit_fixed_times(event, kept)
+  claim has_rules_of(result, event) and result.entries.size == event.entries.size
+  claim every id, entry in event.entries {
+    if kept[id] is some(start) {
+      result.entries[id].fixed_start() == start.minute or entry.runner is none
+    } else {
+      result.entries[id] == entry
+    }
+  }
+
   entries = List.filled_by(event.entries.size, id => with_kept_start(event.entries[id], kept[id]))
   Event { ..event, entries }
 }
 
 fn with_kept_start(entry: Entry, kept: Start?) -> Entry {
-  claim is_same_entry(entry, result)
-
   runner = entry.runner else return entry
   start = kept else return entry
   Entry { ..entry, runner: Runner { ..runner, fixed_start: start.minute } }

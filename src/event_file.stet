@@ -87,6 +87,7 @@ type Reader {
   claim meaning.gives_vacancies(@class_rows, @entries)
   claim meaning.gives_runners(@runner_rows, @entries, @classes, @clubs)
   claim meaning.gives_families(@family_rows, @families, @runner_rows, @entries)
+  claim meaning.gives_privacy(@private_rows, @runner_rows, @entries)
   // The Maps agree with the lists.
   claim every entry in @entries { entry.class < @classes.size }
   claim every key, id in @course_ids { id < @courses.size and key_of(@courses[id].name) == key }
@@ -97,12 +98,14 @@ type Reader {
   claim lists_runners(@runner_ids, @runner_rows, @first_runner())
 
 fn Reader.add_section(edit self, section: Section, rows: [Row]) {
+  proved require section is :private or @private_rows.size == 0
   claim if succeeds { @has_added(old self, section, rows) }
 
   sheet.try_each(rows, row => @add(section, row))
 }
 
 fn Reader.add(edit self, section: Section, row: Row) {
+  proved require section is :private or @private_rows.size == 0
   claim if succeeds { @has_added(old self, section, [row]) }
 
   match section {
@@ -164,6 +167,7 @@ fn Reader.add_class(edit self, row: Row) {
 
 fn Reader.add_runner(edit self, row: Row) {
   require @families.is_empty()  // A later namesake would make a request ambiguous.
+  proved require @private_rows.size == 0
 
   name = row.required(0)
   refuse_reserved(row, "runner", name, [lists.vacant])

@@ -13,6 +13,7 @@ pub spec fn is_read_from(rows: [Row], event: Event) -> Bool {
     and gives_vacancies(rows_in(rows, :classes), event.entries)
     and gives_runners(rows_in(rows, :runners), event.entries, event.classes, event.clubs)
     and has_each_club_once(event.clubs)
+    and gives_privacy(rows_in(rows, :private), rows_in(rows, :runners), event.entries)
     and gives_families(
       rows_in(rows, :families),
       event.families,
@@ -109,6 +110,19 @@ pub spec fn gives_families(
     names_only(row.cell(0), runner_rows, families[at].one - first)
       and names_only(row.cell(1), runner_rows, families[at].other - first)
       and row.cell(2).to_int() == families[at].gap
+  }
+}
+
+// A runner is private exactly if one of the rows names them.
+pub spec fn gives_privacy(rows: [Row], runner_rows: [Row], entries: [Entry]) -> Bool {
+  first = entries.size - runner_rows.size
+  every id, entry in entries {
+    if entry.runner is some(runner) {
+      id >= first
+        and runner.is_private == any row in rows {
+          key_of(row.cell(0)) is some(key) and is_called(runner_rows[id - first], key)
+        }
+    }
   }
 }
 

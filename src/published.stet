@@ -16,7 +16,7 @@ pub data Person {
 // With no person, it's a vacancy.
 pub data Start { minute: Minute, class: Text, course: Text, person: Person? }
 
-fn Start.shows_initials(self) -> Bool { @person is some(person) and person.is_initials }
+pub fn Start.shows_initials(self) -> Bool { @person is some(person) and person.is_initials }
 
 pub type Published {
   pub readonly starts: List<Start> = [],       // in the order of the list by minute

@@ -4,11 +4,14 @@ import ./alphabet
 import ./clock
 import ./event { Entry, EntryId, Event, Minute, Runner }
 import ./initials
+import ./meaning { key_of }
 import ./published { Person, Published, Start }
 import ./sheet
 
 // All that a row of initials says about its runner. Runners who fit the same one are lookalikes.
 data Label { person: Person?, class: Text }
+
+type Rows = Map<Label, List<Start>>
 
 // A runner who may have been published under this label.
 data Candidate {
@@ -18,22 +21,173 @@ data Candidate {
   is_hidden: Bool,  // The lists would still show them that way.
 }
 
+// The start has this runner's full name, club and class, and they have no other fixed time.
+pub spec fn is_named_at(event: Event, entry: Entry, start: Start) -> Bool {
+  runner = entry.runner else return false
+  not start.shows_initials() and fits(event, entry, runner.name, start)
+}
+
+// The same for initials that the lists would still show, if they don't have the runner's full name.
+pub spec fn is_hidden_at(event: Event, published: Published, entry: Entry, start: Start) -> Bool {
+  runner = entry.runner else return false
+  start.shows_initials()
+    and fits(event, entry, meaning.public_name(runner), start)
+    and every other in published.starts {
+      other.shows_initials() or not shows(event, runner, runner.name, other)
+    }
+}
+
+pub spec fn may_be_at(event: Event, entry: Entry, start: Start) -> Bool {
+  opaque
+  runner = entry.runner else return false
+  fits(event, entry, runner.name, start)
+    or fits(event, entry, meaning.initials_of(runner.name), start)
+}
+
+spec fn fits(event: Event, entry: Entry, name: Text?, start: Start) -> Bool {
+  runner = entry.runner else return false
+  class = event.classes.get(entry.class) else return false
+  shows(event, runner, name, start)
+    and key_of(class.name) == start.class
+    and (runner.fixed_start is none or runner.fixed_start == start.minute)
+}
+
+// The start has this name, with the runner's club.
+spec fn shows(event: Event, runner: Runner, name: Text?, start: Start) -> Bool {
+  text = name else return false
+  shown = start.person else return false
+  key_of(text) == shown.name
+    and if runner.club is some(club) {
+      club < event.clubs.size and shown.club is some(key) and key_of(event.clubs[club]) == key
+    } else {
+      shown.club is none
+    }
+}
+
+pub spec fn suit_fixed_times(event: Event, kept: [Start?]) -> Bool {
+  kept.size == event.entries.size and every id, entry in event.entries {
+    if kept[id] is some(start) and entry.fixed_start() is some(fixed) { fixed == start.minute }
+  }
+}
+
 // Returns one item for each entry, which is none for a late entry. Fails if initials leave it
 // unclear whose a start is, since a guess could move someone.
 pub fn kept_starts(event: Event, published: Published) -> List<Start?> {
-  rows = published.by_initials.group_by(start => Label { person: start.person, class: start.class })
-  candidates = event.runner_ids().filter_map(id => candidate(event, published, rows, id))
-  var kept = event.entries.map(entry => kept_by_name(event, published, entry))
-  for label, lookalikes in candidates.group_by(candidate => candidate.label) {
-    starts = rows.get(label) else panic("a candidate has a row")
-    for (id, start) in share_out(lookalikes, starts) { kept[id] = start }
+  claim if succeeds { suit_fixed_times(event, result) }
+  claim if succeeds {
+    every id, entry in event.entries {
+      every start in published.starts {
+        if is_named_at(event, entry, start) { result[id] == start }
+      }
+    }
+  }
+
+  claim if succeeds {
+    every id, entry in event.entries {
+      every start in published.by_initials {
+        if is_hidden_at(event, published, entry, start) and entry.fixed_start() is none {
+          result[id] is some(row) and row.person == start.person and row.class == start.class
+        }
+      }
+    }
+  }
+
+  claim if succeeds {
+    every id, entry in event.entries {
+      if result[id] is some(start) {
+        (published.starts.has(start) and is_named_at(event, entry, start))
+          or (published.by_initials.has(start) and may_be_at(event, entry, start))
+      }
+    }
+  }
+
+  by_initials = kept_by_initials(event, published)
+  List.filled_by(event.entries.size, id => {
+    if kept_by_name(event, published, event.entries[id]) is some(start) { return some(start) }
+    by_initials.get(id).map(start => copy start)
+  })
+}
+
+fn kept_by_initials(event: Event, published: Published) -> Map<EntryId, Start> {
+  claim if succeeds {
+    every id, entry in event.entries {
+      every start in published.by_initials {
+        if is_hidden_at(event, published, entry, start) and entry.fixed_start() is none {
+          result.get(id) is some(row) and label_on(row) == label_on(start)
+        }
+      }
+    }
+  }
+
+  claim if succeeds {
+    every id, start in result {
+      id < event.entries.size
+        and published.by_initials.has(start)
+        and may_be_at(event, event.entries[id], start)
+    }
+  }
+
+  rows = rows_by_label(published)
+  candidates = all_candidates(event, published, rows)
+  kept = share_out_all(candidates, rows)
+  prove every id, start in kept { is_own_row(event, published, id, start) } by {
+    offers_own_row(event, published, candidates, rows, id, start)
   }
 
   kept
 }
 
+spec fn is_own_row(event: Event, published: Published, id: Int, row: Start) -> Bool {
+  entry = event.entries.get(id) else return false
+  published.by_initials.has(row)
+    and may_be_at(event, entry, row)
+    and every start in published.by_initials {
+      if is_hidden_at(event, published, entry, start) { label_on(row) == label_on(start) }
+    }
+}
+
+proof fn offers_own_row(
+  event: Event,
+  published: Published,
+  candidates: [Candidate],
+  rows: Rows,
+  id: Int,
+  start: Start,
+) {
+  require are_rows_of(published, rows), is_offered(candidates, rows, id, start)
+  require every one in candidates { is_candidate(event, published, one) }
+  claim is_own_row(event, published, id, start)
+}
+
+spec fn are_rows_of(published: Published, rows: Rows) -> Bool {
+  (every start in published.by_initials {
+    rows.get(label_on(start)) is some(starts) and starts.has(start)
+  })
+    and every label, starts in rows {
+      every start in starts {
+        published.by_initials.has(start) and label_on(start) == label
+      }
+    }
+}
+
+fn rows_by_label(published: Published) -> Rows {
+  claim are_rows_of(published, result)
+
+  published.by_initials.group_by(start => label_on(start))
+}
+
+fn label_on(start: Start) -> Label { Label { person: start.person, class: start.class } }
+
 // A runner keeps their published start, unless they now have another class or another fixed time.
 fn kept_by_name(event: Event, published: Published, entry: Entry) -> Start? {
+  claim every start in published.starts {
+    if is_named_at(event, entry, start) { result == start }
+  }
+
+  claim if result is some(start) {
+    published.starts.has(start) and is_named_at(event, entry, start)
+  }
+
   runner = try entry.runner
   start = try published.start_of(person(event, runner))
   if start.class != unicode.name_key(event.classes[entry.class].name) { return none }
@@ -51,13 +205,47 @@ fn person(event: Event, runner: Runner) -> Person {
   }
 }
 
+spec fn is_candidate(event: Event, published: Published, one: Candidate) -> Bool {
+  entry = event.entries.get(one.id) else return false
+  entry.runner == one.runner and every start in published.by_initials {
+    if one.label == label_on(start) {
+      may_be_at(event, entry, start) == may_keep(one.runner, start)
+    } else {
+      not is_hidden_at(event, published, entry, start)
+    }
+  }
+}
+
+fn all_candidates(event: Event, published: Published, rows: Rows) -> List<Candidate> {
+  proved require are_rows_of(published, rows)
+  claim every one in result { is_candidate(event, published, one) }
+  claim every id, entry in event.entries {
+    every start in published.by_initials {
+      if is_hidden_at(event, published, entry, start) {
+        any one in result { one.id == id and one.is_hidden }
+      }
+    }
+  }
+
+  var candidates = List<Candidate>()
+  for id in 0..event.entries.size {
+    if candidate(event, published, rows, id) is some(one) { candidates.push(one) }
+  }
+
+  candidates
+}
+
 // Someone who isn't private now may have been when the lists were printed.
-fn candidate(
-  event: Event,
-  published: Published,
-  rows: Map<Label, List<Start>>,
-  id: EntryId,
-) -> Candidate? {
+fn candidate(event: Event, published: Published, rows: Rows, id: EntryId) -> Candidate? {
+  proved require are_rows_of(published, rows) and id < event.entries.size
+  claim every start in published.by_initials {
+    if is_hidden_at(event, published, event.entries[id], start) {
+      result is some(one) and one.is_hidden and one.label == label_on(start)
+    }
+  }
+
+  claim if result is some(one) { one.id == id and is_candidate(event, published, one) }
+
   runner = try event.entries[id].runner
   named = person(event, runner)
   if published.start_of(named) is not none { return none }
@@ -74,10 +262,62 @@ fn label_of(shown: Str, club: Text?, class: Str) -> Label {
   Label { person: Person { name: unicode.name_key(shown), club, is_initials: true }, class }
 }
 
+// Such a runner may be unchanged, so they're never taken for a late entry.
+fn Candidate.must_stay(self) -> Bool { @is_hidden and @runner.fixed_start is none }
+
+fn share_out_all(candidates: [Candidate], rows: Rows) -> Map<EntryId, Start> {
+  claim if succeeds {
+    every one in candidates {
+      if one.must_stay() { result.has(one.id) }
+    }
+  }
+
+  claim if succeeds {
+    every id, start in result { is_offered(candidates, rows, id, start) }
+  }
+
+  groups = candidates.group_by(one => one.label)
+  var kept = Map<EntryId, Start>()
+  for label, lookalikes in groups {
+    invariant every one in candidates {
+      if one.must_stay() and not _rest.has(one.label) { kept.has(one.id) }
+    }
+
+    invariant every id, start in kept { is_offered(candidates, rows, id, start) }
+
+    starts = rows.get(label) else panic("a candidate has a row")
+    for (id, start) in share_out(lookalikes, starts) { kept[id] = start }
+  }
+
+  kept
+}
+
+spec fn is_offered(candidates: [Candidate], rows: Rows, id: Int, start: Start) -> Bool {
+  any one in candidates {
+    one.id == id
+      and may_keep(one.runner, start)
+      and rows.get(one.label) is some(starts)
+      and starts.has(start)
+  }
+}
+
+spec fn is_shared_out(lookalikes: [Candidate], starts: [Start], pairs: [(EntryId, Start)]) -> Bool {
+  (every one in lookalikes {
+    if one.must_stay() {
+      any pair in pairs { pair.0 == one.id }
+    }
+  })
+    and every pair in pairs {
+      starts.has(pair.1)
+        and any one in lookalikes { one.id == pair.0 and may_keep(one.runner, pair.1) }
+    }
+}
+
 // Returns the lookalikes who keep one of their label's starts. The others are late entries.
 fn share_out(lookalikes: [Candidate], starts: [Start]) -> List<(EntryId, Start)> {
-  // Such a runner may be unchanged, so they're never taken for a late entry.
-  if lookalikes.any(one => one.is_hidden and one.runner.fixed_start is none) {
+  claim if succeeds { is_shared_out(lookalikes, starts, result) }
+
+  if lookalikes.any(one => one.must_stay()) {
     return pair_in_order(lookalikes.filter(one => one.is_hidden), starts)
   }
 
@@ -93,6 +333,8 @@ fn share_out(lookalikes: [Candidate], starts: [Start]) -> List<(EntryId, Start)>
 // The list by club has the rows in the order of their full names, which only says whose each is if
 // there's one for each runner.
 fn pair_in_order(lookalikes: [Candidate], starts: [Start]) -> List<(EntryId, Start)> {
+  claim if succeeds { is_shared_out(lookalikes, starts, result) }
+
   if lookalikes.size != starts.size { fail unclear(lookalikes, starts) }
   in_order = lookalikes.sorted_by(
     one => (alphabet.sort_key(one.runner.name), unicode.name_key(one.runner.name))
