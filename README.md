@@ -38,10 +38,15 @@ It's UTF-8 text, and example.txt is a whole one. Cells are separated by semicolo
     # runner; runner; minutes apart
     Virtanen Mikko; Virtanen Liisa; 45
 
+    [private]
+    # runner
+    Nieminen Oskari
+
 - A line that begins with # is a comment. A spreadsheet's error, such as `#N/A` or `#PUUTTUU!`, is refused in any cell.
 - Times are written 18:10 or 18.10. After midnight they count on, as in 24:10.
 - Either parent may start first, and that one usually starts early (see "How fair the draw is"). To choose, give one a fixed start. For three adults, write a row for each two who need to be apart.
 - If runners in different clubs have the same name, a family writes `Virtanen Mikko (Korven Kiertäjät)`, or `Virtanen Mikko ()` for one with no club.
+- `[private]` is optional, and names one runner on each row, as a family does. Both lists show only their initials, so Nieminen Oskari is `N. O.`, and von Essen Anna-Liisa is `v. E. A.` Their rows are still sorted by their full names, and nobody's start changes. Messages on standard error use full names, so don't publish those.
 - A runner can't be called `(vacant)`, nor a club `(No club)` or `(Vacancies for late entries)`.
 
 ## Amending published lists
@@ -58,6 +63,9 @@ Niemi takes the vacancy at 11:09, Salo's 11:24 becomes vacant, and nobody else m
 
 - **Who stays.** Runners are recognized by name and club. Each keeps their start, unless the event gives them another class or a different fixed time. Those changes count as a withdrawal and a late entry.
 - **A respelled name or club** counts as that too. To keep the runner's start, give it as their fixed time. Nieminen Oskari was published at 11:18, so correct him with `Nieminen Oskar; ; H21; 11:18`.
+- **Private runners** are recognized by their initials, club and class. So you can add a runner to `[private]` after publishing, or take them off it, and they keep their start.
+- **If several have the same initials, club and class,** as twins may, their order in the list by club tells them apart. When one of them enters, withdraws or changes, it may be unclear whose a start is. Then no lists are printed, and the message says who needs a fixed time. To know their starts, keep a copy for yourself that's printed without `[private]`.
+- **If a private runner withdraws as someone with the same initials, club and class enters,** amend for the withdrawal first. Otherwise the program may not see the change, and can mix up those runners' starts.
 - **Vacancies** stay, and the event's vacancy counts are ignored. One is dropped if its class is gone, it's before the first start, or it clashes with a kept or fixed runner or a surviving vacancy that was printed above it.
 - **Late entries** with fixed times get them, whatever `--from` says. The others are placed in the file's order, in a vacancy of their class or a new minute that disturbs nobody, and keep their families' gaps. The fewest consecutive clubmates decides, then a vacancy before a new minute, and then the earliest. The program only departs from that to leave fewer consecutive clubmates in all. In the notes, kept starts count as fixed times.
 - **If kept starts break the edited event's rules,** as after a longer interval or a new family request, no lists are printed, and the message names the runners. To move one, give them a fixed time.
@@ -89,16 +97,17 @@ The proofs are about runs that finish. None says that a file is accepted, or tha
 **Checked on every amendment:** the first four of those, with kept starts counting as fixed times, and that no late entry without a fixed time starts before `--from`.
 
 **Proved:**
-- *Reading.* If a file is accepted, each of its courses, classes, runners and families reaches the draw exactly once, and no others do. A runner keeps their name, club, class and fixed time, a family its two runners and its gap, a class its course and vacancies, and a course its first checkpoint and interval. The first start is the file's, and runners who name the same club are clubmates. The proof starts from each line's cells. Splitting the file into those, reading a time and telling whether two names match are only tested.
+- *Reading.* If a file is accepted, each of its courses, classes, runners and families reaches the draw exactly once, and no others do. A runner keeps their name, club, class and fixed time, a family its two runners and its gap, a class its course and vacancies, and a course its first checkpoint and interval. A runner is private exactly if a row of `[private]` names them. The first start is the file's, and runners who name the same club are clubmates. The proof starts from each line's cells. Splitting the file into those, reading a time and telling whether two names match are only tested.
 - *The checks.* A draw or an amendment can't return a list that hasn't passed them. The first three accept exactly the starts that keep them, and the fourth accepts no class that breaks it.
 - *The choice.* Given the fifth check, no attempt had fewer consecutive clubmates in all than the list has, or as few and a shorter window.
 - *The notes.* A class gets one note if any of its runners starts straight after a clubmate, and otherwise none. The note has their number, and only blames the entry counts if no order of the class does better. Putting that into words is only tested.
-- *The lists.* Each has exactly one row for every start, with its time, class, course and name. The list by minute is in order of time, and shows the runner's club. The list by club has one table for each club, under its name and with exactly its runners, then those with no club, and then the vacancies. Clubs and runners are sorted by their names' sort keys. That those keys give Finnish order is only tested, as are lining up the columns and the summary above the lists.
-- *Amending.* A runner keeps their published start if it has their name, club and class, and they have no other fixed time. The amended list has exactly the edited event's runners, and is checked against its first start, courses, fixed times and families. The proof starts from the starts that were read from the lists. Reading those, and telling whether two names match, are only tested.
+- *The lists.* Each has exactly one row for every start, with its time, class, course and name, or the initials in place of a private runner's name. Working out a name's initials is only tested. The list by minute is in order of time, and shows the runner's club. The list by club has one table for each club, under its name and with exactly its runners, then those with no club, and then the vacancies. Clubs and runners are sorted by their names' sort keys. That those keys give Finnish order is only tested, as are lining up the columns and the summary above the lists.
+- *Amending.* A runner keeps their published start if it has their full name, club and class, and they have no other fixed time. One who was and still is shown by initials likewise keeps a start with those initials, club and class, so their own if there's only one. Which of several they get is only tested. The amended list has exactly the edited event's runners, with the same ones private, and is checked against its first start, courses, fixed times and families. The proof starts from the starts that were read from the lists. Reading those, and telling whether two names match, are only tested.
 - *The command.* It draws the event that it read, and prints that draw, passing on its seed for the summary. It amends the lists that it read for the event that it read, with no random numbers, and prints that amendment. Either only exits with 0 after writing both lists and every note, and prints no lists if it exits with 1 or 2.
 
 **Only tested:**
 - That a correct file is accepted, and that the draw finds a list whenever the fixed times don't clash.
+- That making a runner private changes nobody's start in a draw, and that giving up privacy keeps their start in an amendment.
 - Separating clubmates by the minutes before and between fixed times, which matches an exhaustive search on small classes, and combining what different attempts found for different classes. A better order may still exist in a crowded event.
 - That printed lists read back, that damaged ones are refused, and that amending lists with their own event changes no start and no vacancy.
 - Which vacancies survive an amendment, which starts its late entries get, and when it's refused. These are compared with a plain model on generated events. Passing on the time from `--from` is tested by example.
