@@ -788,3 +788,94 @@ test "an amendment hides or shows a name, and moves nobody" with scenarios {
       == CommandResult { stdout: run_private(now).stdout.replace("Drawn with seed 46", "Amended") }
   })
 }
+
+// Two of the host club's helpers run late, at fixed times.
+const helpers_event = """
+  [event]
+  name; Test
+  first start; 11:00
+  [courses]
+  A; 31; 2
+  B; 32; 2
+  [classes]
+  H12; A; 0
+  D21; B; 0
+  [runners]
+  Niemi Juha; Rasti; H12; 14:00
+  Ojala Aino; Rasti; D21; 14:05
+  """
+
+fn run_with_helpers(runners: Str) -> CommandResult {
+  run_command("- --seed 3", input: helpers_event.replace("[runners]", "[runners]\n{runners}"))
+}
+
+test "nobody waits until after the helpers for nothing" with scenarios {
+  with_tool(() => {
+    runners = "Aho Eero; Suunta; H12\nBerg Olli; Suunta; H12; 11:04\nLaine Ari; Harju; H12"
+    expect run_with_helpers(runners) == CommandResult {
+      stdout: """
+        Test
+        5 runners and 0 vacancies, starting from 11:00 to 14:05. Drawn with seed 3.
+
+        BY MINUTE
+
+        11:00  H12  course A  Aho Eero    Suunta
+
+        11:02  H12  course A  Laine Ari   Harju
+
+        11:04  H12  course A  Berg Olli   Suunta
+
+        14:00  H12  course A  Niemi Juha  Rasti
+
+        14:05  D21  course B  Ojala Aino  Rasti
+
+        BY CLUB
+
+        Harju
+        11:02  H12  course A  Laine Ari
+
+        Rasti
+        14:00  H12  course A  Niemi Juha
+        14:05  D21  course B  Ojala Aino
+
+        Suunta
+        11:00  H12  course A  Aho Eero
+        11:04  H12  course A  Berg Olli
+
+        """,
+    }
+  })
+}
+
+test "a runner waits until after a helper who separates them from a clubmate" with scenarios {
+  with_tool(() => {
+    runners = "Aho Eero; Suunta; H12; 11:00\nBerg Olli; Suunta; H12"
+    expect run_with_helpers(runners) == CommandResult {
+      stdout: """
+        Test
+        4 runners and 0 vacancies, starting from 11:00 to 14:05. Drawn with seed 3.
+
+        BY MINUTE
+
+        11:00  H12  course A  Aho Eero    Suunta
+
+        14:00  H12  course A  Niemi Juha  Rasti
+
+        14:02  H12  course A  Berg Olli   Suunta
+
+        14:05  D21  course B  Ojala Aino  Rasti
+
+        BY CLUB
+
+        Rasti
+        14:00  H12  course A  Niemi Juha
+        14:05  D21  course B  Ojala Aino
+
+        Suunta
+        11:00  H12  course A  Aho Eero
+        14:02  H12  course A  Berg Olli
+
+        """,
+    }
+  })
+}
