@@ -1,5 +1,8 @@
 import ./clock
-import ./samples { Sketch, clubs_in_order, event_of, in_order, last_start, pairs_in, runners_of }
+import ./event { ClassId, Entry, EntryId, Runner }
+import ./samples {
+  Few, Sketch, clubs_in_order, event_of, in_order, last_start, pairs_in, runners_of,
+}
 
 // A StartList is proved to keep the rules, so what's left to test is that the draw finds one.
 test "every event gets a start list, and a seed repeats it" (sketch: Sketch, seed: Int) {
@@ -206,4 +209,95 @@ test "no part of an event keeps a pair that an attempt avoided at no cost to the
     found = try StartList.checked(event, starts)
     for id in 0..part_count { expect pairs_in_part(list, id) <= pairs_in_part(found, id) }
   }
+}
+
+// Tries every order of one class's waiting entries, in every way around its fixed starts. Returns
+// the fewest pairs that the class can have if they all start from `low` on and before `high`.
+fn fewest_pairs_between(
+  event: Event,
+  class: ClassId,
+  starts: [Minute?],
+  low: Minute,
+  high: Minute,
+) -> Int? {
+  ids = List
+    .filled_by(starts.size, id => EntryId(id))
+    .filter(id => event.entries[id].class == class)
+  var waiting = ids.filter(id => starts[id] is none)
+  if waiting.is_empty() {
+    runners = ids.filter(id => event.entries[id].runner is not none)
+    return pairs_in(runners.sorted_by(id => starts[id] else 0).map(id => event.entries[id].club()))
+  }
+
+  // Clubmates can stand in for each other, unless they're parents.
+  waiting.dedup_by(
+    id => (
+      event.entries[id].runner.map(runner => runner.club),
+      if event.families.any(family => family.one == id or family.other == id) { id } else { -1 },
+    )
+  )
+
+  lows = [low] + ids.filter_map(id => starts[id]).filter(start => start > low)
+  var counts = List<Int>(), next = copy starts
+  for id in waiting {
+    for first in lows {
+      for minute in first..high {
+        next[id] = minute
+        if rules.find_breach(event, next) is not none { continue }
+        if fewest_pairs_between(event, class, next, minute, high) is some(pairs) {
+          counts.push(pairs)
+        }
+
+        break
+      }
+    }
+
+    next[id] = none
+  }
+
+  counts.min()
+}
+
+test "a class is drawn before each late fixed time that it fits before" (
+  sketch: Sketch,
+  helpers: [(Few, Few); 4],
+  seed: Int,
+) {
+  set_time_limit(120s)
+  early = Sketch { ..sketch, entries: sketch.entries.first_items(9) }.event()
+  times = List.filled_by(4, at => Minute(180 + 8 * at))
+  late = List.filled_by(4, at => Entry {
+    class: helpers[at].0,
+    runner: Runner { name: "Helper{at}", club: helpers[at].1, fixed_start: times[at] },
+  })
+
+  event = Event { ..early, entries: early.entries + late }
+  list = draw(event, seed, 1)
+  for class in 0..event.classes.size {
+    var others = list.starts.map(start => some(start)), last_drawn = 0
+    for id, entry in event.entries {
+      if entry.class != class or entry.fixed_start() is not none { continue }
+      others[id] = none
+      last_drawn = max(last_drawn, list.starts[id])
+    }
+
+    time = times.last_where(time => time < last_drawn) else continue
+    pairs = fewest_pairs_between(event, class, others, 0, time) else continue
+    expect pairs > pairs_in(clubs_in_order(list, class))
+  }
+}
+
+test "a class that has to wait for its helper keeps no other class waiting" {
+  host = each("b", "d")
+  event = event_of(
+    rows_of_parts(id => "A{id};{id};2"),
+    rows_of_parts(id => "H{id};A{id};1"),
+    rows_of_parts(id => {
+      clubs = if id == 0 { "aa" } else { "aaaabbc" }
+      "{runners_of("H{id}", clubs)},Helper{id};{host};H{id};{clock.show(180 + id)}"
+    }),
+  )
+  list = draw(event, each(0..5), 10)
+  expect clubmates.notes(list) == []
+  expect list.starts.count(start => start >= 16) == part_count + 1
 }

@@ -148,8 +148,27 @@ def amend_and_check(race, printed):
     assert run_program(race, "--keep", "lists.txt")[0].stdout == run.stdout
 
 
+def draw_with_helpers(race):
+    """Every class gets a helper, long after the others. Only a large club may wait for them."""
+    late = FIRST_START + 24 * 60
+    race.fixed = {}
+    for i, class_ in enumerate(race.classes):
+        race.runners[f"Helper{i}"] = (["Host", "Guest"][i % 2], class_)
+        race.fixed[f"Helper{i}"] = late + 2 * i
+
+    run, starts = run_program(race, "--seed", "1")
+    check_rules(race, starts, len(race.classes))
+    check_clubmates(race, starts, run.stderr)
+    waiting = Counter(class_ for minute, class_, name in starts if minute > late and name not in race.fixed)
+    for class_, count in waiting.items():
+        clubs = [club for club, other in race.runners.values() if other == class_]
+        most = max(Counter(clubs[:-1]).values())
+        assert count == 1 and 2 * most > len(clubs), class_
+
+
 if __name__ == "__main__":
     # A club race, a national race, a week-long event's stage, and the largest in the world.
     for runner_count, course_count in [(100, 5), (600, 15), (4000, 50), (20000, 150)]:
         race = Race(runner_count, runner_count, course_count)
         amend_and_check(race, draw_and_check(race))
+        draw_with_helpers(Race(runner_count, runner_count, course_count))
