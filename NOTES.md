@@ -23,6 +23,7 @@ Rules 1 to 7 hold for drawn and amended lists alike. In an amendment, kept start
 ## Other rules
 - A family's request binds, since a child can't be left alone. The starting window grows if it has to.
 - Separating clubmates outranks a short window, which outranks an even draw for parents.
+- A fixed time is late for a class if the other classes leave it enough minutes before then. The class's runners and vacancies are drawn before such a time, unless that takes more consecutive clubmates or breaks a family's gap. A fixed time in the middle of a busy course isn't late, so the course's classes take turns around it.
 - In a draw, an alternative that the program has found is one with fewer consecutive clubmates in the whole event: another attempt, or the way that one attempt separated one class, or all the classes of one first checkpoint. Any class that's in the way is then separated as in that attempt too.
 - No class is improved at an equal or greater cost to others, and its note still says that nothing better was found.
 - A vacancy separates nobody, since it may never be filled.

@@ -76,6 +76,8 @@ The search gives each class its minutes, and the class's runners are then shuffl
 
 **Parents don't get an even draw.** To keep the window short, one parent is sent out early, and the shuffle often can't move them far. In 40 draws of one race of 400 runners, with a window of about 160 minutes, the earlier parent's median start was 3 minutes after the first start, and in 13 of 17 families the same parent went first every time. So the others in their classes get the first starts less often.
 
+**Separating clubmates can cost a runner hours.** If helpers are fixed long after everyone else, each class is drawn before them if it fits there. But where only a helper can separate two clubmates, one of those starts after the helper, with no note. To avoid that, give the runner an earlier fixed time.
+
 Fixed times can also keep the shuffle from reaching some of a class's best orders, though that's rare.
 
 Evenness is only tested, and only this far:
@@ -92,7 +94,7 @@ The proofs are about runs that finish. None says that a file is accepted, or tha
 2. Starts on a course keep its interval, and nobody heading to the same first checkpoint starts together.
 3. Parents start at least as far apart as they asked.
 4. A class with no fixed times has no more consecutive clubmates than its entry counts force. A class with some has no more than if its other runners all went after the fixed ones, in their best order.
-5. The shuffle hasn't made the list worse than the one that was chosen from the search's attempts.
+5. Moving classes earlier and shuffling them haven't made the list worse than the one that was chosen from the search's attempts.
 
 **Checked on every amendment:** the first four of those, with kept starts counting as fixed times, and that no late entry without a fixed time starts before `--from`.
 
@@ -115,5 +117,6 @@ The proofs are about runs that finish. None says that a file is accepted, or tha
 - That printed lists read back, that damaged ones are refused, and that amending lists with their own event changes no start and no vacancy.
 - Which vacancies survive an amendment, which starts its late entries get, and when it's refused. These are compared with a plain model on generated events. Passing on the time from `--from` is tested by example.
 - That the window is short. It isn't always the shortest possible.
+- That a class which fits before a late fixed time is drawn there. Small classes are compared with an exhaustive search of the minutes that the others leave free. It may still be missed where several other classes would have to move, or a family's gap only just fits.
 - Races of up to 20,000 runners in 300 classes, which take a second or two. The time grows with the square of a class's size, so one class of 20,000 takes about a minute.
 - Amending such a race with 4,000 late entries takes a few seconds, and replacing every runner in one class of 20,000 about half a minute. The slowest case that's known is thousands of late entries in one class, with one club's half of them last in the file: 3,000 take about ten seconds, and the time grows with the cube.

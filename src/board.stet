@@ -57,16 +57,20 @@ pub fn Board.suits_family(self, entry: EntryId, minute: Minute) -> Bool {
   )
 }
 
-// Returns the classes that have a start which keeps the entry from this minute.
-pub fn Board.classes_in_the_way(self, entry: EntryId, minute: Minute) -> Set<ClassId> {
-  var classes = Set<ClassId>()
+// Returns the entries whose starts keep this one from this minute.
+pub fn Board.in_the_way(self, entry: EntryId, minute: Minute) -> List<EntryId> {
+  var others = List<EntryId>()
   for other, placed in @starts {
     if placed is some(start) and (start - minute).abs() < @least_gap(entry, other) {
-      classes.add(@event.entries[other].class)
+      others.push(other)
     }
   }
 
-  classes
+  others
+}
+
+pub fn Board.classes_in_the_way(self, entry: EntryId, minute: Minute) -> Set<ClassId> {
+  Set.of(@in_the_way(entry, minute).map(other => @event.entries[other].class))
 }
 
 fn Board.least_gap(self, a: EntryId, b: EntryId) -> Int {
@@ -109,6 +113,10 @@ pub fn Board.take_back_class(edit self, class: ClassId) {
     entry => @starts[entry] is not none and @event.entries[entry].fixed_start() is none
   )
   for entry in drawn { @take_back(entry) }
+}
+
+pub fn Board.set_deadline(edit self, class: ClassId, deadline: Minute?) {
+  @lineups[class].deadline = deadline
 }
 
 // Places the entry, unless its class's outlook would then be more than `most_pairs`.

@@ -8,6 +8,7 @@ import ./event { Event, Minute }
 import ./rules { StartList }
 import ./separators
 import ./shuffle
+import ./stragglers
 import ./timetable
 
 // An attempt's work is about its entries times its minutes. Counting that, and not the time that
@@ -25,9 +26,10 @@ pub fn draw(event: Event, seed: Int, attempts: Int = most_attempts) -> StartList
 
   var rng = random.new(seed)
   best = find_best(event, attempts, edit rng)
-  starts = shuffle.shuffle_classes(event, best, edit rng)
+  early = stragglers.bring_forward(event, best, rng)
+  starts = shuffle.shuffle_classes(event, early, edit rng)
   list = StartList.checked(event, starts) else panic("the draw keeps every rule")
-  if score(event, best) < score(event, starts) { panic("the shuffle loses nothing that was found") }
+  if score(event, best) < score(event, starts) { panic("nothing that was found is lost") }
   for class in 0..event.classes.size {
     if not clubmates.are_separated(list, class) { panic("the draw separates clubmates") }
   }

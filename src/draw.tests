@@ -301,3 +301,19 @@ test "a class that has to wait for its helper keeps no other class waiting" {
   expect clubmates.notes(list) == []
   expect list.starts.count(start => start >= 16) == part_count + 1
 }
+
+// H21 only fits before its helper if it has one of the first two minutes, which isn't its turn.
+test "a class takes an early minute from a larger one, so as not to wait for its helper" {
+  runners = "{runners_of("H21", "aa")},Eero;b;H21;0:04,Otto;c;H21;3:00,Aino;c;D21;3:05,"
+    + runners_of("H35", "abcdefghijkl")
+  list = draw(event_of("A;31;2,B;32;2", "H21;A,H35;A,D21;B", runners), each(0..10), 1)
+  expect clubmates.notes(list) == [] and list.starts.sorted()[14] == 28
+}
+
+// If the mother has the first minute, she can't move between her classmates unless the father
+// moves.
+test "a parent's partner makes way, so that the parent's class needn't wait for its helper" {
+  runners = "{runners_of("D40", "abb")},Aino;a;D40;3:00,Eero;;H40,Otto;;H40;3:05"
+  event = event_of("A;31;2,B;32;2", "D40;A,H40;B", runners, "D40-0;Eero;90")
+  expect draw(event, each(0..10), 1).starts.filter(start => start >= 180) == [180, 185]
+}

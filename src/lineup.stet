@@ -9,6 +9,7 @@ pub type Lineup {
   pairs: Int = 0,
   waiting: Int = 0,
   waiting_by_club: Map<ClubId, Int> = Map(),
+  pub deadline: Minute? = none,  // the minute that the waiting runners are meant to start before
 }
 
 pub fn are_clubmates(a: ClubId?, b: ClubId?) -> Bool { a is not none and a == b }
@@ -32,20 +33,22 @@ pub fn Lineup.take_back(edit self, minute: Minute) {
   @count_waiting(club, 1)
 }
 
-// Returns how many pairs the class will have if its waiting runners go after all the placed ones,
-// in the best order. That can always be reached, since there's no limit on the last start.
+// Returns how many pairs the class will have if its waiting runners go, in the best order, after
+// all those who are placed before the deadline. With no deadline that can always be reached, since
+// there's no limit on the last start.
 //
-// Each waiting runner of a club needs someone from another club before them. The others who are
-// waiting can do that, and so can the last placed runner.
+// A club's waiting runners, and its members just before and after them, have a gap between each
+// two. The others who are waiting can each fill one.
 pub fn Lineup.outlook(self) -> Int {
-  last_club = @club_at(@placed.size - 1)
+  at = if @deadline is some(minute) { @position(minute) } else { @placed.size }
+  (before, after) = (@club_at(at - 1), @club_at(at))
   var unseparated = 0
   for club, count in @waiting_by_club {
-    separators = @waiting - count + Int(last_club != club)
-    unseparated = max(unseparated, count - separators)
+    gaps = count + Int(before == club) + Int(after == club) - 1
+    unseparated = max(unseparated, gaps - (@waiting - count))
   }
 
-  @pairs + unseparated
+  @pairs - Int(are_clubmates(before, after)) + unseparated
 }
 
 // Whether a runner of this club who started in this minute would come straight after a clubmate.

@@ -6,11 +6,10 @@ import random { Rng }
 import ./board { Board }
 import ./event { ClassId, EntryId, Event, Minute }
 
-// The minutes from `low` up to a fixed start of the class, with none of its others in between.
-data Stretch { class: ClassId, low: Minute, fixed_start: Minute, is_between_clubmates: Bool }
+// The minutes from `low` up to `high`, which are all that lie between two of a class's fixed
+// starts, or before its first or after its last.
+data Stretch { class: ClassId, low: Minute, high: Minute, is_between_clubmates: Bool }
 
-// With a probability of `stray_chance`, a stretch is used from a random minute on, in case another
-// class needs its first ones.
 pub fn place(edit board: Board, stray_chance: F64, edit rng: Rng) {
   var stretches = find_stretches(board)
   rng.shuffle(edit stretches)
@@ -18,13 +17,43 @@ pub fn place(edit board: Board, stray_chance: F64, edit rng: Rng) {
     stretches.sort_by(stretch => not stretch.is_between_clubmates)
   }
 
-  for edit stretch in stretches {
-    if rng.chance(stray_chance) {
-      stretch.low = rng.between(stretch.low, stretch.fixed_start - 1)
+  for stretch in stretches { use_stretch(edit board, stretch, stray_chance, edit rng) }
+}
+
+// Places separators before `end` for a class that has only its fixed starts, until its outlook is
+// `most_pairs`. Returns false if it couldn't. The stretches after its deadline come last.
+pub fn place_in_class(
+  edit board: Board,
+  class: ClassId,
+  most_pairs: Int,
+  end: Minute,
+  stray_chance: F64,
+  edit rng: Rng,
+) -> Bool {
+  lineup = board.lineups[class]
+  deadline = lineup.deadline else end
+  var stretches = List<Stretch>(), low = board.event.first_start
+  for high in lineup.minutes().filter(minute => minute < end) + [end] {
+    if low < high and high != min(deadline, end) {
+      stretches.push(Stretch {
+        class,
+        low,
+        high,
+        is_between_clubmates: lineup.would_add(low, none) < 0,
+      })
     }
 
-    use_stretch(edit board, stretch, edit rng)
+    low = high + 1
   }
+
+  stretches.sort_by(stretch => (stretch.low > deadline, not stretch.is_between_clubmates))
+  if rng.chance(stray_chance) { rng.shuffle(edit stretches) }
+  for stretch in stretches {
+    if board.lineups[class].outlook() <= most_pairs { break }
+    use_stretch(edit board, stretch, stray_chance, edit rng)
+  }
+
+  board.lineups[class].outlook() <= most_pairs
 }
 
 // Returns a board with the fixed starts, and just enough of an attempt's others that no class's
@@ -34,8 +63,8 @@ pub fn of_attempt(event: Event, starts: [Minute]) -> Board {
 
   var board = Board.new(event)
   stretches = find_stretches(board).map(stretch => {
-    inside = board.waiting_in(stretch.class)
-      .filter(entry => stretch.low <= starts[entry] < stretch.fixed_start)
+    inside =
+      board.waiting_in(stretch.class).filter(entry => stretch.low <= starts[entry] < stretch.high)
     (stretch.class, inside)
   })
 
@@ -64,14 +93,18 @@ fn find_stretches(board: Board) -> List<Stretch> {
     low = replace(edit lows[class], fixed_start + 1)
     is_between_clubmates = board.lineups[class].would_follow_clubmate(fixed_start, club)
     if low < fixed_start {
-      stretches.push(Stretch { class, low, fixed_start, is_between_clubmates })
+      stretches.push(Stretch { class, low, high: fixed_start, is_between_clubmates })
     }
   }
 
   stretches
 }
 
-fn use_stretch(edit board: Board, stretch: Stretch, edit rng: Rng) {
+// With a probability of `stray_chance`, the stretch is used from a random minute on, in case
+// another class needs its first ones.
+fn use_stretch(edit board: Board, whole: Stretch, stray_chance: F64, edit rng: Rng) {
+  low = if rng.chance(stray_chance) { rng.between(whole.low, whole.high - 1) } else { whole.low }
+  stretch = Stretch { ..whole, low }
   outlook = board.lineups[stretch.class].outlook()
   if outlook == 0 { return }
   var waiting = board.waiting_in(stretch.class)
@@ -92,7 +125,7 @@ fn use_stretch(edit board: Board, stretch: Stretch, edit rng: Rng) {
 
 fn place_any(edit board: Board, entries: [EntryId], stretch: Stretch, most_pairs: Int) -> Bool {
   for entry in entries {
-    minute = board.first_fit(entry, stretch.low, stretch.fixed_start) else continue
+    minute = board.first_fit(entry, stretch.low, stretch.high) else continue
     if board.try_place(entry, minute, most_pairs) { return true }
   }
 

@@ -29,6 +29,26 @@ pub fn fill(take board: Board, stray_chance: F64, edit rng: Rng) -> Board {
   timetable.board
 }
 
+// Places just one class's waiting entries, in the minutes that are free. Returns false if they
+// didn't all fit before `end`.
+pub fn fill_class(
+  edit board: Board,
+  class: ClassId,
+  end: Minute,
+  stray_chance: F64,
+  edit rng: Rng,
+) -> Bool {
+  var waiting = board.waiting_in(class)
+  for minute in board.event.first_start..end {
+    if waiting.is_empty() { break }
+    if board.is_open(board.event.classes[class].course, minute) {
+      _ = start_one(edit board, edit waiting, minute, stray_chance, edit rng)
+    }
+  }
+
+  waiting.is_empty()
+}
+
 fn Timetable.new(take board: Board, stray_chance: F64) -> Timetable {
   event = board.event
   queues = List.filled_by(event.classes.size, class => {
@@ -93,24 +113,29 @@ fn Timetable.start_on_course(edit self, course: CourseId, minute: Minute, edit r
   }
 
   for class in classes {
-    if @start_in_class(class, minute, edit rng) { return }
+    if start_one(edit @board, edit @queues[class].waiting, minute, @stray_chance, edit rng) {
+      return
+    }
   }
 }
 
 // This counts from the middle of the next turn, so a class of one starts halfway through.
 fn Queue.share_left(self) -> F64 { (F64(@waiting.size) - 0.5) / F64(@initial_size) }
 
-// Returns false if none of the class's entries can start in this minute.
-fn Timetable.start_in_class(edit self, class: ClassId, minute: Minute, edit rng: Rng) -> Bool {
-  edit waiting = @queues[class].waiting
+// Returns false if none of a class's waiting entries can start in this minute.
+fn start_one(
+  edit board: Board,
+  edit waiting: List<EntryId>,
+  minute: Minute,
+  stray_chance: F64,
+  edit rng: Rng,
+) -> Bool {
   rng.shuffle(edit waiting)
-  if not rng.chance(@stray_chance) {
-    waiting.sort_by_int(entry => -urgency(@board, entry, minute))
-  }
+  if not rng.chance(stray_chance) { waiting.sort_by_int(entry => -urgency(board, entry, minute)) }
 
   for entry in waiting {
-    if @board.suits_family(entry, minute) and try_start(edit @board, entry, minute, waiting) {
-      waiting.retain(other => @board.starts[other] is none)
+    if board.suits_family(entry, minute) and try_start(edit board, entry, minute, waiting) {
+      waiting.retain(other => board.starts[other] is none)
       return true
     }
   }

@@ -1,0 +1,216 @@
+// Brings forward the runners that the search left behind a late fixed time, such as a helper's.
+//
+// The search counts on having room at the end of every class, which may be hours away, and its
+// score only sees the event's last start. So each class that's left waiting is placed again by
+// itself, with a deadline.
+import random { Rng }
+import ./board { Board }
+import ./event { ClassId, EntryId, Event, Minute }
+import ./separators
+import ./timetable
+
+// A try's work is about the square of its class's size, and every class may need some.
+const work_limit = 5_000_000
+const most_tries = 20
+
+// A class's starts that aren't fixed, latest first.
+data Placing { pairs: Int, minutes: List<Minute>, entries: List<EntryId> }
+
+// One class is to have at most `pairs`, and all of its drawn starts before `end`.
+data Goal { class: ClassId, pairs: Int, end: Minute }
+
+// Takes a start for each entry. No class gains a pair, and the last start gets no later. It uses
+// its own copy of `given_rng`, so that a draw in which nobody moves goes on as it would have.
+pub fn bring_forward(event: Event, starts: [Minute], given_rng: Rng) -> List<Minute> {
+  fixed = event.fixed_starts().filter_map(start => start).sorted()
+  var board = Board.new(event), bare = Board.new(event), rng = given_rng
+  for entry, start in starts {
+    if board.starts[entry] is none { board.place(entry, start) }
+  }
+
+  // A class that moves may leave room for one that was tried before it.
+  for _ in 0..2 {
+    before = board.all_starts()
+    for class in 0..event.classes.size {
+      use_free_minutes(edit board, class, fixed, edit rng)
+      make_room(edit board, edit bare, class, fixed, edit rng)
+    }
+
+    if board.all_starts() == before { break }
+  }
+
+  board.all_starts()
+}
+
+// Moves a class earlier, and disturbs no other.
+fn use_free_minutes(edit board: Board, class: ClassId, fixed: [Minute], edit rng: Rng) {
+  now = Placing.of(board, class)
+  last = now.minutes.first() else return
+  soonest = soonest_finish(edit board, class)
+
+  // A separator may also have strayed far toward a late fixed time of its own class.
+  is_waiting = fixed.any(minute => soonest < minute < last)
+    or (soonest < last and board.lineups[class].next_start_after(last) is not none)
+  if not is_waiting { return }
+
+  board.take_back_class(class)
+  found = best_placing(edit board, Goal { class, pairs: now.pairs, end: last + 1 }, edit rng)
+  best = if found is some(better) and better.rank() < now.rank() { better } else { now }
+  best.put_on(edit board)
+}
+
+// A class may only fit before a late fixed time if others move. It may need their minutes for
+// separators, which are found on `bare`, a board with only the fixed starts. Or a parent's partner
+// may be in the way.
+fn make_room(edit board: Board, edit bare: Board, class: ClassId, fixed: [Minute], edit rng: Rng) {
+  now = Placing.of(board, class)
+  last = now.minutes.first() else return
+  soonest = soonest_finish(edit board, class)
+  late = fixed.filter(minute => minute > soonest)
+  ends = late.filter(minute => minute < last)
+  if ends.is_empty() { return }
+
+  for number in 0..tries(board, class) {
+    goal = Goal { class, pairs: now.pairs, end: pick(ends, number, edit rng) }
+    bare.set_deadline(class, goal.end)
+    is_separated = separators.place_in_class(
+      edit bare,
+      class,
+      goal.pairs,
+      goal.end,
+      stray_chance(number, edit rng),
+      edit rng,
+    )
+    wanted = Placing.of(bare, class)
+    bare.take_back_class(class)
+    if not is_separated { continue }
+
+    var others = if number == 0 { drawn_partners(board, now.entries) } else { [] }
+    for at, entry in wanted.entries { others.append(board.in_the_way(entry, wanted.minutes[at])) }
+    others.retain(other => board.event.entries[other].class != class)
+    if not others.is_empty() and displace(edit board, others, wanted, goal, late, edit rng) {
+      return
+    }
+  }
+}
+
+fn drawn_partners(board: Board, entries: [EntryId]) -> List<EntryId> {
+  entries
+    .flat_map(entry => board.partners[entry].map(partner => partner.entry))
+    .filter(partner => board.event.entries[partner].fixed_start() is none)
+}
+
+// Places a class as if the `others` weren't there, with the separators that it wants, and then
+// places their classes again. Returns false and changes nothing if the goal isn't met, or if one of
+// those classes would gain a pair or pass a late fixed time.
+fn displace(
+  edit board: Board,
+  others: [EntryId],
+  wanted: Placing,
+  goal: Goal,
+  late: [Minute],
+  edit rng: Rng,
+) -> Bool {
+  last_start = board.all_starts().max() else panic("an event has an entry")
+  own = Placing.of(board, goal.class)
+  board.take_back_class(goal.class)
+  var rivals = Map<ClassId, Placing>()
+  for other in Set.of(others) {
+    class = board.event.entries[other].class
+    if not rivals.has(class) { rivals[class] = Placing.of(board, class) }
+    board.take_back(other)
+  }
+
+  wanted.put_on(edit board)
+  board.set_deadline(goal.class, goal.end)
+  var fits = timetable.fill_class(edit board, goal.class, goal.end, 0.0, edit rng)
+  board.set_deadline(goal.class, none)
+  for class, was in rivals {
+    end = late.first_where(minute => minute > was.minutes[0]) else last_start + 1
+    fits = fits and place_again(edit board, Goal { class, pairs: was.pairs, end }, edit rng)
+  }
+
+  if fits { return true }
+  for class in rivals.keys() + [goal.class] { board.take_back_class(class) }
+  for was in rivals.values() + [own] { was.put_on(edit board) }
+  false
+}
+
+// Returns false, and leaves the class with only its fixed starts, if the goal isn't met.
+fn place_again(edit board: Board, goal: Goal, edit rng: Rng) -> Bool {
+  board.take_back_class(goal.class)
+  found = best_placing(edit board, goal, edit rng) else return false
+  found.put_on(edit board)
+  true
+}
+
+// The class has only its fixed starts, and is left that way.
+fn best_placing(edit board: Board, goal: Goal, edit rng: Rng) -> Placing? {
+  Goal { class, pairs, end } = goal
+  soonest = soonest_finish(edit board, class)
+  deadlines = board.lineups[class].minutes().filter(minute => soonest < minute < end) + [end]
+  var found = List<Placing>()
+  for number in 0..tries(board, class) {
+    deadline = pick(deadlines, number, edit rng)
+    chance = stray_chance(number, edit rng)
+    board.set_deadline(class, deadline)
+    fits = separators.place_in_class(edit board, class, pairs, end, chance, edit rng)
+      and timetable.fill_class(edit board, class, deadline, chance, edit rng)
+    board.set_deadline(class, none)
+    if fits { found.push(Placing.of(board, class)) }
+    board.take_back_class(class)
+    if found.last()?.minutes.first() == soonest { break }
+  }
+
+  found.min_by(placing => placing.rank())
+}
+
+fn tries(board: Board, class: ClassId) -> Int {
+  min(most_tries, work_limit.ceil_div(board.entries_by_class[class].size * board.starts.size))
+}
+
+// The first try is for the earliest deadline, which is usually right.
+fn pick(deadlines: [Minute], try_number: Int, edit rng: Rng) -> Minute {
+  deadlines[if try_number == 0 { 0 } else { rng.below(deadlines.size) }]
+}
+
+fn stray_chance(try_number: Int, edit rng: Rng) -> F64 {
+  if try_number % 2 == 0 { 0.0 } else { rng.float() }
+}
+
+// Returns when a class would end if its drawn starts were the first that the others leave free. A
+// fixed time after that is a late one.
+fn soonest_finish(edit board: Board, class: ClassId) -> Minute {
+  now = Placing.of(board, class)
+  board.take_back_class(class)
+  course = board.event.classes[class].course
+  var next = board.event.first_start, last = next
+  for _ in board.waiting_in(class) {
+    while not board.is_open(course, next) { next += 1 }
+    last = next
+    next += board.event.courses[course].interval
+  }
+
+  now.put_on(edit board)
+  last
+}
+
+fn Placing.of(board: Board, class: ClassId) -> Placing {
+  drawn = board.entries_by_class[class]
+    .filter(entry => board.event.entries[entry].fixed_start() is none)
+    .filter_map(entry => some((try board.starts[entry], entry)))
+    .sorted()
+    .reversed()
+  Placing {
+    pairs: board.lineups[class].outlook(),
+    minutes: drawn.map(start => start.0),
+    entries: drawn.map(start => start.1),
+  }
+}
+
+// Fewer pairs come first, and then earlier starts.
+fn Placing.rank(self) -> (Int, List<Minute>) { (@pairs, @minutes) }
+
+fn Placing.put_on(self, edit board: Board) {
+  for at, entry in @entries { board.place(entry, @minutes[at]) }
+}
