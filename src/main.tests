@@ -879,3 +879,53 @@ test "a runner waits until after a helper who separates them from a clubmate" wi
     }
   })
 }
+
+// Berg Olli has 11:00, and Berg Onni 11:06.
+const twins_lists = """
+  Test
+  4 runners and 0 vacancies, starting from 11:00 to 11:06. Drawn with seed 1.
+
+  BY MINUTE
+
+  11:00  H12  course A  B. O.      Rasti
+
+  11:02  H12  course A  Laine Ari  Harju
+
+  11:04  H12  course A  Aho Eero   Suunta
+
+  11:06  H12  course A  B. O.      Rasti
+
+  BY CLUB
+
+  Harju
+  11:02  H12  course A  Laine Ari
+
+  Rasti
+  11:00  H12  course A  B. O.
+  11:06  H12  course A  B. O.
+
+  Suunta
+  11:04  H12  course A  Aho Eero
+
+  """
+
+// Returns an event whose only class is H12. The rows are separated by commas.
+fn h12_event(runners: Str, private: Str = "", first_start: Str = "11:00") -> Text {
+  rows = "[event],name; Test,first start; {first_start},[courses],A; 31; 2,[classes],H12; A; 0,"
+    + "[runners],{runners.replace(",", "; H12,")}; H12,[families],[private],{private}"
+  rows.replace(",", "\n")
+}
+
+test "a twin who gives up privacy as a private lookalike enters leaves the starts unclear"
+    with scenarios {
+  with_tool(() => {
+    runners = "Berg Olli; Rasti,Berg Onni; Rasti,Aho Eero; Suunta,Laine Ari; Harju,Berg Otto; Rasti"
+    expect run_keeping(h12_event(runners, "Berg Otto,Berg Onni"), printed: twins_lists)
+      == CommandResult {
+        exit_code: 1,
+        stderr: "startlist: the lists show only B. O. at 11:00, 11:06, so it's unclear which start, "
+          + "if any, belongs to Berg Olli or Berg Onni or Berg Otto. Give each a fixed time: "
+          + "their published start, or a free one if they're a late entry\n",
+      }
+  })
+}
