@@ -88,3 +88,49 @@ test "fixed times settle whose the starts are" {
   expect after_twins("{twins},Back;a;H21;0:05") == "0 1 -"
   expect after_berg("Blom;a;H21,Berg;a;H21;0:00", "Blom") == "- 0"
 }
+
+// How one of several lookalikes was published, and how they're entered now. A newcomer's fixed time
+// is a free one, and anyone else's is their published start.
+type Was = absent | named | private
+data History { was: Was, is_private: Bool, is_fixed: Bool }
+
+fn event_of_histories(histories: [History], is_edited: Bool) -> Event {
+  var rows = List<Text>(), named = "", published = 0
+  for at, history in histories {
+    name = ["Blom", "Back", "Bruun", "Berg"][at]
+    minute = if history.was is :absent { 10 + at } else { published }
+    published += Int(history.was is not :absent)
+    if history.was is :absent and not is_edited { continue }
+    rows.push("{name};a;H21;{if is_edited and history.is_fixed { clock.show(minute) } else { "" }}")
+    if not (if is_edited { history.is_private } else { history.was is :private }) {
+      named += " {name}"
+    }
+  }
+
+  entered(rows.join(","), named)
+}
+
+fn expect_nobody_moves(histories: [History]) {
+  if histories.all(history => history.was is :absent) { return }
+  own_starts = List.filled_by(histories.size, at => {
+    earlier = histories[..at].count(history => history.was is not :absent)
+    if histories[at].was is :absent { "-" } else { "{earlier}" }
+  })
+
+  answer = kept(event_of_histories(histories, false), event_of_histories(histories, true))
+  may_be_unclear = histories.any(history => history.was is :private)
+    and histories.any(history => history.was is not :named and not history.is_fixed)
+  expect answer == own_starts.join(" ") or (may_be_unclear and answer.contains("it's unclear"))
+}
+
+test "late entries and changes of privacy move nobody, in any mix of up to four lookalikes" {
+  set_time_limit(120s)
+  for size in 1..=4 {
+    for pattern in 0..12.pow(size) {
+      expect_nobody_moves(List.filled_by(size, at => {
+        kind = pattern / 12.pow(at) % 12
+        History { was: Was.all[kind / 4], is_private: kind % 2 == 1, is_fixed: kind % 4 >= 2 }
+      }))
+    }
+  }
+}
