@@ -19,6 +19,7 @@ Rules 1 to 7 hold for drawn and amended lists alike. In an amendment, kept start
 10. An amended class never has more consecutive clubmates than if its late entries without fixed times went after its other runners, in their best order.
 11. Neither list shows more of a private runner's name than their initials.
 12. With the same seed, making a runner private changes nobody's start.
+13. Late entries and changes of privacy, alone or together, move nobody, unless a newcomer is fixed at someone's published time.
 
 ## Other rules
 - A family's request binds, since a child can't be left alone. The starting window grows if it has to.
@@ -46,7 +47,7 @@ Rules 1 to 7 hold for drawn and amended lists alike. In an amendment, kept start
 - A no-break space divides a name's words as any space does. A name that begins with [ can't be listed in `[private]`, where it reads as a heading.
 - Private lookalikes whose names sort alike, such as Müller and Myller, are listed by their exact spelling and not by time, so that their rows can be told apart.
 - In an amendment, a row of initials can belong to any runner with those initials, club and class, unless the lists have their full name or they have another fixed time. So asking for privacy, or giving it up, keeps a runner's start.
-- If one of those runners is still shown by initials and has no fixed time, or fixed times claim all of their rows, those who are now shown by name count as late entries. So giving up privacy just as a private lookalike enters counts as a changed entry.
+- If there are more of those runners than rows, private now or not, the amendment is refused as unclear. That's settled once the extra ones have other fixed times, or fixed times claim all of the rows and whoever is left is shown by name.
 - Lookalikes get their rows in the order of the list by club, if there's one each and no fixed time disagrees. Failing that, the amendment is refused until they have fixed times, since a guess could move someone.
 - An amendment knows a class by its name, so renaming one makes late entries of its runners, and drops its vacancies.
 - Of two vacancies that clash, the one that's higher in the published list by minute survives. A withdrawn runner's row counts as a vacancy there.

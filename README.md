@@ -64,7 +64,7 @@ Niemi takes the vacancy at 11:09, Salo's 11:24 becomes vacant, and nobody else m
 - **Who stays.** Runners are recognized by name and club. Each keeps their start, unless the event gives them another class or a different fixed time. Those changes count as a withdrawal and a late entry.
 - **A respelled name or club** counts as that too. To keep the runner's start, give it as their fixed time. Nieminen Oskari was published at 11:18, so correct him with `Nieminen Oskar; ; H21; 11:18`.
 - **Private runners** are recognized by their initials, club and class. So you can add a runner to `[private]` after publishing, or take them off it, and they keep their start.
-- **If several have the same initials, club and class,** as twins may, their order in the list by club tells them apart. When one of them enters, withdraws or changes, it may be unclear whose a start is. Then no lists are printed, and the message says who needs a fixed time. To know their starts, keep a copy for yourself that's printed without `[private]`.
+- **If several have the same initials, club and class,** as twins may, their order in the list by club tells them apart. When one of them enters, withdraws or changes, it may be unclear whose a start is. That goes for a late entry who isn't private too, since they could be someone who has given up privacy. Then no lists are printed, and the message says who needs a fixed time. To know their starts, keep a copy for yourself that's printed without `[private]`.
 - **If a private runner withdraws as someone with the same initials, club and class enters,** amend for the withdrawal first. Otherwise the program may not see the change, and can mix up those runners' starts.
 - **Vacancies** stay, and the event's vacancy counts are ignored. One is dropped if its class is gone, it's before the first start, or it clashes with a kept or fixed runner or a surviving vacancy that was printed above it.
 - **Late entries** with fixed times get them, whatever `--from` says. The others are placed in the file's order, in a vacancy of their class or a new minute that disturbs nobody, and keep their families' gaps. The fewest consecutive clubmates decides, then a vacancy before a new minute, and then the earliest. The program only departs from that to leave fewer consecutive clubmates in all. In the notes, kept starts count as fixed times.
@@ -98,7 +98,7 @@ The proofs are about runs that finish. None says that a file is accepted, or tha
 
 **Checked on every amendment:** the first four of those, with kept starts counting as fixed times, and that no late entry without a fixed time starts before `--from`.
 
-**Neither the checks nor the proofs tell apart runners with the same initials, club and class,** if any of them was published by initials. Case doesn't count, so `v. E.` is the same as `V. E.` If one enters just as another withdraws, changes their entry or gives up privacy, an amendment can mix them up without warning. An unchanged runner may then move, or the late entry start before `--from`.
+**Neither the checks nor the proofs tell apart runners with the same initials, club and class,** if any of them was published by initials. Case doesn't count, so `v. E.` is the same as `V. E.` If one enters just as another withdraws or changes their entry, an amendment can mix them up without warning. An unchanged runner may then move, or the late entry start before `--from`.
 
 **Proved:**
 - *Reading.* If a file is accepted, each of its courses, classes, runners and families reaches the draw exactly once, and no others do. A runner keeps their name, club, class and fixed time, a family its two runners and its gap, a class its course and vacancies, and a course its first checkpoint and interval. A runner is private exactly if a row of `[private]` names them. The first start is the file's, and runners who name the same club are clubmates. The proof starts from each line's cells. Splitting the file into those, reading a time and telling whether two names match are only tested.

@@ -219,7 +219,7 @@ test "privacy changes no amendment, though an edit may leave a start unclear" (
 
     list = amend(edited, read_back(list), earliest) catch e {
       expect e.all[0].message.starts_with("the lists show only")
-      expect has_private_lookalikes(event) or has_private_lookalikes(edited)
+      expect has_private_lookalikes(event, event) or has_private_lookalikes(edited, event)
       continue
     }
 
@@ -232,14 +232,16 @@ fn runner_starts(list: StartList) -> List<Minute> {
   list.event.runner_ids().map(id => list.starts[id])
 }
 
-fn has_private_lookalikes(event: Event) -> Bool {
-  var seen = Set<(u8, Size?, ClassId)>()
-  for entry in event.entries {
+// Whether a private runner has a lookalike who is private too, or who is new since `earlier`.
+fn has_private_lookalikes(event: Event, earlier: Event) -> Bool {
+  var groups = Map<(u8, Size?, ClassId), List<Runner>>()
+  for id, entry in event.entries {
     runner = entry.runner else continue
-    if runner.is_private and not seen.add((runner.name[0], runner.club, entry.class)) {
-      return true
+    if runner.is_private
+        or not (id < earlier.entries.size and earlier.entries[id].club() == runner.club) {
+      groups.get_or_insert((runner.name[0], runner.club, entry.class), []).push(runner)
     }
   }
 
-  false
+  groups.any((_, runners) => runners.size > 1 and runners.any(runner => runner.is_private))
 }

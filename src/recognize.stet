@@ -206,6 +206,8 @@ fn share_out(lookalikes: [Candidate], starts: [Start]) -> List<(EntryId, Start)>
   claim if succeeds { is_shared_out(lookalikes, starts, result) }
 
   if lookalikes.any(one => one.must_stay()) {
+    // One who is shown by name now may own a row, and one who is hidden may be a late entry.
+    if lookalikes.size > starts.size { fail unclear(lookalikes, starts) }
     return pair_in_order(lookalikes.filter(one => one.is_hidden), starts)
   }
 

@@ -66,9 +66,11 @@ test "a runner who was entered by initials is a lookalike too" {
   expect kept(event, event) == "0 1"
 }
 
-test "a late entry who isn't private never takes a private runner's start" {
-  expect after_berg("Back;a;H21{each("", ";0:00")},Berg;a;H21", "Back") == "- 0"
-  expect after_twins("Back;a;H21,{twins}", "Back") == "- 0 1"
+test "a lookalike who isn't private now may have been, so they leave the starts unclear" {
+  expect after_berg("Back;a;H21,Berg;a;H21", "Back").contains("belongs to Back or Berg.")
+  expect after_berg("Back;a;H21;0:00,Berg;a;H21", "Back").contains("belongs to Berg.")
+  expect after_twins("Back;a;H21,{twins}", "Back").contains("belongs to Back or Blom or Berg.")
+  expect after_twins("Back;a;H21;0:05,{twins}", "Back") == "- 0 1"
 }
 
 test "a guess that could move a lookalike is refused" {
