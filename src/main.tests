@@ -929,3 +929,92 @@ test "a twin who gives up privacy as a private lookalike enters leaves the start
       }
   })
 }
+
+fn notes(lines: [Str]) -> Text { lines.map(line => "startlist: note: {line}\n").join("") }
+
+test "everyone who is recognized by initials alone gets a note" with scenarios {
+  with_tool(() => {
+    runners = "Berg Otto; Rasti,Berg Onni; Rasti,Aho Eero; Suunta,Laine Ari; Harju"
+    event = h12_event(runners, "Berg Otto,Berg Onni")
+    expect run_keeping(event, each("", "--from 11:30"), twins_lists) == CommandResult {
+      stdout: twins_lists.replace("Drawn with seed 1", "Amended"),
+      stderr: notes([
+        "kept 4, late entries 0, withdrawn 0",
+        "by initials: Berg Onni (H12) at 11:00",
+        "by initials: Berg Otto (H12) at 11:06",
+      ]),
+    }
+  })
+}
+
+const named_twins_lists = """
+  Test
+  4 runners and 0 vacancies, starting from 11:00 to 11:06. Drawn with seed 1.
+
+  BY MINUTE
+
+  11:00  H12  course A  Berg Olli  Rasti
+
+  11:02  H12  course A  Laine Ari  Harju
+
+  11:04  H12  course A  Aho Eero   Suunta
+
+  11:06  H12  course A  Berg Onni  Rasti
+
+  BY CLUB
+
+  Harju
+  11:02  H12  course A  Laine Ari
+
+  Rasti
+  11:00  H12  course A  Berg Olli
+  11:06  H12  course A  Berg Onni
+
+  Suunta
+  11:04  H12  course A  Aho Eero
+
+  """
+
+test "another race's lists give a note for every runner of both" with scenarios {
+  with_tool(() => {
+    event = h12_event("Salo Joonas; Korpi,Ek Ville; Suo")
+    expect run_keeping(event, printed: named_twins_lists) == CommandResult {
+      stdout: """
+        Test
+        2 runners and 2 vacancies, starting from 11:00 to 11:06. Amended.
+
+        BY MINUTE
+
+        11:00  H12  course A  Salo Joonas  Korpi
+
+        11:02  H12  course A  Ek Ville     Suo
+
+        11:04  H12  course A  (vacant)
+
+        11:06  H12  course A  (vacant)
+
+        BY CLUB
+
+        Korpi
+        11:00  H12  course A  Salo Joonas
+
+        Suo
+        11:02  H12  course A  Ek Ville
+
+        (Vacancies for late entries)
+        11:04  H12  course A  (vacant)
+        11:06  H12  course A  (vacant)
+
+        """,
+      stderr: notes([
+        "kept 0, late entries 2, withdrawn 4",
+        "late entry: Salo Joonas (H12) at 11:00",
+        "late entry: Ek Ville (H12) at 11:02",
+        "withdrawn: Berg Olli (H12) from 11:00",
+        "withdrawn: Laine Ari (H12) from 11:02",
+        "withdrawn: Aho Eero (H12) from 11:04",
+        "withdrawn: Berg Onni (H12) from 11:06",
+      ]),
+    }
+  })
+}
