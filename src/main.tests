@@ -1018,3 +1018,58 @@ test "another race's lists give a note for every runner of both" with scenarios 
     }
   })
 }
+
+// How one runner is entered in a version of the event. A fixed time is after all the others.
+type Entered = absent | named | private | in_other_class | in_other_club | fixed
+
+const cast: [Str] = ["Berg Olli", "Berg Onni", "Blom Oskar", "Aho Eero", "Laine Ari"]
+
+fn event_of_cast(entered: [Entered], is_public: Bool) -> Text {
+  var runners = "Ek Anna; Suo; H12\n", private = ""
+  for at, how in entered {
+    if how is :absent { continue }
+    club = if how is :in_other_club { "Korpi" } else { "Rasti" }
+    class = if how is :in_other_class { "H14" } else { "H12" }
+    runners += "{cast[at]}; {club}; {class}; {if how is :fixed { "12:{at}0" } else { "" }}\n"
+    if how is :private and not is_public { private += "{cast[at]}\n" }
+  }
+
+  "[event]\nfirst start; 11:00\n[courses]\nA; 31; 2\n[classes]\nH12; A; 1\nH14; A\n"
+    + "[runners]\n{runners}[private]\n{private}"
+}
+
+// Returns the time and class of this runner's row.
+fn start_in(printed: Str, name: Str) -> (Text, Text)? {
+  words = (try printed.lines().first_where(line => line.contains(name))).words().list()
+  (words[0], words[1])
+}
+
+test "whatever the edits, a note names each runner who gets a new start or loses one" (
+  was: [Entered; 5],
+  now: [Entered; 5],
+  seed: u8,
+) with scenarios {
+  with_tool(() => {
+    before = run_command("- --seed {seed}", input: event_of_cast(was, true)).stdout
+    printed = run_command("- --seed {seed}", input: event_of_cast(was, false)).stdout
+    amended = run_keeping(event_of_cast(now, false), printed: printed)
+    if amended.exit_code == 1 and amended.stderr.contains("it's unclear") { return }
+    after = run_keeping(event_of_cast(now, true), printed: amended.stdout).stdout
+
+    told = amended.stderr
+    (late, withdrawn) = (told.count("late entry: "), told.count("withdrawn: "))
+    kept = 1 + now.count(how => how is not :absent) - late
+    expect kept + withdrawn == 1 + was.count(how => how is not :absent)
+    expect told.starts_with(notes(["kept {kept}, late entries {late}, withdrawn {withdrawn}"]))
+    for at, name in cast {
+      if start_in(before, name) == start_in(after, name) { continue }
+      if start_in(after, name) is some((time, class)) {
+        expect told.contains(": {name} ({class}) at {time}\n")
+      }
+
+      if start_in(before, name) is some((time, class)) and was[at] is not :private {
+        expect told.contains("withdrawn: {name} ({class}) from {time}\n")
+      }
+    }
+  })
+}
