@@ -1,12 +1,10 @@
 # Notes
 
 ## Open questions about the spec
-Initials don't always say who a runner is. Call runners *lookalikes* if they have the same initials, club and class, as twins may.
-- May the lists show something more, such as a bib number, to tell private lookalikes apart? The ticket allows only initials, so for now they find their starts by their alphabetical order in the list by club, or ask the organizer.
-- That would also close a gap in rule 8. If a private runner withdraws and a lookalike enters in the same amendment, the files can be just what they'd be if nobody had, and rule 9 has those accepted. The newcomer is then taken for a published runner, whatever `--from` says. If there are several such rows, they stay as printed, but the alphabet may now give a lookalike who stayed another of them. README.md tells the organizer to amend for the withdrawal first.
+None.
 
 ## Rules that must always hold
-Rules 1 to 7 hold for drawn and amended lists alike. In an amendment, kept starts count as fixed times.
+Rules 1 to 7 hold for drawn and amended lists alike. In an amendment, kept starts count as fixed times. Runners are *lookalikes* if they have the same initials, club and class, as twins may.
 1. Every runner gets exactly one start, never before the first start, and a runner with a fixed time gets that time.
 2. Nobody starts less than the course's interval after someone else on that course, whatever their classes.
 3. Nobody starts in the same minute as someone who is heading to the same first checkpoint.
@@ -14,12 +12,13 @@ Rules 1 to 7 hold for drawn and amended lists alike. In an amendment, kept start
 5. Clubmates aren't consecutive in a class, unless entry counts or fixed times leave no alternative that the program has found. Then the organizer is told.
 6. A vacancy is a real start: a late entry who takes it breaks neither rule 2 nor rule 3.
 7. The list by minute and the list by club each show every start once, at the same time.
-8. A runner whose own entry hasn't changed never moves from their published start.
+8. A runner whose own entry hasn't changed never moves from their published start. The limit is a runner who is recognized by initials alone: the files can't show that one lookalike has replaced another, or had their name corrected. The rows may then change hands, whatever `--from` says, and rule 14 applies.
 9. Whatever the program prints reads back, and amending lists with the event that produced them changes no start and no vacancy.
 10. An amended class never has more consecutive clubmates than if its late entries without fixed times went after its other runners, in their best order.
 11. Neither list shows more of a private runner's name than their initials.
 12. With the same seed, making a runner private changes nobody's start.
 13. Late entries and changes of privacy, alone or together, move nobody, unless a newcomer is fixed at someone's published time.
+14. An amendment never gives a new start to a runner without a fixed time unless a note names them.
 
 ## Other rules
 - A family's request binds, since a child can't be left alone. The starting window grows if it has to.
@@ -44,11 +43,13 @@ Rules 1 to 7 hold for drawn and amended lists alike. In an amendment, kept start
 - Vacancies are drawn among their class's starts, so one may be early. Where clubmates have to be consecutive, the draw tries to put the vacancies between them.
 - The list by club is in Finnish alphabetical order, by club and then by name as written. Runners with no club follow, and then the vacancies.
 - The lists don't show first checkpoints or families' requests, since they're public.
+- The lists show only a private runner's initials, with no bib numbers. Private lookalikes find their starts by their alphabetical order in the list by club, or ask the organizer.
 - A no-break space divides a name's words as any space does. A name that begins with [ can't be listed in `[private]`, where it reads as a heading.
 - Private lookalikes whose names sort alike, such as Müller and Myller, are listed by their exact spelling and not by time, so that their rows can be told apart.
 - In an amendment, a row of initials can belong to any runner with those initials, club and class, unless the lists have their full name or they have another fixed time. So asking for privacy, or giving it up, keeps a runner's start.
 - If there are more of those runners than rows, private now or not, the amendment is refused as unclear. That's settled once the extra ones have other fixed times, or fixed times claim all of the rows and whoever is left is shown by name.
 - Lookalikes get their rows in the order of the list by club, if there's one each and no fixed time disagrees. Failing that, the amendment is refused until they have fixed times, since a guess could move someone.
+- In an amendment's notes, runners who start in the same minute are in the order of the list by minute. One who is recognized by initials counts as kept, and gets that note even if they're no longer private.
 - An amendment knows a class by its name, so renaming one makes late entries of its runners, and drops its vacancies.
 - Of two vacancies that clash, the one that's higher in the published list by minute survives. A withdrawn runner's row counts as a vacancy there.
 - Late entries are first all placed in the file's order. Each class that then has consecutive clubmates is tried once more, and this time an entry goes to the end of the class, or waits for later ones, if that keeps clubmates apart. The second try only stands if it leaves fewer. It moves nobody in another class, so a parent who is placed again has to fit around their partner.

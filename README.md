@@ -61,11 +61,19 @@ Then print the lists again. Use a new file, since the shell would empty lists.tx
 
 Niemi takes the vacancy at 11:09, Salo's 11:24 becomes vacant, and nobody else moves. On the day, add `--from 11:15` to place no late entry before then, and Niemi gets 11:24. Nothing is random. Next time, keep amended.txt.
 
+Every amendment says on standard error what it did:
+
+    startlist: note: kept 26, late entries 1, withdrawn 1
+    startlist: note: late entry: Niemi Juha (H21) at 11:09
+    startlist: note: withdrawn: Salo Joonas (H21) from 11:24
+
+**Read these notes before you publish.** Another race's lists, a renamed class or club and an event file that's cut short are all accepted, and only show up here. A changed entry is both a late entry and a withdrawal. Any notes by initials follow, and then those about clubmates.
+
 - **Who stays.** Runners are recognized by name and club. Each keeps their start, unless the event gives them another class or a different fixed time. Those changes count as a withdrawal and a late entry.
 - **A respelled name or club** counts as that too. To keep the runner's start, give it as their fixed time. Nieminen Oskari was published at 11:18, so correct him with `Nieminen Oskar; ; H21; 11:18`.
-- **Private runners** are recognized by their initials, club and class. So you can add a runner to `[private]` after publishing, or take them off it, and they keep their start.
+- **Private runners** are recognized by their initials, club and class. So you can add a runner to `[private]` after publishing, or take them off it, and they keep their start. Each one who has no fixed time gets a note such as `by initials: Berg Onni (H12) at 11:00`. Privacy that's asked for after publishing hides nothing from someone who has the earlier lists.
 - **If several have the same initials, club and class,** as twins may, their order in the list by club tells them apart. When one of them enters, withdraws or changes, it may be unclear whose a start is. That goes for a late entry who isn't private too, since they could be someone who has given up privacy. Then no lists are printed, and the message says who needs a fixed time. To know their starts, keep a copy for yourself that's printed without `[private]`.
-- **If a private runner withdraws as someone with the same initials, club and class enters,** amend for the withdrawal first. Otherwise the program may not see the change, and can mix up those runners' starts.
+- **A runner who is recognized by initials can be moved.** The files can't show that a private runner was replaced by someone with the same initials, club and class, or that their name was corrected. The newcomer then inherits a start, even one before `--from`, and a twin who hasn't changed may get the other twin's. So check the notes by initials. To be safe, amend for a withdrawal first, and give twins fixed times before you correct a name.
 - **Vacancies** stay, and the event's vacancy counts are ignored. One is dropped if its class is gone, it's before the first start, or it clashes with a kept or fixed runner or a surviving vacancy that was printed above it.
 - **Late entries** with fixed times get them, whatever `--from` says. The others are placed in the file's order, in a vacancy of their class or a new minute that disturbs nobody, and keep their families' gaps. The fewest consecutive clubmates decides, then a vacancy before a new minute, and then the earliest. The program only departs from that to leave fewer consecutive clubmates in all. In the notes, kept starts count as fixed times.
 - **If kept starts break the edited event's rules,** as after a longer interval or a new family request, no lists are printed, and the message names the runners. To move one, give them a fixed time.
@@ -98,7 +106,7 @@ The proofs are about runs that finish. None says that a file is accepted, or tha
 
 **Checked on every amendment:** the first four of those, with kept starts counting as fixed times, and that no late entry without a fixed time starts before `--from`.
 
-**Neither the checks nor the proofs tell apart runners with the same initials, club and class,** if any of them was published by initials. Case doesn't count, so `v. E.` is the same as `V. E.` If one enters just as another withdraws or changes their entry, an amendment can mix them up without warning. An unchanged runner may then move, or the late entry start before `--from`.
+**Neither the checks nor the proofs tell apart runners with the same initials, club and class,** if any of them was published by initials. Case doesn't count, so `v. E.` is the same as `V. E.` If one enters just as another withdraws or changes their entry, an amendment can mix them up. An unchanged runner may then move, or the late entry start before `--from`, and the notes by initials are the only warning.
 
 **Proved:**
 - *Reading.* If a file is accepted, each of its courses, classes, runners and families reaches the draw exactly once, and no others do. A runner keeps their name, club, class and fixed time, a family its two runners and its gap, a class its course and vacancies, and a course its first checkpoint and interval. A runner is private exactly if a row of `[private]` names them. The first start is the file's, and runners who name the same club are clubmates. The proof starts from each line's cells. Splitting the file into those, reading a time and telling whether two names match are only tested.

@@ -2,6 +2,7 @@
 // checked.
 import unicode
 import ./board { Board }
+import ./changes { Changes }
 import ./clock
 import ./clubmates
 import ./event { ClassId, Entry, EntryId, Event, Minute, Runner }
@@ -10,6 +11,8 @@ import ./published { Published, Start }
 import ./recognize
 import ./rules { StartList }
 import ./sheet
+
+pub data Amendment { list: StartList, changes: Changes }
 
 data Vacancy { class: ClassId, minute: Minute }
 
@@ -40,18 +43,18 @@ spec fn has_rules_of(listed: Event, entered: Event) -> Bool {
 
 // The list's own event has the runners, whose kept starts have become fixed times, and then the
 // vacancies that are left. No late entry without a fixed time starts before `earliest`.
-pub fn amend(event: Event, published: Published, earliest: Minute) -> StartList {
+pub fn amend(event: Event, published: Published, earliest: Minute) -> Amendment {
   spec edited = event.without_vacancies()
-  claim if succeeds { has_rules_of(result.event, edited) }
+  claim if succeeds { has_rules_of(result.list.event, edited) }
   claim if succeeds {
-    every class in 0..event.classes.size { clubmates.are_separated(result, class) }
+    every class in 0..event.classes.size { clubmates.are_separated(result.list, class) }
   }
 
   // A runner whose own entry hasn't changed never moves.
   claim if succeeds {
     every id, entry in edited.entries {
       every start in published.starts {
-        if recognize.is_named_at(edited, entry, start) { result.starts[id] == start.minute }
+        if recognize.is_named_at(edited, entry, start) { result.list.starts[id] == start.minute }
       }
     }
   }
@@ -64,7 +67,7 @@ pub fn amend(event: Event, published: Published, earliest: Minute) -> StartList 
           any row in published.by_initials {
             row.person == start.person
               and row.class == start.class
-              and result.starts[id] == row.minute
+              and result.list.starts[id] == row.minute
           }
         }
       }
@@ -74,7 +77,7 @@ pub fn amend(event: Event, published: Published, earliest: Minute) -> StartList 
   // Only a kept start is added to the fixed times, which are what excuses consecutive clubmates.
   claim if succeeds {
     every id, entry in edited.entries {
-      result.event.entries[id] == entry
+      result.list.event.entries[id] == entry
         or (any start in published.starts { recognize.is_named_at(edited, entry, start) })
         or any start in published.by_initials { recognize.may_be_at(edited, entry, start) }
     }
@@ -83,7 +86,7 @@ pub fn amend(event: Event, published: Published, earliest: Minute) -> StartList 
   // No late entry is given a minute that has already passed.
   claim if succeeds {
     every id in 0..edited.entries.size {
-      result.event.entries[id].fixed_start() is not none or result.starts[id] >= earliest
+      result.list.event.entries[id].fixed_start() is not none or result.list.starts[id] >= earliest
     }
   }
 
@@ -122,7 +125,7 @@ pub fn amend(event: Event, published: Published, earliest: Minute) -> StartList 
     }
   }
 
-  list
+  Amendment { list, changes: changes.find(entered, published, kept, list.starts) }
 }
 
 fn with_kept_starts(event: Event, kept: [Start?]) -> Event {

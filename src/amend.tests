@@ -15,12 +15,16 @@ fn read_back(list: StartList) -> Published {
   reader.parse(lists.render(list, :amended)) catch e { panic("{e.message}") }
 }
 
+fn amend_list(event: Event, published: Published, earliest: Minute) -> StartList {
+  amend(event, published, earliest).list
+}
+
 // Returns the starts after amending the lists above, with a dash for a vacancy, or else the
 // mistake.
 fn amended(event: Event, earliest: Minute = 0) -> Text {
   first = StartList.checked(event_of(courses, classes, entered), [2, 2, 0, 4, 0])
     else panic("these starts are legal")
-  list = amend(event, read_back(first), earliest) catch e { return e.all[0].message }
+  list = amend_list(event, read_back(first), earliest) catch e { return e.all[0].message }
   ids = List.filled_by(list.starts.size, id => EntryId(id))
   rows = ids.sorted_by(id => (list.starts[id], list.event.course_id(id))).map(id => {
     entry = list.event.entries[id]
@@ -149,12 +153,12 @@ test "amendments agree with a plain model, or leave fewer consecutive clubmates"
     for _ in 0..rng.below(12) { event = with_one_change(event, edit rng) }
     given = plain.before_late_entries(event, list)
     if given is none or (given == [] and plain.waiting(event, []).is_empty()) {
-      expect amend(event, read_back(list), earliest) fails sheet.Mistakes { .. }
+      expect amend_list(event, read_back(list), earliest) fails sheet.Mistakes { .. }
       return
     }
 
     settled = try given
-    list = amend(event, read_back(list), earliest)
+    list = amend_list(event, read_back(list), earliest)
     slots = slots_of(event, list)
     in_file_order = plain.with_late_entries(event, settled, earliest)
     expect Set.of(slots) == Set.of(in_file_order)
@@ -180,7 +184,7 @@ test "amendments agree with a plain model, or leave fewer consecutive clubmates"
       }
     }
 
-    expect lists.render(amend(event, read_back(list), rng.below(99)), :amended)
+    expect lists.render(amend_list(event, read_back(list), rng.below(99)), :amended)
       == lists.render(list, :amended)
   }
 }
@@ -191,7 +195,7 @@ test "amending a draw with its own event changes nothing" (
   earliest: Early,
 ) {
   list = draw.draw(sketch.event(), seed, 1)
-  expect lists.render(amend(list.event, read_back(list), earliest), :amended)
+  expect lists.render(amend_list(list.event, read_back(list), earliest), :amended)
     == lists.render(list, :amended)
 }
 
@@ -205,19 +209,19 @@ test "privacy changes no amendment, though an edit may leave a start unclear" (
   var event = with_privacy(sketch.event(), _ => rng.chance(0.7))
   var list = draw.draw(event, seed, 1)
   for _ in 0..6 {
-    same = amend(event, read_back(list), earliest)
+    same = amend_list(event, read_back(list), earliest)
     expect lists.render(same, :amended) == lists.render(list, :amended)
     expect runner_starts(same) == runner_starts(list)
 
     edited =
       with_privacy(with_one_change(event, edit rng), runner => runner.is_private or rng.chance(0.3))
     named = try StartList.checked(with_privacy(list.event, _ => false), list.starts)
-    expected = amend(with_privacy(edited, _ => false), read_back(named), earliest) catch _ {
-      expect amend(edited, read_back(list), earliest) fails sheet.Mistakes { .. }
+    expected = amend_list(with_privacy(edited, _ => false), read_back(named), earliest) catch _ {
+      expect amend_list(edited, read_back(list), earliest) fails sheet.Mistakes { .. }
       continue
     }
 
-    list = amend(edited, read_back(list), earliest) catch e {
+    list = amend_list(edited, read_back(list), earliest) catch e {
       expect e.all[0].message.starts_with("the lists show only")
       expect has_private_lookalikes(event, event) or has_private_lookalikes(edited, event)
       continue

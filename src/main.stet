@@ -1,6 +1,7 @@
 import cli
 import io
 import ./amend
+import ./changes { Changes }
 import ./clock
 import ./clubmates
 import ./draw
@@ -50,7 +51,9 @@ fn main() -> u8 {
   claim before amend.amend(event, kept, _) {
     (any event_file.read(_) returned parsed { parsed == event })
       and any published.parse(_) returned parsed {
-        parsed.starts == kept.starts and parsed.by_initials == kept.by_initials
+        parsed.starts == kept.starts
+          and parsed.by_initials == kept.by_initials
+          and parsed.runners == kept.runners
       }
   }
 
@@ -59,7 +62,7 @@ fn main() -> u8 {
       :drawn(seed) => any draw.draw(_, drawn_seed, _) returned drawn {
         drawn == list and drawn_seed == seed
       }
-      :amended => any amend.amend(_, _, _) returned amended { amended == list }
+      :amended => any amend.amend(_, _, _) returned amended { amended.list == list }
     }
   }
 
@@ -114,26 +117,36 @@ fn amend_lists(file: [u8], lists_file: cli.File, earliest: Minute) -> u8 {
     return report_mistakes("{lists_file.text()}: ", [mistake])
   }
 
-  list = amend.amend(event, kept, earliest) catch mistakes {
+  amended = amend.amend(event, kept, earliest) catch mistakes {
     return report_mistakes("", mistakes.all)
   }
 
-  print_lists(list, :amended)
+  print_lists(amended.list, :amended, amended.changes)
 }
 
-fn print_lists(list: StartList, origin: Origin) -> u8 {
+fn print_lists(list: StartList, origin: Origin, changed: Changes? = none) -> u8 {
   io.write_stdout(lists.render(list, origin)) catch e {
     return io.report(3, "startlist: the lists are incomplete: {e}")
   }
 
+  if changed is some(all) and not report_changes(all) { return 3 }
   if report_clubmates(list) { 0 } else { 3 }
 }
 
-// Returns false if a note couldn't be written, which `io.print_error` would ignore.
+// This and the next return false if a note couldn't be written, which `io.print_error` would
+// ignore.
+fn report_changes(changed: Changes) -> Bool {
+  for message in changed.messages() {
+    if Stderr.write(note_line(message)) is not :done { return false }
+  }
+
+  true
+}
+
 fn report_clubmates(list: StartList) -> Bool {
   claim if result { Stderr.write.calls.size == clubmates.notes(list).size }
   claim if result {
-    every note in clubmates.notes(list) { Stderr.write(note_line(list, note).bytes) called }
+    every note in clubmates.notes(list) { Stderr.write(clubmates_line(list, note).bytes) called }
   }
 
   claim if result {
@@ -141,15 +154,17 @@ fn report_clubmates(list: StartList) -> Bool {
   }
 
   for note in clubmates.notes(list) {
-    if Stderr.write(note_line(list, note)) is not :done { return false }
+    if Stderr.write(clubmates_line(list, note)) is not :done { return false }
   }
 
   true
 }
 
-fn note_line(list: StartList, note: clubmates.Note) -> Text {
-  "startlist: note: {note.message(list.event)}\n"
+fn clubmates_line(list: StartList, note: clubmates.Note) -> Text {
+  note_line(note.message(list.event))
 }
+
+fn note_line(message: Str) -> Text { "startlist: note: {message}\n" }
 
 // Returns the exit code. The prefix names the file, unless that's the event.
 fn report_mistakes(prefix: Str, mistakes: [Mistake]) -> u8 {

@@ -107,6 +107,7 @@ test "a lost note isn't reported as success" with scenarios {
   scenarios.run(main_with_broken_stderr, autostart: false, () => {
     expect run_command("-", input: tiny_event).exit_code == 0
     expect run_command("-", input: "{tiny_event}\nUlla Ojala; Kuusamon Kurki; D21").exit_code == 3
+    expect run_keeping(published_event).exit_code == 3
   })
 }
 
@@ -171,6 +172,8 @@ fn run_keeping(event: Str, options: Str = "", printed: Str = published_lists) ->
   run_command("event.txt --keep lists.txt {options}")
 }
 
+fn notes(lines: [Str]) -> Text { lines.map(line => "startlist: note: {line}\n").join("") }
+
 test "a late entry takes a vacancy, and a withdrawal leaves one" with scenarios {
   with_tool(() => {
     event = published_event.replace("Ek Anna; Rasti; D21", "Niemi Juha; Suunta; H21")
@@ -213,6 +216,11 @@ test "a late entry takes a vacancy, and a withdrawal leaves one" with scenarios 
         18:05  D21  course B  (vacant)
 
         """,
+      stderr: notes([
+        "kept 4, late entries 1, withdrawn 1",
+        "late entry: Niemi Juha (H21) at 18:02",
+        "withdrawn: Ek Anna (D21) from 18:05",
+      ]),
     }
   })
 }
@@ -221,8 +229,11 @@ test "lists that are amended with their own event only get a new summary" with s
   with_tool(() => {
     drawn = run_command("example.txt --seed 1")
     amended = run_keeping(example, printed: drawn.stdout)
-    expect amended
-      == CommandResult { ..drawn, stdout: drawn.stdout.replace("Drawn with seed 1", "Amended") }
+    expect amended == CommandResult {
+      stdout: drawn.stdout.replace("Drawn with seed 1", "Amended"),
+      stderr: notes(["kept 27, late entries 0, withdrawn 0"]) + drawn.stderr,
+    }
+
     expect run_keeping(example, "--from 11.30", amended.stdout) == amended
   })
 }
@@ -309,6 +320,10 @@ test "a late entry passes over a vacancy next to a clubmate" with scenarios {
         18:03  D21  course B  (vacant)
 
         """,
+      stderr: notes([
+        "kept 5, late entries 1, withdrawn 0",
+        "late entry: Koski Ari (H21) at 18:08",
+      ]),
     }
   })
 }
@@ -362,6 +377,11 @@ test "a late family starts apart, and not before --from" with scenarios {
         18:03  D21  course B  (vacant)
 
         """,
+      stderr: notes([
+        "kept 5, late entries 2, withdrawn 0",
+        "late entry: Niemi Juha (H21) at 18:08",
+        "late entry: Niemi Sari (D21) at 18:38",
+      ]),
     }
   })
 }
@@ -407,7 +427,11 @@ test "a withdrawal from amended lists with CR LF leaves clubmates, and a note" w
         18:03  D21  course B  (vacant)
 
         """,
-      stderr: "startlist: note: in H21, 1 runner starts straight after a clubmate. "
+      stderr: notes([
+        "kept 4, late entries 0, withdrawn 1",
+        "withdrawn: Berg Olli (H21) from 18:04",
+      ])
+        + "startlist: note: in H21, 1 runner starts straight after a clubmate. "
         + "One club has too many of its runners for any order to do better.\n",
     }
   })
@@ -454,6 +478,11 @@ test "a runner moves to a new class, at a fixed time that displaces a vacancy" w
         18:05  D21  course B  (vacant)
 
         """,
+      stderr: notes([
+        "kept 4, late entries 1, withdrawn 1",
+        "late entry: Ek Anna (D35) at 18:02",
+        "withdrawn: Ek Anna (D21) from 18:05",
+      ]),
     }
   })
 }
@@ -506,6 +535,11 @@ test "late entries leave the file's order to separate clubmates" with scenarios 
         18:03  D21  course B  (vacant)
 
         """,
+      stderr: notes([
+        "kept 5, late entries 2, withdrawn 0",
+        "late entry: Niemi Juha (H21) at 18:08",
+        "late entry: Salo Pekka (H21) at 18:10",
+      ]),
     }
   })
 }
@@ -782,10 +816,18 @@ test "messages for the organizer have a private runner's full name" with scenari
 test "an amendment hides or shows a name, and moves nobody" with scenarios {
   with_tool(() => {
     requests = ["", "Berg Olli", "Aho Eero\nLaine Timo"]
-    (was, now) = (each(requests), each(requests))
-    printed = run_private(was).stdout
+    recognized = [
+      "",
+      notes(["by initials: Berg Olli (H21) at 18:04"]),
+      notes(["by initials: Aho Eero (H21) at 18:00", "by initials: Laine Timo (H21) at 18:06"]),
+    ]
+    (was, now) = (each(0..requests.size), each(requests))
+    printed = run_private(requests[was]).stdout
     expect run_keeping("{published_event}\n[private]\n{now}", "--from 19:00", printed)
-      == CommandResult { stdout: run_private(now).stdout.replace("Drawn with seed 46", "Amended") }
+      == CommandResult {
+        stdout: run_private(now).stdout.replace("Drawn with seed 46", "Amended"),
+        stderr: notes(["kept 5, late entries 0, withdrawn 0"]) + recognized[was],
+      }
   })
 }
 
@@ -930,8 +972,6 @@ test "a twin who gives up privacy as a private lookalike enters leaves the start
   })
 }
 
-fn notes(lines: [Str]) -> Text { lines.map(line => "startlist: note: {line}\n").join("") }
-
 test "everyone who is recognized by initials alone gets a note" with scenarios {
   with_tool(() => {
     runners = "Berg Otto; Rasti,Berg Onni; Rasti,Aho Eero; Suunta,Laine Ari; Harju"
@@ -1071,5 +1111,31 @@ test "whatever the edits, a note names each runner who gets a new start or loses
         expect told.contains("withdrawn: {name} ({class}) from {time}\n")
       }
     }
+  })
+}
+
+test "a late entry has their full name, and a withdrawal what the lists showed" with scenarios {
+  with_tool(() => {
+    printed = run_private("Berg Olli\nAho Eero\nEk Anna\nLaine Timo").stdout
+    runners = "Öhman Åsa; Korpi; h21\nAho Eero; Korpi; h21\nLaine Timo; Korpi; h21; 18:06"
+    event = "[event]\nfirst start; 18:00\n[courses]\nA; 31; 2\n[classes]\nh21; A\n"
+      + "[runners]\n{runners}\n[private]\nÖhman Åsa\nAho Eero\nLaine Timo"
+    expect run_keeping(event, printed: printed).stderr == notes([
+      "kept 2, late entries 1, withdrawn 3",
+      "late entry: Öhman Åsa (h21) at 18:02",
+      "withdrawn: Aho Liisa (D21) from 18:01",
+      "withdrawn: B. O. (H21) from 18:04",
+      "withdrawn: E. A. (D21) from 18:05",
+      "by initials: Aho Eero (h21) at 18:00",
+      "in h21, 2 runners start straight after a clubmate. One club has too many of its runners for any order to do better.",
+    ])
+  })
+}
+
+test "a control character in the lists doesn't reach the terminal" with scenarios {
+  with_tool(() => {
+    printed = published_lists.replace("Ek Anna", "Ek\u{1b}[2J")
+    expect run_keeping(published_event, printed: printed).stderr
+      .contains("withdrawn: Ek\u{fffd}[2J (D21)")
   })
 }

@@ -18,9 +18,15 @@ pub data Start { minute: Minute, class: Text, course: Text, person: Person? }
 
 pub fn Start.shows_initials(self) -> Bool { @person is some(person) and person.is_initials }
 
+// A runner's start in the words that a person reads, and not as keys.
+pub data Mention { name: Text, class: Text, minute: Minute }
+
+pub data Row { line: Int, start: Start, shown: Mention }
+
 pub type Published {
   pub readonly starts: List<Start> = [],       // in the order of the list by minute
   pub readonly by_initials: List<Start> = [],  // those that show initials, as in the list by club
+  pub readonly runners: List<Row> = [],        // the list by minute, without its vacancies
   positions: Map<Person, Size> = Map(),
 }
   claim every at, start in @starts {
@@ -40,7 +46,6 @@ pub fn Published.start_of(self, person: Person) -> read Start? {
 }
 
 data Line { number: Int, text: Str }
-data Row { line: Int, start: Start }
 
 pub fn parse(file: [u8]) -> Published {
   text = file.utf8() else fail mistake(none, "this isn't a start list, since it isn't UTF-8")
@@ -70,14 +75,14 @@ pub fn parse(file: [u8]) -> Published {
   }
 
   // A runner who was lost from both lists would pass for a late entry, and be moved.
-  runners = by_minute.count(row => row.start.person is not none)
-  counts = lists.counts(runners, by_minute.size - runners)
+  runners = by_minute.filter(row => row.start.person is not none)
+  counts = lists.counts(runners.size, by_minute.size - runners.size)
   if not lines[1].text.starts_with("{counts},") {
     fail mistake(2, "the summary doesn't agree with the lists, which have {counts}")
   }
 
   by_initials = by_club.map(row => row.start).filter(start => start.shows_initials())
-  Published { ..published, by_initials }
+  Published { ..published, by_initials, runners }
 }
 
 fn mistake(line: Int?, message: Str) -> Mistake { Mistake { line, message } }
@@ -138,7 +143,7 @@ fn read_row(line: Line, cells: [Str], club: Str?) -> Row {
     }
 
     start = Start { minute, class: key(class), course: key(course), person }
-    return Row { line: line.number, start }
+    return Row { line: line.number, start, shown: Mention { name, class, minute } }
   }
 
   fail mistake(line.number, "expected a start, with its time, class, course and name")

@@ -142,6 +142,9 @@ def amend_and_check(race, printed):
         vacancy_count += names[minute, class_] == "(vacant)"
     check_rules(race, starts, vacancy_count)
     assert all(minute >= FIRST_START + 20 for minute, _, name in starts if name.startswith("Late"))
+    counts = f"kept {len(race.runners) - 2 * tenth}, late entries {2 * tenth}, withdrawn {tenth}"
+    assert run.stderr.startswith(f"startlist: note: {counts}\n")
+    assert re.findall(r"late entry: (\S+)", run.stderr) == [name for _, _, name in starts if name.startswith("Late")]
     check_privacy(race, run.stdout, "--keep", "private.txt", "--from", "9:20")
 
     Path("lists.txt").write_text(run.stdout, encoding="utf-8")
