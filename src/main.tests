@@ -1139,3 +1139,85 @@ test "a control character in the lists doesn't reach the terminal" with scenario
       .contains("withdrawn: Ek\u{fffd}[2J (D21)")
   })
 }
+
+const night_lists = """
+  Test
+  4 runners and 0 vacancies, starting from 23:50 to 23:56. Drawn with seed 1.
+
+  BY MINUTE
+
+  23:50  H12  course A  Berg Olli  Rasti
+
+  23:52  H12  course A  Laine Ari  Harju
+
+  23:54  H12  course A  Aho Eero   Suunta
+
+  23:56  H12  course A  Berg Onni  Rasti
+
+  BY CLUB
+
+  Harju
+  23:52  H12  course A  Laine Ari
+
+  Rasti
+  23:50  H12  course A  Berg Olli
+  23:56  H12  course A  Berg Onni
+
+  Suunta
+  23:54  H12  course A  Aho Eero
+
+  """
+
+fn run_at_night(options: Str, more_rows: Str = "", printed: Str = night_lists) -> CommandResult {
+  runners = "Berg Olli; Rasti,Berg Onni; Rasti,Laine Ari; Harju,Niemi Juha; Korpi"
+  run_keeping(h12_event(runners, first_start: "23:50") + more_rows, options, printed)
+}
+
+test "a --from that's more than 12 hours before the first start is refused" with scenarios {
+  with_tool(() => {
+    for (time, suggestion) in [("0:10", "24:10"), ("0:00", "24:00"), ("11.49", "35:49")] {
+      result = run_at_night("--from {time}")
+      expect result.exit_code == 2 and result.stdout == "" and result.stderr.contains(suggestion)
+    }
+  })
+}
+
+test "a --from that's exactly 12 hours before the first start is accepted, as none is"
+    with scenarios {
+  with_tool(() => {
+    expect run_at_night(each("--from 11:50", "")) == CommandResult {
+      stdout: """
+        Test
+        4 runners and 0 vacancies, starting from 23:50 to 23:56. Amended.
+
+        BY MINUTE
+
+        23:50  H12  course A  Berg Olli   Rasti
+
+        23:52  H12  course A  Laine Ari   Harju
+
+        23:54  H12  course A  Niemi Juha  Korpi
+
+        23:56  H12  course A  Berg Onni   Rasti
+
+        BY CLUB
+
+        Harju
+        23:52  H12  course A  Laine Ari
+
+        Korpi
+        23:54  H12  course A  Niemi Juha
+
+        Rasti
+        23:50  H12  course A  Berg Olli
+        23:56  H12  course A  Berg Onni
+
+        """,
+      stderr: notes([
+        "kept 3, late entries 1, withdrawn 1",
+        "late entry: Niemi Juha (H12) at 23:54",
+        "withdrawn: Aho Eero (H12) from 23:54",
+      ]),
+    }
+  })
+}
