@@ -1221,3 +1221,25 @@ test "a --from that's exactly 12 hours before the first start is accepted, as no
     }
   })
 }
+
+type TimeOfDay = Int where 0 <= it < 24 * 60
+type UnderHalfADay = Int where 0 <= it < 12 * 60
+
+test "an organizer who types the time on the clock never gives out a start that has passed" (
+  first_start: TimeOfDay,
+  elapsed: UnderHalfADay,
+) with scenarios {
+  with_tool(() => {
+    event = h12_event("Aho Eero; Suunta", first_start: clock.show(first_start))
+    printed = run_command("-", input: event).stdout
+    edited = "{event}[runners]\nNiemi Juha; Korpi; H12"
+    now = first_start + elapsed
+    var result = run_keeping(edited, "--from {clock.show(now % (24 * 60))}", printed)
+    if now >= 24 * 60 and result.exit_code == 2 {
+      expect result.stderr.contains(clock.show(now))
+      result = run_keeping(edited, "--from {clock.show(now)}", printed)
+    }
+
+    expect start_in(result.stdout, "Niemi")?.0 == clock.show(max(now, first_start + 2))
+  })
+}
