@@ -55,4 +55,4 @@ Rules 1 to 7 hold for drawn and amended lists alike. In an amendment, kept start
 - Late entries are first all placed in the file's order. Each class that then has consecutive clubmates is tried once more, and this time an entry goes to the end of the class, or waits for later ones, if that keeps clubmates apart. The second try only stands if it leaves fewer. It moves nobody in another class, so a parent who is placed again has to fit around their partner.
 - If kept or fixed starts break several rules, the first is reported.
 - Published lists whose summary miscounts their runners or vacancies are refused, since a runner who was lost from both lists would be moved. A byte order mark, spaces at the ends of lines, and extra or missing line breaks at the end of the file are accepted.
-- A wrong option or an unreadable file is reported before any mistake in the event, and that before any in the lists.
+- A wrong option or an unreadable file is reported before any mistake in the event, and that before any in the lists. A `--from` that's too early comes after the event's mistakes, including fixed times that clash, and before anything that depends on the lists.

@@ -76,6 +76,7 @@ Every amendment says on standard error what it did:
 - **A runner who is recognized by initials can be moved.** The files can't show that a private runner was replaced by someone with the same initials, club and class, or that their name was corrected. The newcomer then inherits a start, even one before `--from`, and a twin who hasn't changed may get the other twin's. So check the notes by initials. To be safe, amend for a withdrawal first, and give twins fixed times before you correct a name.
 - **Vacancies** stay, and the event's vacancy counts are ignored. One is dropped if its class is gone, it's before the first start, or it clashes with a kept or fixed runner or a surviving vacancy that was printed above it.
 - **Late entries** with fixed times get them, whatever `--from` says. The others are placed in the file's order, in a vacancy of their class or a new minute that disturbs nobody, and keep their families' gaps. The fewest consecutive clubmates decides, then a vacancy before a new minute, and then the earliest. The program only departs from that to leave fewer consecutive clubmates in all. In the notes, kept starts count as fixed times.
+- **In a night race,** `--from` counts on past midnight too. A time that's more than 12 hours before the first start is refused as a wrong option, so with a first start of 23:50, write 24:10 and not 0:10.
 - **If kept starts break the edited event's rules,** as after a longer interval or a new family request, no lists are printed, and the message names the runners. To move one, give them a fixed time.
 
 ## How fair the draw is
@@ -123,7 +124,7 @@ The proofs are about runs that finish. None says that a file is accepted, or tha
 - That runners who give up privacy, or who share their initials, club and class, keep their own starts in an amendment, apart from the mix-up above.
 - Separating clubmates by the minutes before and between fixed times, which matches an exhaustive search on small classes, and combining what different attempts found for different classes. A better order may still exist in a crowded event.
 - That printed lists read back, that damaged ones are refused, and that amending lists with their own event changes no start and no vacancy.
-- Which vacancies survive an amendment, which starts its late entries get, and when it's refused. These are compared with a plain model on generated events. Passing on the time from `--from` is tested by example.
+- Which vacancies survive an amendment, which starts its late entries get, and when it's refused. These are compared with a plain model on generated events. Passing on the time from `--from`, and refusing one that's too early, are tested through the command.
 - That the window is short. It isn't always the shortest possible.
 - That a class which fits before a late fixed time is drawn there. Small classes are compared with an exhaustive search of the minutes that the others leave free. It may still be missed where several other classes would have to move, or a family's gap only just fits.
 - Races of up to 20,000 runners in 300 classes, which take a second or two. The time grows with the square of a class's size, so one class of 20,000 takes about a minute.

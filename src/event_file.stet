@@ -26,11 +26,14 @@ pub fn parse(file: [u8]) -> Event {
     fail sheet.only_mistake(none, "there are no runners or vacancies")
   }
 
+  check_fixed_times(event)
+  event
+}
+
+pub fn check_fixed_times(event: Event) {
   if rules.find_breach(event, event.fixed_starts()) is some(breach) {
     fail sheet.only_mistake(none, breach.message(event, entry => fixed_runner(event, entry)))
   }
-
-  event
 }
 
 // Unlike `parse`, this accepts an event that's empty or whose fixed times clash. An amendment

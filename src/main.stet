@@ -1,11 +1,12 @@
 import cli
 import io
+import system
 import ./amend
 import ./changes { Changes }
 import ./clock
 import ./clubmates
 import ./draw
-import ./event { Minute }
+import ./event { Event, Minute, minutes_per_day }
 import ./event_file
 import ./lists { Origin }
 import ./published
@@ -90,8 +91,12 @@ fn main() -> u8 {
   }
 
   options = cli.read<Options>("startlist") catch e { return cli.report(e) }
-  earliest = clock.parse(options.earliest else "0:00")
-    else return cli.report(cli.invalid("startlist", "--from needs a time such as 11:05"))
+  var earliest: Minute? = none
+  if options.earliest is some(time) {
+    earliest = clock.parse(time)
+      else return cli.report(cli.invalid("startlist", "--from needs a time such as 11:05"))
+  }
+
   file = io.reader_or_stdin(options.event.path()).read_all() catch e {
     return io.report(2, "startlist: {e}")
   }
@@ -108,20 +113,32 @@ fn draw_lists(file: [u8], seed: Int) -> u8 {
   print_lists(draw.draw(event, seed), :drawn(seed))
 }
 
-fn amend_lists(file: [u8], lists_file: cli.File, earliest: Minute) -> u8 {
+fn amend_lists(file: [u8], lists_file: cli.File, earliest: Minute?) -> u8 {
   claim never uses Random
 
   printed = io.read(lists_file.path()) catch e { return io.report(2, "startlist: {e}") }
   event = event_file.read(file) catch mistakes { return report_mistakes("", mistakes.all) }
+  if earliest is some(minute) and event.first_start - minute > minutes_per_day / 2 {
+    return refuse_early_from(event, minute)
+  }
+
   kept = published.parse(printed) catch mistake {
     return report_mistakes("{lists_file.text()}: ", [mistake])
   }
 
-  amended = amend.amend(event, kept, earliest) catch mistakes {
+  amended = amend.amend(event, kept, earliest else 0) catch mistakes {
     return report_mistakes("", mistakes.all)
   }
 
   print_lists(amended.list, :amended, amended.changes)
+}
+
+// Such a time was probably read from a clock after midnight. Mistakes in the event come first.
+fn refuse_early_from(event: Event, earliest: Minute) -> u8 {
+  event_file.check_fixed_times(event) catch mistakes { return report_mistakes("", mistakes.all) }
+  message = "--from {clock.show(earliest)} is more than 12 hours before the first start, "
+    + "{clock.show(event.first_start)}. For a time after midnight, write {clock.show(earliest + minutes_per_day)}"
+  cli.report(cli.invalid("startlist", "{system.unquoted_line(message)}"))
 }
 
 fn print_lists(list: StartList, origin: Origin, changed: Changes? = none) -> u8 {

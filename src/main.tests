@@ -1222,6 +1222,18 @@ test "a --from that's exactly 12 hours before the first start is accepted, as no
   })
 }
 
+test "an early --from is reported after mistakes in the event, and before those in the lists"
+    with scenarios {
+  with_tool(() => {
+    mistake = each("Ek Ville; Suo; H99", "Ek Ville; Suo; H12; 0:20")
+    expect run_at_night("--from 0:10", "[runners]\n{mistake}").exit_code == 1
+    expect run_at_night("--from 0:10", printed: "").stderr.starts_with(
+      "startlist: --from 00:10 is more than 12 hours before the first start, 23:50. "
+        + "For a time after midnight, write 24:10"
+    )
+  })
+}
+
 type TimeOfDay = Int where 0 <= it < 24 * 60
 type UnderHalfADay = Int where 0 <= it < 12 * 60
 
