@@ -1255,3 +1255,43 @@ test "an organizer who types the time on the clock never gives out a start that 
     expect start_in(result.stdout, "Niemi")?.0 == clock.show(max(now, first_start + 2))
   })
 }
+
+test "a Turkish name that's now written in capitals keeps its start" with scenarios {
+  with_tool(() => {
+    printed = """
+      Test
+      3 runners and 1 vacancy, starting from 11:00 to 11:06. Drawn with seed 1.
+
+      BY MINUTE
+
+      11:00  H12  course A  Berg Olli    Rasti
+
+      11:02  H12  course A  (vacant)
+
+      11:04  H12  course A  Aho Eero     Suunta
+
+      11:06  H12  course A  Yılmaz Emre  Korpi
+
+      BY CLUB
+
+      Korpi
+      11:06  H12  course A  Yılmaz Emre
+
+      Rasti
+      11:00  H12  course A  Berg Olli
+
+      Suunta
+      11:04  H12  course A  Aho Eero
+
+      (Vacancies for late entries)
+      11:02  H12  course A  (vacant)
+
+      """
+    event =
+      h12_event("Berg Olli; Rasti,Aho Eero; Suunta,YILMAZ Emre; Korpi").replace("A; 0", "A; 1")
+    expect run_keeping(event, printed: printed) == CommandResult {
+      stdout: printed.replace("Drawn with seed 1", "Amended").replace("Yılmaz", "YILMAZ"),
+      stderr: notes(["kept 3, late entries 0, withdrawn 0"]),
+    }
+  })
+}
