@@ -1295,3 +1295,32 @@ test "a Turkish name that's now written in capitals keeps its start" with scenar
     }
   })
 }
+
+// Every kind of name has the letter, and so do a private runner's initials. `defined` is how it's
+// written where a name is introduced, and `used` where it's referred to.
+fn event_with_letter(defined: Str, used: Str) -> Text {
+  rows = [
+    "[event]\nfirst start; 11:00\n[courses]\nA{defined}; 31; 2\n[classes]\nH{defined}; A{used}; 1",
+    "[runners]\nEk{defined}; Suo{defined}; H{used}\n{defined}sa Eero; Suo{used}; H{used}",
+    "[families]\nEk{used} (Suo{used}); {used}sa Eero; 2\n[private]\n{used}sa Eero",
+  ]
+  rows.join("\n")
+}
+
+test "the forms of a letter all match each other, wherever names match" with scenarios {
+  with_tool(() => {
+    forms =
+      each("i I ı İ I\u{307} i\u{307}", "í Í ı\u{301}", "ä Ä a\u{308}", "σ ς Σ").words().list()
+    (was, now) = (each(forms), each(forms))
+    drawn = run_command("- --seed 1", input: event_with_letter(was, now))
+    expect drawn.exit_code == 0
+      and drawn.stderr.contains("1 runner starts straight after a clubmate")
+
+    amended = run_keeping(event_with_letter(now, was), printed: drawn.stdout)
+    expect amended.stderr.starts_with(notes(["kept 2, late entries 0, withdrawn 0"]))
+    expect amended.stdout.contains("2 runners and 1 vacancy")
+
+    twice = "{event_with_letter(was, was)}\n[runners]\nEk{now}; Suo{now}; H{now}"
+    expect run_command("-", input: twice).stderr.contains("is already entered")
+  })
+}
