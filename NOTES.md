@@ -29,7 +29,7 @@ Rules 1 to 7 hold for drawn and amended lists alike. In an amendment, kept start
 - A vacancy separates nobody, since it may never be filled.
 - There's no list of clubs, so a misspelled or shortened name is another club, whose runners may follow their real clubmates with no note. A dash is a club too.
 - Fixed times that break one of rules 1 to 4 are refused, and nothing is drawn.
-- Names of runners, clubs, classes and courses match whatever their case or spacing. A club is printed as it was first written.
+- Names of runners, clubs, classes and courses match whatever their case, and i, I, ı and İ all match each other. Of their spacing, only the number of spaces between words is ignored, so `OK 77` and `OK77` are two clubs. A club is printed as it was first written.
 - Invisible characters, such as soft hyphens and zero-width spaces, are dropped. A row with a control character or a mark that changes the direction of text is refused.
 - The same name twice in one club, or twice with no club, is refused as a double entry, even in different classes.
 - A runner with no club is nobody's clubmate.
@@ -37,7 +37,7 @@ Rules 1 to 7 hold for drawn and amended lists alike. In an amendment, kept start
 - Lines end with LF or CR LF. A comment with another kind of line break inside it is refused, since it could hide a row.
 - A spreadsheet's error is `#N/A`, `#PUUTTUU`, or # and a word in capitals that ends with ! or ?. So the comment `#HUOM!` is refused, and `# HUOM!` isn't.
 - An event with no runners or vacancies is refused. In an amendment, the vacancies that count are those that survive from the lists, so every runner may withdraw.
-- A runner named "(vacant)" and a club named "(No club)" or "(Vacancies for late entries)" are refused whatever their case or spacing, as names match.
+- A runner named "(vacant)" and a club named "(No club)" or "(Vacancies for late entries)" are refused, as is any name that matches those.
 - Any number of runners may start in one minute, if they head to different first checkpoints.
 - The classes of a course take turns in proportion to their sizes, except that a class goes early for the first parent of a family.
 - Vacancies are drawn among their class's starts, so one may be early. Where clubmates have to be consecutive, the draw tries to put the vacancies between them.
@@ -45,7 +45,7 @@ Rules 1 to 7 hold for drawn and amended lists alike. In an amendment, kept start
 - The lists don't show first checkpoints or families' requests, since they're public.
 - The lists show only a private runner's initials, with no bib numbers. Private lookalikes find their starts by their alphabetical order in the list by club, or ask the organizer.
 - A no-break space divides a name's words as any space does. A name that begins with [ can't be listed in `[private]`, where it reads as a heading.
-- Private lookalikes whose names sort alike, such as Müller and Myller, are listed by their exact spelling and not by time, so that their rows can be told apart.
+- Private lookalikes whose names sort alike, such as Müller and Myller, are listed by their exact spelling, in which ı isn't i, and not by time, so that their rows can be told apart.
 - In an amendment, a row of initials can belong to any runner with those initials, club and class, unless the lists have their full name or they have another fixed time. So asking for privacy, or giving it up, keeps a runner's start.
 - If there are more of those runners than rows, private now or not, the amendment is refused as unclear. That's settled once the extra ones have other fixed times, or fixed times claim all of the rows and whoever is left is shown by name.
 - Lookalikes get their rows in the order of the list by club, if there's one each and no fixed time disagrees. Failing that, the amendment is refused until they have fixed times, since a guess could move someone.

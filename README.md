@@ -43,6 +43,7 @@ It's UTF-8 text, and example.txt is a whole one. Cells are separated by semicolo
     Nieminen Oskari
 
 - A line that begins with # is a comment. A spreadsheet's error, such as `#N/A` or `#PUUTTUU!`, is refused in any cell.
+- Names match whatever their case, and i, I, ı and İ count as one letter. Only the number of spaces between words is ignored, so `OK 77` and `OK77` are two clubs.
 - Times are written 18:10 or 18.10. After midnight they count on, as in 24:10.
 - Either parent may start first, and that one usually starts early (see "How fair the draw is"). To choose, give one a fixed start. For three adults, write a row for each two who need to be apart.
 - If runners in different clubs have the same name, a family writes `Virtanen Mikko (Korven Kiertäjät)`, or `Virtanen Mikko ()` for one with no club.

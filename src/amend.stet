@@ -1,12 +1,12 @@
 // The whole amendment, from an edited event and its published lists to a start list that has been
 // checked.
-import unicode
 import ./board { Board }
 import ./changes { Changes }
 import ./clock
 import ./clubmates
 import ./event { ClassId, Entry, EntryId, Event, Minute, Runner }
 import ./late_entries
+import ./matching
 import ./published { Published, Start }
 import ./recognize
 import ./rules { StartList }
@@ -153,7 +153,7 @@ fn with_kept_start(entry: Entry, kept: Start?) -> Entry {
 fn unclaimed_starts(event: Event, published: Published, kept: [Start?]) -> List<Vacancy> {
   claimed = Set.of(kept.filter_map(start => start))
   var class_ids = Map<Text, ClassId>()
-  for id, class in event.classes { class_ids[unicode.name_key(class.name)] = id }
+  for id, class in event.classes { class_ids[matching.key(class.name)] = id }
 
   published.starts.filter_map(start => {
     if claimed.has(start) { return none }

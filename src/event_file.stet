@@ -1,13 +1,13 @@
 // Turns the rows of an event file into an Event.
 part proofs/event_file
 
-import unicode
 import ./clock
 import ./event {
   Class, ClassId, ClubId, Course, CourseId, Entry, EntryId, Event, Family, Gap, Minute, Runner,
   minutes_per_day,
 }
 import ./lists
+import ./matching
 import ./meaning { key_of }
 import ./rules
 import ./sheet { Row, Section }
@@ -62,7 +62,7 @@ fn read_event(rows: [Row]) -> Event {
 // Each runner is here twice, as "name" and as "name (club)".
 type RunnerIds = Map<Text, List<EntryId>>
 
-// The Maps are keyed by `unicode.name_key`, so that case doesn't matter.
+// The Maps are keyed by `matching.key`, so that case doesn't matter.
 type Reader {
   name: Text? = none,
   first_start: Minute? = none,
@@ -138,7 +138,7 @@ fn Reader.add_course(edit self, row: Row) {
   name = row.required(0)
   first_checkpoint = read_checkpoint(row, row.required(1))
   interval = read_gap(row, row.required(2))
-  key = unicode.name_key(name)
+  key = matching.key(name)
   if @course_ids.has(key) { fail row.mistake("there's already a course {name}") }
   @course_ids[key] = @courses.size
   @courses.push(Course { name, first_checkpoint, interval })
@@ -149,10 +149,10 @@ fn Reader.add_class(edit self, row: Row) {
   require @entry_lines.is_empty()  // The vacancies come before every runner.
 
   name = row.required(0)
-  course = @course_ids.get(unicode.name_key(row.required(1)))
+  course = @course_ids.get(matching.key(row.required(1)))
     else fail row.mistake("there's no course {row.cell(1)} in [courses]")
   vacancies = if row.cell(2).is_empty() { 0 } else { read_vacancies(row, row.cell(2)) }
-  key = unicode.name_key(name)
+  key = matching.key(name)
   if @class_ids.has(key) { fail row.mistake("there's already a class {name}") }
   class = @classes.size
   @class_ids[key] = class
@@ -175,11 +175,11 @@ fn Reader.add_runner(edit self, row: Row) {
   name = row.required(0)
   refuse_reserved(row, "runner", name, [lists.vacant])
   refuse_reserved(row, "club", row.cell(1), [lists.no_club_heading, lists.vacancies_heading])
-  class = @class_ids.get(unicode.name_key(row.required(2)))
+  class = @class_ids.get(matching.key(row.required(2)))
     else fail row.mistake("there's no class {row.cell(2)} in [classes]")
   fixed_start: Minute? = if row.cell(3).is_empty() { none } else { read_time(row, row.cell(3)) }
   club = @club_id(row.cell(1))
-  person = (unicode.name_key(name), club)
+  person = (matching.key(name), club)
   if @entry_lines.get(person) is some(line) {
     fail row.mistake(
       "{name} is already entered on line {line}. If these are two people, "
@@ -197,8 +197,8 @@ fn Reader.add_runner(edit self, row: Row) {
 
 // Lists that had such a name couldn't be read back.
 fn refuse_reserved(row: Row, noun: Str, name: Str, reserved: [Str]) {
-  key = unicode.name_key(name)
-  if reserved.any(word => unicode.name_key(word) == key) {
+  key = matching.key(name)
+  if reserved.any(word => matching.key(word) == key) {
     fail row.mistake("a {noun} can't be called {name}, which has its own meaning in the lists")
   }
 }
@@ -206,14 +206,14 @@ fn refuse_reserved(row: Row, noun: Str, name: Str, reserved: [Str]) {
 fn list_runner(edit runner_ids: RunnerIds, row: Row, runner: EntryId) {
   claim adds_runner(old runner_ids, runner_ids, row, runner)
 
-  runner_ids.get_or_insert(unicode.name_key(row.cell(0)), []).push(runner)
-  runner_ids.get_or_insert(unicode.name_key("{row.cell(0)} ({row.cell(1)})"), []).push(runner)
+  runner_ids.get_or_insert(matching.key(row.cell(0)), []).push(runner)
+  runner_ids.get_or_insert(matching.key("{row.cell(0)} ({row.cell(1)})"), []).push(runner)
 }
 
 // Adds the club if it's new.
 fn Reader.club_id(edit self, name: Str) -> ClubId? {
   if name.is_empty() { return none }
-  club = @club_ids.get_or_insert(unicode.name_key(name), @clubs.size)
+  club = @club_ids.get_or_insert(matching.key(name), @clubs.size)
   if club == @clubs.size { @clubs.push(name) }
   club
 }
@@ -242,7 +242,7 @@ fn Reader.find_runner(self, row: Row, reference: Str) -> EntryId {
     meaning.names_only(reference, @runner_rows, result - @first_runner())
   }
 
-  matches = @runner_ids.get(unicode.name_key(reference))
+  matches = @runner_ids.get(matching.key(reference))
     else fail row.mistake("there's no {reference} in [runners]")
   [entry] = matches
     else fail row.mistake("several runners are called {reference}, so write {reference} (club)")

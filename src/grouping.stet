@@ -2,6 +2,7 @@
 import unicode
 import ./alphabet
 import ./event { ClassId, ClubId, EntryId, Event }
+import ./matching
 import ./rules { StartList }
 
 // Each of these has its own table, so that it can be cut out and sent to the club.
@@ -157,7 +158,7 @@ fn lookalikes_by_spelling(event: Event, ids: [EntryId]) -> List<EntryId> {
     runner = event.entries[id].runner else return ids
     tie = (
       event.entries[id].class,
-      unicode.name_key(runner.shown_name()),
+      matching.key(runner.shown_name()),
       alphabet.sort_key(runner.name),
     )
     keys[id] = (firsts.get_or_insert(tie, at), unicode.name_key(runner.name))

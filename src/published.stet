@@ -1,12 +1,12 @@
 // Reads back the lists that the program printed earlier.
-import unicode
 import ./clock
 import ./event { Minute }
 import ./initials
 import ./lists
+import ./matching
 import ./sheet { Mistake }
 
-// Every name here is a `unicode.name_key`, so that it matches as in an event file.
+// Every name here is a `matching.key`, so that it matches as in an event file.
 pub data Person {
   name: Text,
   club: Text?,
@@ -150,7 +150,7 @@ fn read_row(line: Line, cells: [Str], club: Str?) -> Row {
 }
 
 fn key(name: Str) -> Text {
-  unicode.name_key(sheet.single_spaced(sheet.without_invisibles(name)))
+  matching.key(sheet.single_spaced(sheet.without_invisibles(name)))
 }
 
 // Clubmates may share their initials, but not a start.

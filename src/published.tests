@@ -49,11 +49,11 @@ fn reads_back(list: StartList) -> Bool {
   event = list.event
   expected = List.filled_by(list.starts.size, id => Start {
     minute: list.starts[id],
-    class: unicode.name_key(event.classes[event.entries[id].class].name),
-    course: unicode.name_key("course {event.course(id).name}"),
+    class: matching.key(event.classes[event.entries[id].class].name),
+    course: matching.key("course {event.course(id).name}"),
     person: event.entries[id].runner.map(runner => Person {
-      name: unicode.name_key(runner.name),
-      club: runner.club.map(club => unicode.name_key(event.clubs[club])),
+      name: matching.key(runner.name),
+      club: runner.club.map(club => matching.key(event.clubs[club])),
     }),
   })
 

@@ -6,6 +6,7 @@ import ./alphabet
 import ./clock
 import ./event { Entry, EntryId, Event, Minute, Runner }
 import ./initials
+import ./matching
 import ./meaning { key_of }
 import ./published { Person, Published, Start }
 import ./sheet
@@ -110,7 +111,7 @@ fn kept_by_name(event: Event, published: Published, entry: Entry) -> Start? {
 
   runner = try entry.runner
   start = try published.start_of(person(event, runner))
-  if start.class != unicode.name_key(event.classes[entry.class].name) { return none }
+  if start.class != matching.key(event.classes[entry.class].name) { return none }
   if may_keep(runner, start) { start } else { none }
 }
 
@@ -120,8 +121,8 @@ fn may_keep(runner: Runner, start: Start) -> Bool {
 
 fn person(event: Event, runner: Runner) -> Person {
   Person {
-    name: unicode.name_key(runner.name),
-    club: runner.club.map(club => unicode.name_key(event.clubs[club])),
+    name: matching.key(runner.name),
+    club: runner.club.map(club => matching.key(event.clubs[club])),
   }
 }
 
@@ -159,7 +160,7 @@ fn candidate(event: Event, published: Published, rows: Rows, id: EntryId) -> Can
   named = person(event, runner)
   if published.start_of(named) is not none { return none }
 
-  class = unicode.name_key(event.classes[event.entries[id].class].name)
+  class = matching.key(event.classes[event.entries[id].class].name)
   as_shown = label_of(runner.shown_name(), named.club, class)
   is_hidden = rows.has(as_shown)
   label = if is_hidden { as_shown } else { label_of(initials.of(runner.name), named.club, class) }
@@ -168,7 +169,7 @@ fn candidate(event: Event, published: Published, rows: Rows, id: EntryId) -> Can
 }
 
 fn label_of(shown: Str, club: Text?, class: Str) -> Label {
-  Label { person: Person { name: unicode.name_key(shown), club, is_initials: true }, class }
+  Label { person: Person { name: matching.key(shown), club, is_initials: true }, class }
 }
 
 // Such a runner may be unchanged, so they're never taken for a late entry.
