@@ -116,13 +116,13 @@ The proofs are about runs that finish. None says that a file is accepted, or tha
 - *The choice.* Given the fifth check, no attempt had fewer consecutive clubmates in all than the list has, or as few and a shorter window.
 - *The notes.* A class gets one note if any of its runners starts straight after a clubmate, and otherwise none. The note has their number, and only blames the entry counts if no order of the class does better. Putting that into words is only tested.
 - *The lists.* Each has exactly one row for every start, with its time, class, course and name, or the initials in place of a private runner's name. The list by minute is in order of time, and shows the runner's club. The list by club has one table for each club, under its name and with exactly its runners, then those with no club, and then the vacancies. Clubs and runners are sorted by name. It's only tested that the order is Finnish, that the initials are right and show no more of the name, that the columns line up, and that the summary above the lists is right.
-- *Amending.* A runner keeps their published start if it has their full name, club and class, and they have no other fixed time. One who was and still is shown by initials gets a published start with those initials, club and class, unless they have another fixed time. If there are several, it isn't proved to be their own. The amended list has exactly the edited event's runners, with the same ones private, and is checked against its first start, courses, fixed times and families. The proof starts from the starts that were read from the lists. Reading those, and telling whether two names match, are only tested.
+- *Amending.* A runner keeps their published start if it has their full name, club and class, and they have no other fixed time. One who was and still is shown by initials gets a published start with those initials, club and class, unless they have another fixed time. If there are several, it isn't proved to be their own. Every runner without a fixed time either keeps the start that was published under their full name, or gets a note, as a late entry or by initials, for their name, class and start. The wording and order of those notes, the counts and the notes of withdrawals are only tested. The amended list has exactly the edited event's runners, with the same ones private, and is checked against its first start, courses, fixed times and families. The proof starts from the starts that were read from the lists. Reading those, and telling whether two names match, are only tested.
 - *The command.* It draws the event that it read, and prints that draw, passing on its seed for the summary. It amends the lists that it read for the event that it read, with no random numbers, and prints that amendment. Either only exits with 0 after writing both lists and every note, and prints no lists if it exits with 1 or 2.
 
 **Only tested:**
 - That a correct file is accepted, and that the draw finds a list whenever the fixed times don't clash.
 - That making a runner private changes nobody's start in a draw.
-- That runners who give up privacy, or who share their initials, club and class, keep their own starts in an amendment, apart from the mix-up above.
+- That runners who give up privacy, or who share their initials, club and class, keep their own starts in an amendment, apart from the mix-up above. Every mix of late entries and changes of privacy is tried for up to four such runners.
 - Separating clubmates by the minutes before and between fixed times, which matches an exhaustive search on small classes, and combining what different attempts found for different classes. A better order may still exist in a crowded event.
 - That printed lists read back, that damaged ones are refused, and that amending lists with their own event changes no start and no vacancy.
 - Which vacancies survive an amendment, which starts its late entries get, and when it's refused. These are compared with a plain model on generated events. Passing on the time from `--from`, and refusing one that's too early, are tested through the command.

@@ -74,6 +74,18 @@ pub fn amend(event: Event, published: Published, earliest: Minute) -> Amendment 
     }
   }
 
+  // Nobody gets a start that they didn't ask for and weren't published at, unless they're named.
+  claim if succeeds {
+    every id, entry in edited.entries {
+      entry.fixed_start() is not none
+        or (any start in published.starts {
+          recognize.is_named_at(edited, entry, start) and result.list.starts[id] == start.minute
+        })
+        or changes.names(result.changes.late_entries, edited, id, result.list.starts[id])
+        or changes.names(result.changes.by_initials, edited, id, result.list.starts[id])
+    }
+  }
+
   // Only a kept start is added to the fixed times, which are what excuses consecutive clubmates.
   claim if succeeds {
     every id, entry in edited.entries {

@@ -13,9 +13,31 @@ pub data Changes {
   by_initials: List<Mention>,  // runners without fixed times who keep a row of initials
 }
 
+// One of the mentions has this runner's full name, their class and this start.
+pub spec fn names(mentions: [Mention], event: Event, id: Int, minute: Int) -> Bool {
+  entry = event.entries.get(id) else return false
+  runner = entry.runner else return false
+  any one in mentions {
+    one.name == runner.name
+      and one.class == event.classes[entry.class].name
+      and one.minute == minute
+  }
+}
+
 // The event has only runners. `kept` has the published start that each keeps, and `starts` the one
 // that they have now.
 pub fn find(event: Event, published: Published, kept: [Start?], starts: [Minute]) -> Changes {
+  require kept.size == event.entries.size and starts.size >= kept.size
+  claim every id, entry in event.entries {
+    if kept[id] is some(start) {
+      not start.shows_initials()
+        or entry.fixed_start() is not none
+        or names(result.by_initials, event, id, starts[id])
+    } else {
+      names(result.late_entries, event, id, starts[id])
+    }
+  }
+
   ids = List
     .filled_by(event.entries.size, id => EntryId(id))
     .sorted_by(id => (starts[id], event.course_id(id)))
@@ -48,6 +70,9 @@ fn withdrawn(published: Published, kept: [Start?]) -> List<Mention> {
 }
 
 pub fn Changes.messages(self) -> List<Text> {
+  claim every runner in @late_entries { result.has(message("late entry", runner, "at")) }
+  claim every runner in @by_initials { result.has(message("by initials", runner, "at")) }
+
   counts: List<Text> = [
     "kept {@kept}, late entries {@late_entries.size}, withdrawn {@withdrawn.size}",
   ]

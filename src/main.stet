@@ -82,6 +82,11 @@ fn main() -> u8 {
     io.write_stdout returned _ and report_clubmates returned true
   }
 
+  claim if result == 0 { amend.amend never called or report_changes returned true }
+  claim before report_changes(changed) {
+    any amend.amend(_, _, _) returned amended { amended.changes == changed }
+  }
+
   claim if result == 0 {
     every Stderr.write(_) returned answer { answer is :done }
   }
@@ -153,6 +158,15 @@ fn print_lists(list: StartList, origin: Origin, changed: Changes? = none) -> u8 
 // This and the next return false if a note couldn't be written, which `io.print_error` would
 // ignore.
 fn report_changes(changed: Changes) -> Bool {
+  claim if result { Stderr.write.calls.size == changed.messages().size }
+  claim if result {
+    every message in changed.messages() { Stderr.write(note_line(message).bytes) called }
+  }
+
+  claim if result {
+    every Stderr.write(_) returned answer { answer is :done }
+  }
+
   for message in changed.messages() {
     if Stderr.write(note_line(message)) is not :done { return false }
   }

@@ -32,6 +32,7 @@ pub type Published {
   claim every at, start in @starts {
     if start.person is some(person) and not person.is_initials { @positions.get(person) == at }
   }
+  claim every start in @by_initials { start.shows_initials() }
   claim every person, at in @positions { at < @starts.size and @starts[at].person == person }
 
 pub fn Published.start_of(self, person: Person) -> read Start? {
