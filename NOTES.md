@@ -1,7 +1,7 @@
 # Notes
 
 ## Open questions about the spec
-None.
+- If a course is busy until after the helpers' fixed times, should a small class on it go ahead of a large one, so as to finish before them? For now its classes keep taking turns, since nobody waits on an empty course, and any fixed time in the middle of a race would otherwise do the same.
 
 ## Rules that must always hold
 Rules 1 to 7 hold for drawn and amended lists alike. In an amendment, kept starts count as fixed times. Runners are *lookalikes* if they have the same initials, club and class, as twins may.

@@ -72,7 +72,7 @@ Every amendment says on standard error what it did:
 
 - **Who stays.** Runners are recognized by name and club. Each keeps their start, unless the event gives them another class or a different fixed time. Those changes count as a withdrawal and a late entry.
 - **A respelled name or club** counts as that too. To keep the runner's start, give it as their fixed time. Nieminen Oskari was published at 11:18, so correct him with `Nieminen Oskar; ; H21; 11:18`.
-- **Private runners** are recognized by their initials, club and class. So you can add a runner to `[private]` after publishing, or take them off it, and they keep their start. Each one who has no fixed time gets a note such as `by initials: Berg Onni (H12) at 11:00`. Privacy that's asked for after publishing hides nothing from someone who has the earlier lists.
+- **Private runners** are recognized by their initials, club and class. So you can add a runner to `[private]` after publishing, or take them off it, and they keep their start. Anyone who was published by initials and has no fixed time gets a note such as `by initials: Berg Onni (H12) at 11:00`. Privacy that's asked for after publishing hides nothing from someone who has the earlier lists.
 - **If several have the same initials, club and class,** as twins may, their order in the list by club tells them apart. When one of them enters, withdraws or changes, it may be unclear whose a start is. That goes for a late entry who isn't private too, since they could be someone who has given up privacy. Then no lists are printed, and the message says who needs a fixed time. To know their starts, keep a copy for yourself that's printed without `[private]`.
 - **A runner who is recognized by initials can be moved.** The files can't show that a private runner was replaced by someone with the same initials, club and class, or that their name was corrected. The newcomer then inherits a start, even one before `--from`, and a twin who hasn't changed may get the other twin's. So check the notes by initials. To be safe, amend for a withdrawal first, and give twins fixed times before you correct a name.
 - **Vacancies** stay, and the event's vacancy counts are ignored. One is dropped if its class is gone, it's before the first start, or it clashes with a kept or fixed runner or a surviving vacancy that was printed above it.
@@ -86,7 +86,7 @@ The search gives each class its minutes, and the class's runners are then shuffl
 
 **Parents don't get an even draw.** To keep the window short, one parent is sent out early, and the shuffle often can't move them far. In 40 draws of one race of 400 runners, with a window of about 160 minutes, the earlier parent's median start was 3 minutes after the first start, and in 13 of 17 families the same parent went first every time. So the others in their classes get the first starts less often.
 
-**Separating clubmates can cost a runner hours.** If helpers are fixed long after everyone else, each class is drawn before them if it fits there. But where only a helper can separate two clubmates, one of those starts after the helper, with no note. To avoid that, give the runner an earlier fixed time.
+**Separating clubmates can cost a runner hours.** If helpers are fixed long after everyone else, each class is drawn before them if the others leave it room there. But where only a helper can separate two clubmates, one of those starts after the helper, with no note.
 
 Fixed times can also keep the shuffle from reaching some of a class's best orders, though that's rare.
 
