@@ -144,7 +144,8 @@ def amend_and_check(race, printed):
     assert all(minute >= FIRST_START + 20 for minute, _, name in starts if name.startswith("Late"))
     counts = f"kept {len(race.runners) - 2 * tenth}, late entries {2 * tenth}, withdrawn {tenth}"
     assert run.stderr.startswith(f"startlist: note: {counts}\n")
-    assert re.findall(r"late entry: (\S+)", run.stderr) == [name for _, _, name in starts if name.startswith("Late")]
+    late = [name for _, _, name in starts if name.startswith("Late")]
+    assert re.findall(r"late entry: (\S+)", run.stderr) == late
     check_privacy(race, run.stdout, "--keep", "private.txt", "--from", "9:20")
 
     Path("lists.txt").write_text(run.stdout, encoding="utf-8")
@@ -162,7 +163,9 @@ def draw_with_helpers(race):
     run, starts = run_program(race, "--seed", "1")
     check_rules(race, starts, len(race.classes))
     check_clubmates(race, starts, run.stderr)
-    waiting = Counter(class_ for minute, class_, name in starts if minute > late and name not in race.fixed)
+    waiting = Counter(
+        class_ for minute, class_, name in starts if minute > late and name not in race.fixed
+    )
     for class_, count in waiting.items():
         clubs = [club for club, other in race.runners.values() if other == class_]
         most = max(Counter(clubs[:-1]).values())
