@@ -230,6 +230,7 @@ fn fewest_pairs_between(
   }
 
   // Clubmates can stand in for each other, unless they're parents.
+  waiting.sort_by(id => event.entries[id].club() else event.clubs.size)
   waiting.dedup_by(
     id => (
       event.entries[id].runner.map(runner => runner.club),
@@ -282,8 +283,14 @@ test "a class is drawn before each late fixed time that it fits before" (
     }
 
     time = times.last_where(time => time < last_drawn) else continue
-    pairs = fewest_pairs_between(event, class, others, 0, time) else continue
-    expect pairs > pairs_in(clubs_in_order(list, class))
+    drawn_pairs = pairs_in(clubs_in_order(list, class))
+
+    // Families only take choices away, and the search is far quicker without them.
+    bound =
+      fewest_pairs_between(Event { ..event, families: [] }, class, others, 0, time) else continue
+    expect bound > drawn_pairs
+      or not (fewest_pairs_between(event, class, others, 0, time) is some(pairs)
+        and pairs <= drawn_pairs)
   }
 }
 
