@@ -324,3 +324,18 @@ test "a parent's partner makes way, so that the parent's class needn't wait for 
   event = event_of("A;31;2,B;32;2", "D40;A,H40;B", runners, "D40-0;Eero;90")
   expect draw(event, each(0..10), 1).starts.filter(start => start >= 180) == [180, 185]
 }
+
+// Aino has to follow Iida, and can do that at once unless it's Eero who follows Otto at once.
+test "a partner also makes way for a parent who can only fit before some of the helpers" {
+  runners = "Sami;;H,Aino;b;D,Eero;;H,Ulla;b;D;3:00,Iida;a;D;3:08,Otto;a;H;3:16,Jari;a;H;3:24"
+  event = event_of("A;31;1", "H;A,D;A", runners, "Eero;Aino;9")
+  expect draw(event, each(0..40), 1).starts[1] == 189
+}
+
+// Only two of the three can separate helpers, and few tries find the two who can do it first.
+test "parents who have to separate helpers take the earliest places that they can" {
+  runners = "Eero;;H,Otto;;H,Sami;;H,Ari;;H;0:03,Esa;;H;0:08,Ilpo;;H;0:09,"
+    + "Jari;a;H;3:00,Kari;a;H;3:08,Lari;a;H;3:16,Olli;a;H;3:24"
+  event = event_of("A;31;1", "H;A;4", runners, "Otto;Ari;8,Otto;Sami;15,Eero;Otto;15")
+  expect draw(event, each(0..600), 1).starts.count(start => start > 196) == 1
+}

@@ -11,7 +11,7 @@ import ./timetable
 
 // A try's work is about the square of its class's size, and every class may need some.
 const work_limit = 5_000_000
-const most_tries = 20
+const most_tries = 50
 
 // A class's starts that aren't fixed, latest first.
 data Placing { pairs: Int, minutes: List<Minute>, entries: List<EntryId> }
@@ -66,8 +66,7 @@ fn make_room(edit board: Board, edit bare: Board, class: ClassId, fixed: [Minute
   now = Placing.of(board, class)
   last = now.minutes.first() else return
   soonest = soonest_finish(edit board, class)
-  late = fixed.filter(minute => minute > soonest)
-  ends = late.filter(minute => minute < last)
+  ends = fixed.filter(minute => soonest < minute < last)
   if ends.is_empty() { return }
 
   for number in 0..tries(board, class) {
@@ -85,10 +84,11 @@ fn make_room(edit board: Board, edit bare: Board, class: ClassId, fixed: [Minute
     bare.take_back_class(class)
     if not is_separated { continue }
 
-    var others = if number == 0 { drawn_partners(board, now.entries) } else { [] }
+    // Moving the partners may fail by itself, so every second try leaves them.
+    var others = if number % 2 == 0 { drawn_partners(board, now.entries) } else { [] }
     for at, entry in wanted.entries { others.append(board.in_the_way(entry, wanted.minutes[at])) }
     others.retain(other => board.event.entries[other].class != class)
-    if not others.is_empty() and displace(edit board, others, wanted, goal, late, edit rng) {
+    if not others.is_empty() and displace(edit board, others, wanted, goal, fixed, edit rng) {
       return
     }
   }
@@ -102,13 +102,13 @@ fn drawn_partners(board: Board, entries: [EntryId]) -> List<EntryId> {
 
 // Places a class as if the `others` weren't there, with the separators that it wants, and then
 // places their classes again. Returns false and changes nothing if the goal isn't met, or if one of
-// those classes would gain a pair or pass a late fixed time.
+// those classes would gain a pair, or pass a fixed time that's as late as the goal's end.
 fn displace(
   edit board: Board,
   others: [EntryId],
   wanted: Placing,
   goal: Goal,
-  late: [Minute],
+  fixed: [Minute],
   edit rng: Rng,
 ) -> Bool {
   last_start = board.all_starts().max() else panic("an event has an entry")
@@ -126,7 +126,8 @@ fn displace(
   var fits = timetable.fill_class(edit board, goal.class, goal.end, 0.0, edit rng)
   board.set_deadline(goal.class, none)
   for class, was in rivals {
-    end = late.first_where(minute => minute > was.minutes[0]) else last_start + 1
+    end = fixed.first_where(minute => minute >= goal.end and minute > was.minutes[0])
+      else last_start + 1
     fits = fits and place_again(edit board, Goal { class, pairs: was.pairs, end }, edit rng)
   }
 
@@ -169,9 +170,13 @@ fn tries(board: Board, class: ClassId) -> Int {
   min(most_tries, work_limit.ceil_div(board.entries_by_class[class].size * board.starts.size))
 }
 
-// The first try is for the earliest deadline, which is usually right.
+// The first try is for the earliest deadline, which is usually right. Half of the others favor one
+// that ends a long wait, since it may be one among many in the middle of the race.
 fn pick(deadlines: [Minute], try_number: Int, edit rng: Rng) -> Minute {
-  deadlines[if try_number == 0 { 0 } else { rng.below(deadlines.size) }]
+  if try_number == 0 { return deadlines[0] }
+  if rng.chance(0.5) { return deadlines[rng.below(deadlines.size)] }
+  minute = rng.between(deadlines[0], deadlines[deadlines.size - 1])
+  deadlines[deadlines.partition_point(deadline => deadline < minute)]
 }
 
 fn stray_chance(try_number: Int, edit rng: Rng) -> F64 {
