@@ -1,0 +1,350 @@
+// Amending published lists with --keep.
+import server/scenarios { CommandResult, run_command }
+import ./helpers { example, notes, published_event, published_lists, run_keeping, with_tool }
+
+test "lists that are amended with their own event only get a new summary" with scenarios {
+  with_tool(() => {
+    drawn = run_command("example.txt --seed 1")
+    amended = run_keeping(example, printed: drawn.stdout)
+    expect amended == CommandResult {
+      stdout: drawn.stdout.replace("Drawn with seed 1", "Amended"),
+      stderr: notes(["kept 27, late entries 0, withdrawn 0"]) + drawn.stderr,
+    }
+
+    expect run_keeping(example, "--from 11.30", amended.stdout) == amended
+  })
+}
+
+test "a late entry takes a vacancy, and a withdrawal leaves one" with scenarios {
+  with_tool(() => {
+    event = published_event.replace("Ek Anna; Rasti; D21", "Niemi Juha; Suunta; H21")
+    expect run_keeping(event) == CommandResult {
+      stdout: """
+        Test
+        5 runners and 2 vacancies, starting from 18:00 to 18:06. Amended.
+
+        BY MINUTE
+
+        18:00  H21  course A  Aho Eero    Korpi
+
+        18:01  D21  course B  Aho Liisa   Korpi
+
+        18:02  H21  course A  Niemi Juha  Suunta
+
+        18:03  D21  course B  (vacant)
+
+        18:04  H21  course A  Berg Olli   Rasti
+
+        18:05  D21  course B  (vacant)
+
+        18:06  H21  course A  Laine Timo  Korpi
+
+        BY CLUB
+
+        Korpi
+        18:00  H21  course A  Aho Eero
+        18:01  D21  course B  Aho Liisa
+        18:06  H21  course A  Laine Timo
+
+        Rasti
+        18:04  H21  course A  Berg Olli
+
+        Suunta
+        18:02  H21  course A  Niemi Juha
+
+        (Vacancies for late entries)
+        18:03  D21  course B  (vacant)
+        18:05  D21  course B  (vacant)
+
+        """,
+      stderr: notes([
+        "kept 4, late entries 1, withdrawn 1",
+        "late entry: Niemi Juha (H21) at 18:02",
+        "withdrawn: Ek Anna (D21) from 18:05",
+      ]),
+    }
+  })
+}
+
+test "a late entry passes over a vacancy next to a clubmate" with scenarios {
+  with_tool(() => {
+    expect run_keeping("{published_event}\nKoski Ari; Rasti; H21") == CommandResult {
+      stdout: """
+        Test
+        6 runners and 2 vacancies, starting from 18:00 to 18:08. Amended.
+
+        BY MINUTE
+
+        18:00  H21  course A  Aho Eero    Korpi
+
+        18:01  D21  course B  Aho Liisa   Korpi
+
+        18:02  H21  course A  (vacant)
+
+        18:03  D21  course B  (vacant)
+
+        18:04  H21  course A  Berg Olli   Rasti
+
+        18:05  D21  course B  Ek Anna     Rasti
+
+        18:06  H21  course A  Laine Timo  Korpi
+
+        18:08  H21  course A  Koski Ari   Rasti
+
+        BY CLUB
+
+        Korpi
+        18:00  H21  course A  Aho Eero
+        18:01  D21  course B  Aho Liisa
+        18:06  H21  course A  Laine Timo
+
+        Rasti
+        18:04  H21  course A  Berg Olli
+        18:05  D21  course B  Ek Anna
+        18:08  H21  course A  Koski Ari
+
+        (Vacancies for late entries)
+        18:02  H21  course A  (vacant)
+        18:03  D21  course B  (vacant)
+
+        """,
+      stderr: notes([
+        "kept 5, late entries 1, withdrawn 0",
+        "late entry: Koski Ari (H21) at 18:08",
+      ]),
+    }
+  })
+}
+
+test "a late family starts apart, and not before --from" with scenarios {
+  with_tool(() => {
+    event = "{published_event}\nNiemi Juha; Suunta; H21\nNiemi Sari; Suunta; D21\n"
+      + "[families]\nNiemi Juha; Niemi Sari; 30"
+    expect run_keeping(event, "--from 18:04") == CommandResult {
+      stdout: """
+        Test
+        7 runners and 2 vacancies, starting from 18:00 to 18:38. Amended.
+
+        BY MINUTE
+
+        18:00  H21  course A  Aho Eero    Korpi
+
+        18:01  D21  course B  Aho Liisa   Korpi
+
+        18:02  H21  course A  (vacant)
+
+        18:03  D21  course B  (vacant)
+
+        18:04  H21  course A  Berg Olli   Rasti
+
+        18:05  D21  course B  Ek Anna     Rasti
+
+        18:06  H21  course A  Laine Timo  Korpi
+
+        18:08  H21  course A  Niemi Juha  Suunta
+
+        18:38  D21  course B  Niemi Sari  Suunta
+
+        BY CLUB
+
+        Korpi
+        18:00  H21  course A  Aho Eero
+        18:01  D21  course B  Aho Liisa
+        18:06  H21  course A  Laine Timo
+
+        Rasti
+        18:04  H21  course A  Berg Olli
+        18:05  D21  course B  Ek Anna
+
+        Suunta
+        18:08  H21  course A  Niemi Juha
+        18:38  D21  course B  Niemi Sari
+
+        (Vacancies for late entries)
+        18:02  H21  course A  (vacant)
+        18:03  D21  course B  (vacant)
+
+        """,
+      stderr: notes([
+        "kept 5, late entries 2, withdrawn 0",
+        "late entry: Niemi Juha (H21) at 18:08",
+        "late entry: Niemi Sari (D21) at 18:38",
+      ]),
+    }
+  })
+}
+
+test "a withdrawal from amended lists with CR LF leaves clubmates, and a note" with scenarios {
+  with_tool(() => {
+    event = published_event.replace("Berg Olli; Rasti; H21\n", "")
+    printed = published_lists.replace("Drawn with seed 46", "Amended").replace("\n", "\r\n")
+    expect run_keeping(event, printed: printed) == CommandResult {
+      stdout: """
+        Test
+        4 runners and 3 vacancies, starting from 18:00 to 18:06. Amended.
+
+        BY MINUTE
+
+        18:00  H21  course A  Aho Eero    Korpi
+
+        18:01  D21  course B  Aho Liisa   Korpi
+
+        18:02  H21  course A  (vacant)
+
+        18:03  D21  course B  (vacant)
+
+        18:04  H21  course A  (vacant)
+
+        18:05  D21  course B  Ek Anna     Rasti
+
+        18:06  H21  course A  Laine Timo  Korpi
+
+        BY CLUB
+
+        Korpi
+        18:00  H21  course A  Aho Eero
+        18:01  D21  course B  Aho Liisa
+        18:06  H21  course A  Laine Timo
+
+        Rasti
+        18:05  D21  course B  Ek Anna
+
+        (Vacancies for late entries)
+        18:02  H21  course A  (vacant)
+        18:04  H21  course A  (vacant)
+        18:03  D21  course B  (vacant)
+
+        """,
+      stderr: notes([
+        "kept 4, late entries 0, withdrawn 1",
+        "withdrawn: Berg Olli (H21) from 18:04",
+      ])
+        + "startlist: note: in H21, 1 runner starts straight after a clubmate. "
+        + "One club has too many of its runners for any order to do better.\n",
+    }
+  })
+}
+
+test "a runner moves to a new class, at a fixed time that displaces a vacancy" with scenarios {
+  with_tool(() => {
+    event = published_event.replace("Rasti; D21", "Rasti; D35; 18:02")
+      + "\n[courses]\nC; 31; 2\n[classes]\nD35; C; 3"
+    expect run_keeping(event) == CommandResult {
+      stdout: """
+        Test
+        5 runners and 2 vacancies, starting from 18:00 to 18:06. Amended.
+
+        BY MINUTE
+
+        18:00  H21  course A  Aho Eero    Korpi
+
+        18:01  D21  course B  Aho Liisa   Korpi
+
+        18:02  D35  course C  Ek Anna     Rasti
+
+        18:03  D21  course B  (vacant)
+
+        18:04  H21  course A  Berg Olli   Rasti
+
+        18:05  D21  course B  (vacant)
+
+        18:06  H21  course A  Laine Timo  Korpi
+
+        BY CLUB
+
+        Korpi
+        18:00  H21  course A  Aho Eero
+        18:01  D21  course B  Aho Liisa
+        18:06  H21  course A  Laine Timo
+
+        Rasti
+        18:04  H21  course A  Berg Olli
+        18:02  D35  course C  Ek Anna
+
+        (Vacancies for late entries)
+        18:03  D21  course B  (vacant)
+        18:05  D21  course B  (vacant)
+
+        """,
+      stderr: notes([
+        "kept 4, late entries 1, withdrawn 1",
+        "late entry: Ek Anna (D35) at 18:02",
+        "withdrawn: Ek Anna (D21) from 18:05",
+      ]),
+    }
+  })
+}
+
+test "late entries leave the file's order to separate clubmates" with scenarios {
+  with_tool(() => {
+    event = "{published_event}\nSalo Pekka; Korpi; H21\nNiemi Juha; Suunta; H21"
+    expect run_keeping(event, "--from 18:04") == CommandResult {
+      stdout: """
+        Test
+        7 runners and 2 vacancies, starting from 18:00 to 18:10. Amended.
+
+        BY MINUTE
+
+        18:00  H21  course A  Aho Eero    Korpi
+
+        18:01  D21  course B  Aho Liisa   Korpi
+
+        18:02  H21  course A  (vacant)
+
+        18:03  D21  course B  (vacant)
+
+        18:04  H21  course A  Berg Olli   Rasti
+
+        18:05  D21  course B  Ek Anna     Rasti
+
+        18:06  H21  course A  Laine Timo  Korpi
+
+        18:08  H21  course A  Niemi Juha  Suunta
+
+        18:10  H21  course A  Salo Pekka  Korpi
+
+        BY CLUB
+
+        Korpi
+        18:00  H21  course A  Aho Eero
+        18:01  D21  course B  Aho Liisa
+        18:06  H21  course A  Laine Timo
+        18:10  H21  course A  Salo Pekka
+
+        Rasti
+        18:04  H21  course A  Berg Olli
+        18:05  D21  course B  Ek Anna
+
+        Suunta
+        18:08  H21  course A  Niemi Juha
+
+        (Vacancies for late entries)
+        18:02  H21  course A  (vacant)
+        18:03  D21  course B  (vacant)
+
+        """,
+      stderr: notes([
+        "kept 5, late entries 2, withdrawn 0",
+        "late entry: Niemi Juha (H21) at 18:08",
+        "late entry: Salo Pekka (H21) at 18:10",
+      ]),
+    }
+  })
+}
+
+test "every runner may withdraw, whatever the event's vacancy counts" with scenarios {
+  with_tool(() => {
+    (event, _) = published_event.replace("; 1\n", "\n").cut_text("[runners]")
+    expect run_keeping(event).stdout.contains("0 runners and 7 vacancies")
+  })
+}
+
+test "a new family request that the published starts break is refused" with scenarios {
+  with_tool(() => {
+    expect run_keeping("{published_event}\n[families]\nAho Eero; Aho Liisa; 45") == CommandResult {
+      exit_code: 1,
+      stderr: "startlist: Aho Eero (published at 18:00) and Aho Liisa (published at 18:01) "
+        + "asked to be 45 min apart\n",
+    }
+  })
+}

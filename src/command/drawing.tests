@@ -1,0 +1,141 @@
+// Drawing the lists.
+import server/scenarios { CommandResult, run_command }
+import ./helpers { tiny_event, with_tool }
+
+test "an event on standard input" with scenarios {
+  with_tool(() => {
+    expect run_command("- --seed 5", input: tiny_event) == CommandResult {
+      stdout: """
+        Iltarastit
+        1 runner and 1 vacancy, starting from 18:00 to 18:02. Drawn with seed 5.
+
+        BY MINUTE
+
+        18:00  D21  course A  Aino Ojala  Kuusamon Kurki
+
+        18:02  D21  course A  (vacant)
+
+        BY CLUB
+
+        Kuusamon Kurki
+        18:00  D21  course A  Aino Ojala
+
+        (Vacancies for late entries)
+        18:02  D21  course A  (vacant)
+
+        """,
+    }
+  })
+}
+
+test "the printed seed repeats the draw, and another seed changes it" with scenarios {
+  with_tool(() => {
+    first = run_command("example.txt")
+    (_, some(rest)) = first.stdout.cut_text("seed ") else panic("the seed is printed")
+    (seed, _) = rest.cut('.')
+    expect first.exit_code == 0 and run_command("example.txt --seed {seed}") == first
+    expect run_command("example.txt --seed 1").stdout.lines()[2..]
+      != run_command("example.txt --seed 2").stdout.lines()[2..]
+  })
+}
+
+test "the organizer is told about consecutive clubmates, outside the lists" with scenarios {
+  with_tool(() => {
+    result = run_command("-", input: "{tiny_event}\nUlla Ojala; Kuusamon Kurki; D21")
+    expect result.exit_code == 0 and not result.stdout.contains("clubmate")
+    expect result.stderr
+      == "startlist: note: in D21, 1 runner starts straight after a clubmate. "
+        + "One club has too many of its runners for any order to do better.\n"
+  })
+}
+
+// Two of the host club's helpers run late, at fixed times.
+const helpers_event = """
+  [event]
+  name; Test
+  first start; 11:00
+  [courses]
+  A; 31; 2
+  B; 32; 2
+  [classes]
+  H12; A; 0
+  D21; B; 0
+  [runners]
+  Niemi Juha; Rasti; H12; 14:00
+  Ojala Aino; Rasti; D21; 14:05
+  """
+
+fn run_with_helpers(runners: Str) -> CommandResult {
+  run_command("- --seed 3", input: helpers_event.replace("[runners]", "[runners]\n{runners}"))
+}
+
+test "nobody waits until after the helpers for nothing" with scenarios {
+  with_tool(() => {
+    runners = "Aho Eero; Suunta; H12\nBerg Olli; Suunta; H12; 11:04\nLaine Ari; Harju; H12"
+    expect run_with_helpers(runners) == CommandResult {
+      stdout: """
+        Test
+        5 runners and 0 vacancies, starting from 11:00 to 14:05. Drawn with seed 3.
+
+        BY MINUTE
+
+        11:00  H12  course A  Aho Eero    Suunta
+
+        11:02  H12  course A  Laine Ari   Harju
+
+        11:04  H12  course A  Berg Olli   Suunta
+
+        14:00  H12  course A  Niemi Juha  Rasti
+
+        14:05  D21  course B  Ojala Aino  Rasti
+
+        BY CLUB
+
+        Harju
+        11:02  H12  course A  Laine Ari
+
+        Rasti
+        14:00  H12  course A  Niemi Juha
+        14:05  D21  course B  Ojala Aino
+
+        Suunta
+        11:00  H12  course A  Aho Eero
+        11:04  H12  course A  Berg Olli
+
+        """,
+    }
+  })
+}
+
+test "a runner waits until after a helper who separates them from a clubmate" with scenarios {
+  with_tool(() => {
+    runners = "Aho Eero; Suunta; H12; 11:00\nBerg Olli; Suunta; H12"
+    expect run_with_helpers(runners) == CommandResult {
+      stdout: """
+        Test
+        4 runners and 0 vacancies, starting from 11:00 to 14:05. Drawn with seed 3.
+
+        BY MINUTE
+
+        11:00  H12  course A  Aho Eero    Suunta
+
+        14:00  H12  course A  Niemi Juha  Rasti
+
+        14:02  H12  course A  Berg Olli   Suunta
+
+        14:05  D21  course B  Ojala Aino  Rasti
+
+        BY CLUB
+
+        Rasti
+        14:00  H12  course A  Niemi Juha
+        14:05  D21  course B  Ojala Aino
+
+        Suunta
+        11:00  H12  course A  Aho Eero
+        14:02  H12  course A  Berg Olli
+
+        """,
+    }
+  })
+}

@@ -1,0 +1,72 @@
+// Names that match though they are written differently.
+import server/scenarios { CommandResult, run_command }
+import ./helpers { h12_event, notes, run_keeping, with_tool }
+
+test "a Turkish name that's now written in capitals keeps its start" with scenarios {
+  with_tool(() => {
+    printed = """
+      Test
+      3 runners and 1 vacancy, starting from 11:00 to 11:06. Drawn with seed 1.
+
+      BY MINUTE
+
+      11:00  H12  course A  Berg Olli    Rasti
+
+      11:02  H12  course A  (vacant)
+
+      11:04  H12  course A  Aho Eero     Suunta
+
+      11:06  H12  course A  Yılmaz Emre  Korpi
+
+      BY CLUB
+
+      Korpi
+      11:06  H12  course A  Yılmaz Emre
+
+      Rasti
+      11:00  H12  course A  Berg Olli
+
+      Suunta
+      11:04  H12  course A  Aho Eero
+
+      (Vacancies for late entries)
+      11:02  H12  course A  (vacant)
+
+      """
+    event =
+      h12_event("Berg Olli; Rasti,Aho Eero; Suunta,YILMAZ Emre; Korpi").replace("A; 0", "A; 1")
+    expect run_keeping(event, printed: printed) == CommandResult {
+      stdout: printed.replace("Drawn with seed 1", "Amended").replace("Yılmaz", "YILMAZ"),
+      stderr: notes(["kept 3, late entries 0, withdrawn 0"]),
+    }
+  })
+}
+
+// Every kind of name has the letter, and so do a private runner's initials. `defined` is how it's
+// written where a name is introduced, and `used` where it's referred to.
+fn event_with_letter(defined: Str, used: Str) -> Text {
+  rows = [
+    "[event]\nfirst start; 11:00\n[courses]\nA{defined}; 31; 2\n[classes]\nH{defined}; A{used}; 1",
+    "[runners]\nEk{defined}; Suo{defined}; H{used}\n{defined}sa Eero; Suo{used}; H{used}",
+    "[families]\nEk{used} (Suo{used}); {used}sa Eero; 2\n[private]\n{used}sa Eero",
+  ]
+  rows.join("\n")
+}
+
+test "the forms of a letter all match each other, wherever names match" with scenarios {
+  with_tool(() => {
+    forms =
+      each("i I ı İ I\u{307} i\u{307}", "í Í ı\u{301}", "ä Ä a\u{308}", "σ ς Σ").words().list()
+    (was, now) = (each(forms), each(forms))
+    drawn = run_command("- --seed 1", input: event_with_letter(was, now))
+    expect drawn.exit_code == 0
+      and drawn.stderr.contains("1 runner starts straight after a clubmate")
+
+    amended = run_keeping(event_with_letter(now, was), printed: drawn.stdout)
+    expect amended.stderr.starts_with(notes(["kept 2, late entries 0, withdrawn 0"]))
+    expect amended.stdout.contains("2 runners and 1 vacancy")
+
+    twice = "{event_with_letter(was, was)}\n[runners]\nEk{now}; Suo{now}; H{now}"
+    expect run_command("-", input: twice).stderr.contains("is already entered")
+  })
+}

@@ -1,0 +1,134 @@
+// The notes in which an amendment says what it did.
+import server/scenarios { CommandResult, run_command }
+import ./helpers {
+  h12_event, notes, published_event, published_lists, run_keeping, start_in, with_tool,
+}
+
+const named_twins_lists = """
+  Test
+  4 runners and 0 vacancies, starting from 11:00 to 11:06. Drawn with seed 1.
+
+  BY MINUTE
+
+  11:00  H12  course A  Berg Olli  Rasti
+
+  11:02  H12  course A  Laine Ari  Harju
+
+  11:04  H12  course A  Aho Eero   Suunta
+
+  11:06  H12  course A  Berg Onni  Rasti
+
+  BY CLUB
+
+  Harju
+  11:02  H12  course A  Laine Ari
+
+  Rasti
+  11:00  H12  course A  Berg Olli
+  11:06  H12  course A  Berg Onni
+
+  Suunta
+  11:04  H12  course A  Aho Eero
+
+  """
+
+test "another race's lists give a note for every runner of both" with scenarios {
+  with_tool(() => {
+    event = h12_event("Salo Joonas; Korpi,Ek Ville; Suo")
+    expect run_keeping(event, printed: named_twins_lists) == CommandResult {
+      stdout: """
+        Test
+        2 runners and 2 vacancies, starting from 11:00 to 11:06. Amended.
+
+        BY MINUTE
+
+        11:00  H12  course A  Salo Joonas  Korpi
+
+        11:02  H12  course A  Ek Ville     Suo
+
+        11:04  H12  course A  (vacant)
+
+        11:06  H12  course A  (vacant)
+
+        BY CLUB
+
+        Korpi
+        11:00  H12  course A  Salo Joonas
+
+        Suo
+        11:02  H12  course A  Ek Ville
+
+        (Vacancies for late entries)
+        11:04  H12  course A  (vacant)
+        11:06  H12  course A  (vacant)
+
+        """,
+      stderr: notes([
+        "kept 0, late entries 2, withdrawn 4",
+        "late entry: Salo Joonas (H12) at 11:00",
+        "late entry: Ek Ville (H12) at 11:02",
+        "withdrawn: Berg Olli (H12) from 11:00",
+        "withdrawn: Laine Ari (H12) from 11:02",
+        "withdrawn: Aho Eero (H12) from 11:04",
+        "withdrawn: Berg Onni (H12) from 11:06",
+      ]),
+    }
+  })
+}
+
+test "a control character in the lists doesn't reach the terminal" with scenarios {
+  with_tool(() => {
+    printed = published_lists.replace("Ek Anna", "Ek\u{1b}[2J")
+    expect run_keeping(published_event, printed: printed).stderr
+      .contains("withdrawn: Ek\u{fffd}[2J (D21)")
+  })
+}
+
+// How one runner is entered in a version of the event. A fixed time is after all the others.
+type Entered = absent | named | private | in_other_class | in_other_club | fixed
+
+const cast: [Str] = ["Berg Olli", "Berg Onni", "Blom Oskar", "Aho Eero", "Laine Ari"]
+
+fn event_of_cast(entered: [Entered], is_public: Bool) -> Text {
+  var runners = "Ek Anna; Suo; H12\n", private = ""
+  for at, how in entered {
+    if how is :absent { continue }
+    club = if how is :in_other_club { "Korpi" } else { "Rasti" }
+    class = if how is :in_other_class { "H14" } else { "H12" }
+    runners += "{cast[at]}; {club}; {class}; {if how is :fixed { "12:{at}0" } else { "" }}\n"
+    if how is :private and not is_public { private += "{cast[at]}\n" }
+  }
+
+  "[event]\nfirst start; 11:00\n[courses]\nA; 31; 2\n[classes]\nH12; A; 1\nH14; A\n"
+    + "[runners]\n{runners}[private]\n{private}"
+}
+
+test "whatever the edits, a note names each runner who gets a new start or loses one" (
+  was: [Entered; 5],
+  now: [Entered; 5],
+  seed: u8,
+) with scenarios {
+  with_tool(() => {
+    before = run_command("- --seed {seed}", input: event_of_cast(was, true)).stdout
+    printed = run_command("- --seed {seed}", input: event_of_cast(was, false)).stdout
+    amended = run_keeping(event_of_cast(now, false), printed: printed)
+    if amended.exit_code == 1 and amended.stderr.contains("it's unclear") { return }
+    after = run_keeping(event_of_cast(now, true), printed: amended.stdout).stdout
+
+    told = amended.stderr
+    (late, withdrawn) = (told.count("late entry: "), told.count("withdrawn: "))
+    kept = 1 + now.count(how => how is not :absent) - late
+    expect kept + withdrawn == 1 + was.count(how => how is not :absent)
+    expect told.starts_with(notes(["kept {kept}, late entries {late}, withdrawn {withdrawn}"]))
+    for at, name in cast {
+      if start_in(before, name) == start_in(after, name) { continue }
+      if start_in(after, name) is some((time, class)) {
+        expect told.contains(": {name} ({class}) at {time}\n")
+      }
+
+      if start_in(before, name) is some((time, class)) and was[at] is not :private {
+        expect told.contains("withdrawn: {name} ({class}) from {time}\n")
+      }
+    }
+  })
+}
