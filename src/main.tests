@@ -2,7 +2,8 @@
 // command/, by subject.
 import unix { FakeStderr }
 import server/scenarios { CommandResult, run_command, start_command }
-import ./command/helpers { published_event, published_lists, run_keeping, tiny_event, with_tool }
+import ./command/files { club_race, club_race_lists }
+import ./command/helpers { run_keeping, tiny_event, with_tool }
 
 test "a missing file or a wrong option" with scenarios {
   with_tool(() => {
@@ -18,8 +19,8 @@ test "unreadable lists, or a wrong option for an amendment" with scenarios {
     for (result, reason) in [
       (run_command("example.txt --keep x"), "\"x\": no such file"),
       (run_command("example.txt --from 11:00"), "--from needs --keep"),
-      (run_keeping(published_event, "--seed 1"), "--seed can't be used with --keep"),
-      (run_keeping(published_event, "--from 48:00"), "--from needs a time"),
+      (run_keeping(club_race, "--seed 1"), "--seed can't be used with --keep"),
+      (run_keeping(club_race, "--from 48:00"), "--from needs a time"),
     ] {
       expect result.exit_code == 2 and result.stdout == "" and result.stderr.contains(reason)
     }
@@ -43,11 +44,10 @@ test "mistakes are reported with their lines, and no list is printed" with scena
 
 test "lists that are cut short are refused, by their file's name" with scenarios {
   with_tool(() => {
-    expect run_keeping(published_event, printed: published_lists.cut_text("18:05").0)
-      == CommandResult {
-        exit_code: 1,
-        stderr: "startlist: lists.txt: this is cut short, since it has no list by club\n",
-      }
+    expect run_keeping(club_race, printed: club_race_lists.cut_text("18:05").0) == CommandResult {
+      exit_code: 1,
+      stderr: "startlist: lists.txt: this is cut short, since it has no list by club\n",
+    }
   })
 }
 
@@ -67,6 +67,6 @@ test "a lost note isn't reported as success" with scenarios {
   scenarios.run(main_with_broken_stderr, autostart: false, () => {
     expect run_command("-", input: tiny_event).exit_code == 0
     expect run_command("-", input: "{tiny_event}\nUlla Ojala; Kuusamon Kurki; D21").exit_code == 3
-    expect run_keeping(published_event).exit_code == 3
+    expect run_keeping(club_race).exit_code == 3
   })
 }

@@ -1,23 +1,26 @@
 // Amending published lists with --keep.
-import server/scenarios { CommandResult, run_command }
-import ./helpers { example, notes, published_event, published_lists, run_keeping, with_tool }
+import server/scenarios { CommandResult, run_command, write_file }
+import ./files { EventFile, club_race, club_race_lists }
+import ./helpers { notes, run_keeping, with_tool }
 
 test "lists that are amended with their own event only get a new summary" with scenarios {
   with_tool(() => {
     drawn = run_command("example.txt --seed 1")
-    amended = run_keeping(example, printed: drawn.stdout)
+    write_file("lists.txt", drawn.stdout)
+    amended = run_command("example.txt --keep lists.txt")
     expect amended == CommandResult {
       stdout: drawn.stdout.replace("Drawn with seed 1", "Amended"),
       stderr: notes(["kept 27, late entries 0, withdrawn 0"]) + drawn.stderr,
     }
 
-    expect run_keeping(example, "--from 11.30", amended.stdout) == amended
+    write_file("lists.txt", amended.stdout)
+    expect run_command("example.txt --keep lists.txt --from 11.30") == amended
   })
 }
 
 test "a late entry takes a vacancy, and a withdrawal leaves one" with scenarios {
   with_tool(() => {
-    event = published_event.replace("Ek Anna; Rasti; D21", "Niemi Juha; Suunta; H21")
+    event = club_race.without("Ek Anna").with_runners(["Niemi Juha; Suunta; H21"])
     expect run_keeping(event) == CommandResult {
       stdout: """
         Test
@@ -68,7 +71,7 @@ test "a late entry takes a vacancy, and a withdrawal leaves one" with scenarios 
 
 test "a late entry passes over a vacancy next to a clubmate" with scenarios {
   with_tool(() => {
-    expect run_keeping("{published_event}\nKoski Ari; Rasti; H21") == CommandResult {
+    expect run_keeping(club_race.with_runners(["Koski Ari; Rasti; H21"])) == CommandResult {
       stdout: """
         Test
         6 runners and 2 vacancies, starting from 18:00 to 18:08. Amended.
@@ -118,8 +121,11 @@ test "a late entry passes over a vacancy next to a clubmate" with scenarios {
 
 test "a late family starts apart, and not before --from" with scenarios {
   with_tool(() => {
-    event = "{published_event}\nNiemi Juha; Suunta; H21\nNiemi Sari; Suunta; D21\n"
-      + "[families]\nNiemi Juha; Niemi Sari; 30"
+    event = EventFile {
+      ..club_race.with_runners(["Niemi Juha; Suunta; H21", "Niemi Sari; Suunta; D21"]),
+      families: ["Niemi Juha; Niemi Sari; 30"],
+    }
+
     expect run_keeping(event, "--from 18:04") == CommandResult {
       stdout: """
         Test
@@ -176,8 +182,8 @@ test "a late family starts apart, and not before --from" with scenarios {
 
 test "a withdrawal from amended lists with CR LF leaves clubmates, and a note" with scenarios {
   with_tool(() => {
-    event = published_event.replace("Berg Olli; Rasti; H21\n", "")
-    printed = published_lists.replace("Drawn with seed 46", "Amended").replace("\n", "\r\n")
+    event = club_race.without("Berg Olli")
+    printed = club_race_lists.replace("Drawn with seed 46", "Amended").replace("\n", "\r\n")
     expect run_keeping(event, printed: printed) == CommandResult {
       stdout: """
         Test
@@ -227,8 +233,12 @@ test "a withdrawal from amended lists with CR LF leaves clubmates, and a note" w
 
 test "a runner moves to a new class, at a fixed time that displaces a vacancy" with scenarios {
   with_tool(() => {
-    event = published_event.replace("Rasti; D21", "Rasti; D35; 18:02")
-      + "\n[courses]\nC; 31; 2\n[classes]\nD35; C; 3"
+    event = EventFile {
+      ..club_race.without("Ek Anna").with_runners(["Ek Anna; Rasti; D35; 18:02"]),
+      courses: club_race.courses + ["C; 31; 2"],
+      classes: club_race.classes + ["D35; C; 3"],
+    }
+
     expect run_keeping(event) == CommandResult {
       stdout: """
         Test
@@ -277,7 +287,7 @@ test "a runner moves to a new class, at a fixed time that displaces a vacancy" w
 
 test "late entries leave the file's order to separate clubmates" with scenarios {
   with_tool(() => {
-    event = "{published_event}\nSalo Pekka; Korpi; H21\nNiemi Juha; Suunta; H21"
+    event = club_race.with_runners(["Salo Pekka; Korpi; H21", "Niemi Juha; Suunta; H21"])
     expect run_keeping(event, "--from 18:04") == CommandResult {
       stdout: """
         Test
@@ -334,14 +344,15 @@ test "late entries leave the file's order to separate clubmates" with scenarios 
 
 test "every runner may withdraw, whatever the event's vacancy counts" with scenarios {
   with_tool(() => {
-    (event, _) = published_event.replace("; 1\n", "\n").cut_text("[runners]")
+    event = EventFile { ..club_race, classes: ["H21; A", "D21; B"], runners: [] }
     expect run_keeping(event).stdout.contains("0 runners and 7 vacancies")
   })
 }
 
 test "a new family request that the published starts break is refused" with scenarios {
   with_tool(() => {
-    expect run_keeping("{published_event}\n[families]\nAho Eero; Aho Liisa; 45") == CommandResult {
+    event = EventFile { ..club_race, families: ["Aho Eero; Aho Liisa; 45"] }
+    expect run_keeping(event) == CommandResult {
       exit_code: 1,
       stderr: "startlist: Aho Eero (published at 18:00) and Aho Liisa (published at 18:01) "
         + "asked to be 45 min apart\n",

@@ -1,6 +1,7 @@
 // Drawing the lists.
 import server/scenarios { CommandResult, run_command }
-import ./helpers { tiny_event, with_tool }
+import ./files { EventFile }
+import ./helpers { run_drawing, tiny_event, with_tool }
 
 test "an event on standard input" with scenarios {
   with_tool(() => {
@@ -50,29 +51,22 @@ test "the organizer is told about consecutive clubmates, outside the lists" with
 }
 
 // Two of the host club's helpers run late, at fixed times.
-const helpers_event = """
-  [event]
-  name; Test
-  first start; 11:00
-  [courses]
-  A; 31; 2
-  B; 32; 2
-  [classes]
-  H12; A; 0
-  D21; B; 0
-  [runners]
-  Niemi Juha; Rasti; H12; 14:00
-  Ojala Aino; Rasti; D21; 14:05
-  """
-
-fn run_with_helpers(runners: Str) -> CommandResult {
-  run_command("- --seed 3", input: helpers_event.replace("[runners]", "[runners]\n{runners}"))
+fn with_helpers(runners: List<Text>) -> EventFile {
+  EventFile {
+    courses: ["A; 31; 2", "B; 32; 2"],
+    classes: ["H12; A; 0", "D21; B; 0"],
+    runners: runners + ["Niemi Juha; Rasti; H12; 14:00", "Ojala Aino; Rasti; D21; 14:05"],
+  }
 }
 
 test "nobody waits until after the helpers for nothing" with scenarios {
   with_tool(() => {
-    runners = "Aho Eero; Suunta; H12\nBerg Olli; Suunta; H12; 11:04\nLaine Ari; Harju; H12"
-    expect run_with_helpers(runners) == CommandResult {
+    event = with_helpers([
+      "Aho Eero; Suunta; H12",
+      "Berg Olli; Suunta; H12; 11:04",
+      "Laine Ari; Harju; H12",
+    ])
+    expect run_drawing(event, 3) == CommandResult {
       stdout: """
         Test
         5 runners and 0 vacancies, starting from 11:00 to 14:05. Drawn with seed 3.
@@ -109,8 +103,8 @@ test "nobody waits until after the helpers for nothing" with scenarios {
 
 test "a runner waits until after a helper who separates them from a clubmate" with scenarios {
   with_tool(() => {
-    runners = "Aho Eero; Suunta; H12; 11:00\nBerg Olli; Suunta; H12"
-    expect run_with_helpers(runners) == CommandResult {
+    event = with_helpers(["Aho Eero; Suunta; H12; 11:00", "Berg Olli; Suunta; H12"])
+    expect run_drawing(event, 3) == CommandResult {
       stdout: """
         Test
         4 runners and 0 vacancies, starting from 11:00 to 14:05. Drawn with seed 3.

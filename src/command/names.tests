@@ -1,6 +1,7 @@
 // Names that match though they are written differently.
 import server/scenarios { CommandResult, run_command }
-import ./helpers { h12_event, notes, run_keeping, with_tool }
+import ./files { EventFile }
+import ./helpers { notes, run_drawing, run_keeping, with_tool }
 
 test "a Turkish name that's now written in capitals keeps its start" with scenarios {
   with_tool(() => {
@@ -33,8 +34,11 @@ test "a Turkish name that's now written in capitals keeps its start" with scenar
       11:02  H12  course A  (vacant)
 
       """
-    event =
-      h12_event("Berg Olli; Rasti,Aho Eero; Suunta,YILMAZ Emre; Korpi").replace("A; 0", "A; 1")
+    event = EventFile {
+      classes: ["H12; A; 1"],
+      runners: ["Berg Olli; Rasti; H12", "Aho Eero; Suunta; H12", "YILMAZ Emre; Korpi; H12"],
+    }
+
     expect run_keeping(event, printed: printed) == CommandResult {
       stdout: printed.replace("Drawn with seed 1", "Amended").replace("Yılmaz", "YILMAZ"),
       stderr: notes(["kept 3, late entries 0, withdrawn 0"]),
@@ -44,13 +48,14 @@ test "a Turkish name that's now written in capitals keeps its start" with scenar
 
 // Every kind of name has the letter, and so do a private runner's initials. `defined` is how it's
 // written where a name is introduced, and `used` where it's referred to.
-fn event_with_letter(defined: Str, used: Str) -> Text {
-  rows = [
-    "[event]\nfirst start; 11:00\n[courses]\nA{defined}; 31; 2\n[classes]\nH{defined}; A{used}; 1",
-    "[runners]\nEk{defined}; Suo{defined}; H{used}\n{defined}sa Eero; Suo{used}; H{used}",
-    "[families]\nEk{used} (Suo{used}); {used}sa Eero; 2\n[private]\n{used}sa Eero",
-  ]
-  rows.join("\n")
+fn event_with_letter(defined: Str, used: Str) -> EventFile {
+  EventFile {
+    courses: ["A{defined}; 31; 2"],
+    classes: ["H{defined}; A{used}; 1"],
+    runners: ["Ek{defined}; Suo{defined}; H{used}", "{defined}sa Eero; Suo{used}; H{used}"],
+    families: ["Ek{used} (Suo{used}); {used}sa Eero; 2"],
+    private: ["{used}sa Eero"],
+  }
 }
 
 test "the forms of a letter all match each other, wherever names match" with scenarios {
@@ -58,7 +63,7 @@ test "the forms of a letter all match each other, wherever names match" with sce
     forms =
       each("i I ı İ I\u{307} i\u{307}", "í Í ı\u{301}", "ä Ä a\u{308}", "σ ς Σ").words().list()
     (was, now) = (each(forms), each(forms))
-    drawn = run_command("- --seed 1", input: event_with_letter(was, now))
+    drawn = run_drawing(event_with_letter(was, now), 1)
     expect drawn.exit_code == 0
       and drawn.stderr.contains("1 runner starts straight after a clubmate")
 
@@ -66,7 +71,7 @@ test "the forms of a letter all match each other, wherever names match" with sce
     expect amended.stderr.starts_with(notes(["kept 2, late entries 0, withdrawn 0"]))
     expect amended.stdout.contains("2 runners and 1 vacancy")
 
-    twice = "{event_with_letter(was, was)}\n[runners]\nEk{now}; Suo{now}; H{now}"
-    expect run_command("-", input: twice).stderr.contains("is already entered")
+    twice = event_with_letter(was, was).with_runners(["Ek{now}; Suo{now}; H{now}"])
+    expect run_command("-", input: twice.text()).stderr.contains("is already entered")
   })
 }

@@ -1,7 +1,8 @@
 // A --from that was read from a clock after midnight.
 import server/scenarios { CommandResult, run_command }
 import ../clock
-import ./helpers { h12_event, notes, run_keeping, start_in, with_tool }
+import ./files { EventFile, twins_race }
+import ./helpers { notes, run_keeping, start_in, with_tool }
 
 const night_lists = """
   Test
@@ -31,15 +32,16 @@ const night_lists = """
 
   """
 
-fn run_at_night(options: Str, more_rows: Str = "", printed: Str = night_lists) -> CommandResult {
-  runners = "Berg Olli; Rasti,Berg Onni; Rasti,Laine Ari; Harju,Niemi Juha; Korpi"
-  run_keeping(h12_event(runners, first_start: "23:50") + more_rows, options, printed)
+// Since the lists above, Niemi has entered in place of Aho.
+const night_race = EventFile {
+  ..twins_race.without("Aho Eero").with_runners(["Niemi Juha; Korpi; H12"]),
+  first_start: "23:50",
 }
 
 test "a --from that's more than 12 hours before the first start is refused" with scenarios {
   with_tool(() => {
     for (time, suggestion) in [("0:10", "24:10"), ("0:00", "24:00"), ("11.49", "35:49")] {
-      result = run_at_night("--from {time}")
+      result = run_keeping(night_race, "--from {time}", night_lists)
       expect result.exit_code == 2 and result.stdout == "" and result.stderr.contains(suggestion)
     }
   })
@@ -48,7 +50,7 @@ test "a --from that's more than 12 hours before the first start is refused" with
 test "a --from that's exactly 12 hours before the first start is accepted, as none is"
     with scenarios {
   with_tool(() => {
-    expect run_at_night(each("--from 11:50", "")) == CommandResult {
+    expect run_keeping(night_race, each("--from 11:50", ""), night_lists) == CommandResult {
       stdout: """
         Test
         4 runners and 0 vacancies, starting from 23:50 to 23:56. Amended.
@@ -89,8 +91,9 @@ test "an early --from is reported after mistakes in the event, and before those 
     with scenarios {
   with_tool(() => {
     mistake = each("Ek Ville; Suo; H99", "Ek Ville; Suo; H12; 0:20")
-    expect run_at_night("--from 0:10", "[runners]\n{mistake}").exit_code == 1
-    expect run_at_night("--from 0:10", printed: "").stderr.starts_with(
+    expect run_keeping(night_race.with_runners([mistake]), "--from 0:10", night_lists).exit_code
+      == 1
+    expect run_keeping(night_race, "--from 0:10", printed: "").stderr.starts_with(
       "startlist: --from 00:10 is more than 12 hours before the first start, 23:50. "
         + "For a time after midnight, write 24:10"
     )
@@ -105,9 +108,9 @@ test "an organizer who types the time on the clock never gives out a start that 
   elapsed: UnderHalfADay,
 ) with scenarios {
   with_tool(() => {
-    event = h12_event("Aho Eero; Suunta", first_start: clock.show(first_start))
-    printed = run_command("-", input: event).stdout
-    edited = "{event}[runners]\nNiemi Juha; Korpi; H12"
+    event = EventFile { first_start: clock.show(first_start), runners: ["Aho Eero; Suunta; H12"] }
+    printed = run_command("-", input: event.text()).stdout
+    edited = event.with_runners(["Niemi Juha; Korpi; H12"])
     now = first_start + elapsed
     var result = run_keeping(edited, "--from {clock.show(now % (24 * 60))}", printed)
     if now >= 24 * 60 and result.exit_code == 2 {

@@ -1,8 +1,7 @@
 // The notes in which an amendment says what it did.
-import server/scenarios { CommandResult, run_command }
-import ./helpers {
-  h12_event, notes, published_event, published_lists, run_keeping, start_in, with_tool,
-}
+import server/scenarios { CommandResult }
+import ./files { EventFile, club_race, club_race_lists }
+import ./helpers { notes, run_drawing, run_keeping, start_in, with_tool }
 
 const named_twins_lists = """
   Test
@@ -34,7 +33,7 @@ const named_twins_lists = """
 
 test "another race's lists give a note for every runner of both" with scenarios {
   with_tool(() => {
-    event = h12_event("Salo Joonas; Korpi,Ek Ville; Suo")
+    event = EventFile { runners: ["Salo Joonas; Korpi; H12", "Ek Ville; Suo; H12"] }
     expect run_keeping(event, printed: named_twins_lists) == CommandResult {
       stdout: """
         Test
@@ -78,8 +77,8 @@ test "another race's lists give a note for every runner of both" with scenarios 
 
 test "a control character in the lists doesn't reach the terminal" with scenarios {
   with_tool(() => {
-    printed = published_lists.replace("Ek Anna", "Ek\u{1b}[2J")
-    expect run_keeping(published_event, printed: printed).stderr
+    printed = club_race_lists.replace("Ek Anna", "Ek\u{1b}[2J")
+    expect run_keeping(club_race, printed: printed).stderr
       .contains("withdrawn: Ek\u{fffd}[2J (D21)")
   })
 }
@@ -89,18 +88,17 @@ type Entered = absent | named | private | in_other_class | in_other_club | fixed
 
 const cast: [Str] = ["Berg Olli", "Berg Onni", "Blom Oskar", "Aho Eero", "Laine Ari"]
 
-fn event_of_cast(entered: [Entered], is_public: Bool) -> Text {
-  var runners = "Ek Anna; Suo; H12\n", private = ""
+fn event_of_cast(entered: [Entered]) -> EventFile {
+  var event = EventFile { classes: ["H12; A; 1", "H14; A"], runners: ["Ek Anna; Suo; H12"] }
   for at, how in entered {
     if how is :absent { continue }
     club = if how is :in_other_club { "Korpi" } else { "Rasti" }
     class = if how is :in_other_class { "H14" } else { "H12" }
-    runners += "{cast[at]}; {club}; {class}; {if how is :fixed { "12:{at}0" } else { "" }}\n"
-    if how is :private and not is_public { private += "{cast[at]}\n" }
+    event.runners.push("{cast[at]}; {club}; {class}; {if how is :fixed { "12:{at}0" } else { "" }}")
+    if how is :private { event.private.push(cast[at]) }
   }
 
-  "[event]\nfirst start; 11:00\n[courses]\nA; 31; 2\n[classes]\nH12; A; 1\nH14; A\n"
-    + "[runners]\n{runners}[private]\n{private}"
+  event
 }
 
 test "whatever the edits, a note names each runner who gets a new start or loses one" (
@@ -109,11 +107,11 @@ test "whatever the edits, a note names each runner who gets a new start or loses
   seed: u8,
 ) with scenarios {
   with_tool(() => {
-    before = run_command("- --seed {seed}", input: event_of_cast(was, true)).stdout
-    printed = run_command("- --seed {seed}", input: event_of_cast(was, false)).stdout
-    amended = run_keeping(event_of_cast(now, false), printed: printed)
+    before = run_drawing(event_of_cast(was).with_private([]), seed).stdout
+    printed = run_drawing(event_of_cast(was), seed).stdout
+    amended = run_keeping(event_of_cast(now), printed: printed)
     if amended.exit_code == 1 and amended.stderr.contains("it's unclear") { return }
-    after = run_keeping(event_of_cast(now, true), printed: amended.stdout).stdout
+    after = run_keeping(event_of_cast(now).with_private([]), printed: amended.stdout).stdout
 
     told = amended.stderr
     (late, withdrawn) = (told.count("late entry: "), told.count("withdrawn: "))

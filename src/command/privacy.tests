@@ -1,22 +1,15 @@
 // Private runners, in a draw and in an amendment.
-import server/scenarios { CommandResult, run_command }
-import ./helpers { h12_event, notes, published_event, run_keeping, with_tool }
+import server/scenarios { CommandResult }
+import ./files { EventFile, club_race, twins_race }
+import ./helpers { notes, run_drawing, run_keeping, with_tool }
 
-// Draws the event above with these runners, or else its own.
-fn run_private(private: Str, runners: [Str] = []) -> CommandResult {
-  (setup, _) = published_event.cut_text("[runners]")
-  event = if runners.is_empty() {
-    "{published_event}"
-  } else {
-    "{setup}[runners]\n{runners.join("\n")}"
-  }
-
-  run_command("- --seed 46", input: "{event}\n[families]\n[private]\n{private}\n")
+fn run_private(names: [Str], event: EventFile = club_race) -> CommandResult {
+  run_drawing(event.with_private(names), 46)
 }
 
 test "a private runner is shown by their initials" with scenarios {
   with_tool(() => {
-    expect run_private("Berg Olli") == CommandResult {
+    expect run_private(["Berg Olli"]) == CommandResult {
       stdout: """
         Test
         5 runners and 2 vacancies, starting from 18:00 to 18:06. Drawn with seed 46.
@@ -59,56 +52,61 @@ test "a private runner is shown by their initials" with scenarios {
 
 test "columns are as wide as what's shown, however private runners are named" with scenarios {
   with_tool(() => {
-    expect run_private("laine  TIMO\nBerg Olli\nAho Liisa\nLaine Timo (Korpi)") == CommandResult {
-      stdout: """
-        Test
-        5 runners and 2 vacancies, starting from 18:00 to 18:06. Drawn with seed 46.
+    expect run_private(["laine  TIMO", "Berg Olli", "Aho Liisa", "Laine Timo (Korpi)"])
+      == CommandResult {
+        stdout: """
+          Test
+          5 runners and 2 vacancies, starting from 18:00 to 18:06. Drawn with seed 46.
 
-        BY MINUTE
+          BY MINUTE
 
-        18:00  H21  course A  Aho Eero  Korpi
+          18:00  H21  course A  Aho Eero  Korpi
 
-        18:01  D21  course B  A. L.     Korpi
+          18:01  D21  course B  A. L.     Korpi
 
-        18:02  H21  course A  (vacant)
+          18:02  H21  course A  (vacant)
 
-        18:03  D21  course B  (vacant)
+          18:03  D21  course B  (vacant)
 
-        18:04  H21  course A  B. O.     Rasti
+          18:04  H21  course A  B. O.     Rasti
 
-        18:05  D21  course B  Ek Anna   Rasti
+          18:05  D21  course B  Ek Anna   Rasti
 
-        18:06  H21  course A  L. T.     Korpi
+          18:06  H21  course A  L. T.     Korpi
 
-        BY CLUB
+          BY CLUB
 
-        Korpi
-        18:00  H21  course A  Aho Eero
-        18:01  D21  course B  A. L.
-        18:06  H21  course A  L. T.
+          Korpi
+          18:00  H21  course A  Aho Eero
+          18:01  D21  course B  A. L.
+          18:06  H21  course A  L. T.
 
-        Rasti
-        18:04  H21  course A  B. O.
-        18:05  D21  course B  Ek Anna
+          Rasti
+          18:04  H21  course A  B. O.
+          18:05  D21  course B  Ek Anna
 
-        (Vacancies for late entries)
-        18:02  H21  course A  (vacant)
-        18:03  D21  course B  (vacant)
+          (Vacancies for late entries)
+          18:02  H21  course A  (vacant)
+          18:03  D21  course B  (vacant)
 
-        """,
-    }
+          """,
+      }
   })
 }
 
 test "initials keep their case and accents, and only spaces divide words" with scenarios {
   with_tool(() => {
-    runners = [
-      "Öhman Åsa; Korpi; D21",
-      "von Essen Anna-Liisa; ; D21",
-      "Aho Eero; Korpi; H21",
-      "Kim; Rasti; H21",
-    ]
-    expect run_private("Öhman Åsa\nvon Essen Anna-Liisa ()\nKim", runners) == CommandResult {
+    event = EventFile {
+      ..club_race,
+      runners: [
+        "Öhman Åsa; Korpi; D21",
+        "von Essen Anna-Liisa; ; D21",
+        "Aho Eero; Korpi; H21",
+        "Kim; Rasti; H21",
+      ],
+    }
+
+    expect run_private(["Öhman Åsa", "von Essen Anna-Liisa ()", "Kim"], event) == CommandResult {
       stdout: """
         Test
         4 runners and 2 vacancies, starting from 18:00 to 18:05. Drawn with seed 46.
@@ -150,13 +148,17 @@ test "initials keep their case and accents, and only spaces divide words" with s
 
 test "a private runner's row is sorted by their full name" with scenarios {
   with_tool(() => {
-    runners = [
-      "Autio Anna; Korpi; D21",
-      "Aho Ville; Korpi; H21",
-      "Alanen Eero; Korpi; H21",
-      "Berg Olli; Rasti; H21",
-    ]
-    expect run_private("Autio Anna\nAho Ville", runners) == CommandResult {
+    event = EventFile {
+      ..club_race,
+      runners: [
+        "Autio Anna; Korpi; D21",
+        "Aho Ville; Korpi; H21",
+        "Alanen Eero; Korpi; H21",
+        "Berg Olli; Rasti; H21",
+      ],
+    }
+
+    expect run_private(["Autio Anna", "Aho Ville"], event) == CommandResult {
       stdout: """
         Test
         4 runners and 2 vacancies, starting from 18:00 to 18:06. Drawn with seed 46.
@@ -196,14 +198,18 @@ test "a private runner's row is sorted by their full name" with scenarios {
 
 test "a private runner's namesake is still shown by name" with scenarios {
   with_tool(() => {
-    runners = [
-      "Aho Eero; Korpi; H21",
-      "Aho Eero; Rasti; H21",
-      "Laine Timo; Korpi; H21",
-      "Aho Liisa; Korpi; D21",
-      "Ek Anna; Rasti; D21",
-    ]
-    expect run_private("Aho Eero (Rasti)", runners) == CommandResult {
+    event = EventFile {
+      ..club_race,
+      runners: [
+        "Aho Eero; Korpi; H21",
+        "Aho Eero; Rasti; H21",
+        "Laine Timo; Korpi; H21",
+        "Aho Liisa; Korpi; D21",
+        "Ek Anna; Rasti; D21",
+      ],
+    }
+
+    expect run_private(["Aho Eero (Rasti)"], event) == CommandResult {
       stdout: """
         Test
         5 runners and 2 vacancies, starting from 18:00 to 18:06. Drawn with seed 46.
@@ -246,14 +252,14 @@ test "a private runner's namesake is still shown by name" with scenarios {
 
 test "a private row that isn't exactly one runner is a mistake" with scenarios {
   with_tool(() => {
-    namesakes = ["Aho Eero; Korpi; H21", "Aho Eero; Rasti; H21"]
+    namesakes = EventFile { ..club_race, runners: ["Aho Eero; Korpi; H21", "Aho Eero; Rasti; H21"] }
     for (result, message) in [
       (
-        run_private("Aho Eero", namesakes),
+        run_private(["Aho Eero"], namesakes),
         "line 15: several runners are called Aho Eero, so write Aho Eero (club)",
       ),
-      (run_private("Berg Oli"), "line 18: there's no Berg Oli in [runners]"),
-      (run_private("Berg Olli; Rasti"), "line 18: a row in [private] should be: runner"),
+      (run_private(["Berg Oli"]), "line 18: there's no Berg Oli in [runners]"),
+      (run_private(["Berg Olli; Rasti"]), "line 18: a row in [private] should be: runner"),
     ] {
       expect result == CommandResult { exit_code: 1, stderr: "startlist: {message}\n" }
     }
@@ -262,8 +268,12 @@ test "a private row that isn't exactly one runner is a mistake" with scenarios {
 
 test "messages for the organizer have a private runner's full name" with scenarios {
   with_tool(() => {
-    runners = ["Aho Eero; Korpi; H21; 18:04", "Berg Olli; Rasti; H21; 18:05"]
-    expect run_private("Berg Olli", runners) == CommandResult {
+    event = EventFile {
+      ..club_race,
+      runners: ["Aho Eero; Korpi; H21; 18:04", "Berg Olli; Rasti; H21; 18:05"],
+    }
+
+    expect run_private(["Berg Olli"], event) == CommandResult {
       exit_code: 1,
       stderr: "startlist: Aho Eero (fixed at 18:04) and Berg Olli (fixed at 18:05) "
         + "are within course A's interval of 2 min\n",
@@ -273,7 +283,7 @@ test "messages for the organizer have a private runner's full name" with scenari
 
 test "an amendment hides or shows a name, and moves nobody" with scenarios {
   with_tool(() => {
-    requests = ["", "Berg Olli", "Aho Eero\nLaine Timo"]
+    requests: [List<Str>] = [[], ["Berg Olli"], ["Aho Eero", "Laine Timo"]]
     recognized = [
       "",
       notes(["by initials: Berg Olli (H21) at 18:04"]),
@@ -281,20 +291,23 @@ test "an amendment hides or shows a name, and moves nobody" with scenarios {
     ]
     (was, now) = (each(0..requests.size), each(requests))
     printed = run_private(requests[was]).stdout
-    expect run_keeping("{published_event}\n[private]\n{now}", "--from 19:00", printed)
-      == CommandResult {
-        stdout: run_private(now).stdout.replace("Drawn with seed 46", "Amended"),
-        stderr: notes(["kept 5, late entries 0, withdrawn 0"]) + recognized[was],
-      }
+    expect run_keeping(club_race.with_private(now), "--from 19:00", printed) == CommandResult {
+      stdout: run_private(now).stdout.replace("Drawn with seed 46", "Amended"),
+      stderr: notes(["kept 5, late entries 0, withdrawn 0"]) + recognized[was],
+    }
   })
 }
 
 test "a late entry has their full name, and a withdrawal what the lists showed" with scenarios {
   with_tool(() => {
-    printed = run_private("Berg Olli\nAho Eero\nEk Anna\nLaine Timo").stdout
-    runners = "Öhman Åsa; Korpi; h21\nAho Eero; Korpi; h21\nLaine Timo; Korpi; h21; 18:06"
-    event = "[event]\nfirst start; 18:00\n[courses]\nA; 31; 2\n[classes]\nh21; A\n"
-      + "[runners]\n{runners}\n[private]\nÖhman Åsa\nAho Eero\nLaine Timo"
+    printed = run_private(["Berg Olli", "Aho Eero", "Ek Anna", "Laine Timo"]).stdout
+    event = EventFile {
+      first_start: "18:00",
+      classes: ["h21; A"],
+      runners: ["Öhman Åsa; Korpi; h21", "Aho Eero; Korpi; h21", "Laine Timo; Korpi; h21; 18:06"],
+      private: ["Öhman Åsa", "Aho Eero", "Laine Timo"],
+    }
+
     expect run_keeping(event, printed: printed).stderr == notes([
       "kept 2, late entries 1, withdrawn 3",
       "late entry: Öhman Åsa (h21) at 18:02",
@@ -339,21 +352,24 @@ const twins_lists = """
 test "a twin who gives up privacy as a private lookalike enters leaves the starts unclear"
     with scenarios {
   with_tool(() => {
-    runners = "Berg Olli; Rasti,Berg Onni; Rasti,Aho Eero; Suunta,Laine Ari; Harju,Berg Otto; Rasti"
-    expect run_keeping(h12_event(runners, "Berg Otto,Berg Onni"), printed: twins_lists)
-      == CommandResult {
-        exit_code: 1,
-        stderr: "startlist: the lists show only B. O. at 11:00, 11:06, so it's unclear which start, "
-          + "if any, belongs to Berg Olli or Berg Onni or Berg Otto. Give each a fixed time: "
-          + "their published start, or a free one if they're a late entry\n",
-      }
+    event =
+      twins_race.with_runners(["Berg Otto; Rasti; H12"]).with_private(["Berg Otto", "Berg Onni"])
+    expect run_keeping(event, printed: twins_lists) == CommandResult {
+      exit_code: 1,
+      stderr: "startlist: the lists show only B. O. at 11:00, 11:06, so it's unclear which start, "
+        + "if any, belongs to Berg Olli or Berg Onni or Berg Otto. Give each a fixed time: "
+        + "their published start, or a free one if they're a late entry\n",
+    }
   })
 }
 
 test "everyone who is recognized by initials alone gets a note" with scenarios {
   with_tool(() => {
-    runners = "Berg Otto; Rasti,Berg Onni; Rasti,Aho Eero; Suunta,Laine Ari; Harju"
-    event = h12_event(runners, "Berg Otto,Berg Onni")
+    event = EventFile {
+      runners: twins_race.runners.map(row => row.replace("Olli", "Otto")),
+      private: ["Berg Otto", "Berg Onni"],
+    }
+
     expect run_keeping(event, each("", "--from 11:30"), twins_lists) == CommandResult {
       stdout: twins_lists.replace("Drawn with seed 1", "Amended"),
       stderr: notes([
