@@ -44,10 +44,11 @@ test "mistakes are reported with their lines, and no list is printed" with scena
 
 test "lists that are cut short are refused, by their file's name" with scenarios {
   with_tool(() => {
-    expect run_keeping(club_race, printed: club_race_lists.cut_text("18:05").0) == CommandResult {
-      exit_code: 1,
-      stderr: "startlist: lists.txt: this is cut short, since it has no list by club\n",
-    }
+    expect run_keeping(club_race, printed: club_race_lists.drawn(46).cut_text("18:05").0)
+      == CommandResult {
+        exit_code: 1,
+        stderr: "startlist: lists.txt: this is cut short, since it has no list by club\n",
+      }
   })
 }
 

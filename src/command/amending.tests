@@ -21,45 +21,10 @@ test "lists that are amended with their own event only get a new summary" with s
 test "a late entry takes a vacancy, and a withdrawal leaves one" with scenarios {
   with_tool(() => {
     event = club_race.without("Ek Anna").with_runners(["Niemi Juha; Suunta; H21"])
+    lists =
+      club_race_lists.with_rows(["18:02; H21; A; Niemi Juha; Suunta", "18:05; D21; B; (vacant)"])
     expect run_keeping(event) == CommandResult {
-      stdout: """
-        Test
-        5 runners and 2 vacancies, starting from 18:00 to 18:06. Amended.
-
-        BY MINUTE
-
-        18:00  H21  course A  Aho Eero    Korpi
-
-        18:01  D21  course B  Aho Liisa   Korpi
-
-        18:02  H21  course A  Niemi Juha  Suunta
-
-        18:03  D21  course B  (vacant)
-
-        18:04  H21  course A  Berg Olli   Rasti
-
-        18:05  D21  course B  (vacant)
-
-        18:06  H21  course A  Laine Timo  Korpi
-
-        BY CLUB
-
-        Korpi
-        18:00  H21  course A  Aho Eero
-        18:01  D21  course B  Aho Liisa
-        18:06  H21  course A  Laine Timo
-
-        Rasti
-        18:04  H21  course A  Berg Olli
-
-        Suunta
-        18:02  H21  course A  Niemi Juha
-
-        (Vacancies for late entries)
-        18:03  D21  course B  (vacant)
-        18:05  D21  course B  (vacant)
-
-        """,
+      stdout: lists.amended(),
       stderr: notes([
         "kept 4, late entries 1, withdrawn 1",
         "late entry: Niemi Juha (H21) at 18:02",
@@ -71,46 +36,9 @@ test "a late entry takes a vacancy, and a withdrawal leaves one" with scenarios 
 
 test "a late entry passes over a vacancy next to a clubmate" with scenarios {
   with_tool(() => {
+    lists = club_race_lists.with_rows(["18:08; H21; A; Koski Ari; Rasti"])
     expect run_keeping(club_race.with_runners(["Koski Ari; Rasti; H21"])) == CommandResult {
-      stdout: """
-        Test
-        6 runners and 2 vacancies, starting from 18:00 to 18:08. Amended.
-
-        BY MINUTE
-
-        18:00  H21  course A  Aho Eero    Korpi
-
-        18:01  D21  course B  Aho Liisa   Korpi
-
-        18:02  H21  course A  (vacant)
-
-        18:03  D21  course B  (vacant)
-
-        18:04  H21  course A  Berg Olli   Rasti
-
-        18:05  D21  course B  Ek Anna     Rasti
-
-        18:06  H21  course A  Laine Timo  Korpi
-
-        18:08  H21  course A  Koski Ari   Rasti
-
-        BY CLUB
-
-        Korpi
-        18:00  H21  course A  Aho Eero
-        18:01  D21  course B  Aho Liisa
-        18:06  H21  course A  Laine Timo
-
-        Rasti
-        18:04  H21  course A  Berg Olli
-        18:05  D21  course B  Ek Anna
-        18:08  H21  course A  Koski Ari
-
-        (Vacancies for late entries)
-        18:02  H21  course A  (vacant)
-        18:03  D21  course B  (vacant)
-
-        """,
+      stdout: lists.amended(),
       stderr: notes([
         "kept 5, late entries 1, withdrawn 0",
         "late entry: Koski Ari (H21) at 18:08",
@@ -126,51 +54,12 @@ test "a late family starts apart, and not before --from" with scenarios {
       families: ["Niemi Juha; Niemi Sari; 30"],
     }
 
+    lists = club_race_lists.with_rows([
+      "18:08; H21; A; Niemi Juha; Suunta",
+      "18:38; D21; B; Niemi Sari; Suunta",
+    ])
     expect run_keeping(event, "--from 18:04") == CommandResult {
-      stdout: """
-        Test
-        7 runners and 2 vacancies, starting from 18:00 to 18:38. Amended.
-
-        BY MINUTE
-
-        18:00  H21  course A  Aho Eero    Korpi
-
-        18:01  D21  course B  Aho Liisa   Korpi
-
-        18:02  H21  course A  (vacant)
-
-        18:03  D21  course B  (vacant)
-
-        18:04  H21  course A  Berg Olli   Rasti
-
-        18:05  D21  course B  Ek Anna     Rasti
-
-        18:06  H21  course A  Laine Timo  Korpi
-
-        18:08  H21  course A  Niemi Juha  Suunta
-
-        18:38  D21  course B  Niemi Sari  Suunta
-
-        BY CLUB
-
-        Korpi
-        18:00  H21  course A  Aho Eero
-        18:01  D21  course B  Aho Liisa
-        18:06  H21  course A  Laine Timo
-
-        Rasti
-        18:04  H21  course A  Berg Olli
-        18:05  D21  course B  Ek Anna
-
-        Suunta
-        18:08  H21  course A  Niemi Juha
-        18:38  D21  course B  Niemi Sari
-
-        (Vacancies for late entries)
-        18:02  H21  course A  (vacant)
-        18:03  D21  course B  (vacant)
-
-        """,
+      stdout: lists.amended(),
       stderr: notes([
         "kept 5, late entries 2, withdrawn 0",
         "late entry: Niemi Juha (H21) at 18:08",
@@ -183,44 +72,10 @@ test "a late family starts apart, and not before --from" with scenarios {
 test "a withdrawal from amended lists with CR LF leaves clubmates, and a note" with scenarios {
   with_tool(() => {
     event = club_race.without("Berg Olli")
-    printed = club_race_lists.replace("Drawn with seed 46", "Amended").replace("\n", "\r\n")
+    printed = club_race_lists.amended().replace("\n", "\r\n")
+    lists = club_race_lists.with_rows(["18:04; H21; A; (vacant)"])
     expect run_keeping(event, printed: printed) == CommandResult {
-      stdout: """
-        Test
-        4 runners and 3 vacancies, starting from 18:00 to 18:06. Amended.
-
-        BY MINUTE
-
-        18:00  H21  course A  Aho Eero    Korpi
-
-        18:01  D21  course B  Aho Liisa   Korpi
-
-        18:02  H21  course A  (vacant)
-
-        18:03  D21  course B  (vacant)
-
-        18:04  H21  course A  (vacant)
-
-        18:05  D21  course B  Ek Anna     Rasti
-
-        18:06  H21  course A  Laine Timo  Korpi
-
-        BY CLUB
-
-        Korpi
-        18:00  H21  course A  Aho Eero
-        18:01  D21  course B  Aho Liisa
-        18:06  H21  course A  Laine Timo
-
-        Rasti
-        18:05  D21  course B  Ek Anna
-
-        (Vacancies for late entries)
-        18:02  H21  course A  (vacant)
-        18:04  H21  course A  (vacant)
-        18:03  D21  course B  (vacant)
-
-        """,
+      stdout: lists.amended(),
       stderr: notes([
         "kept 4, late entries 0, withdrawn 1",
         "withdrawn: Berg Olli (H21) from 18:04",
@@ -239,43 +94,9 @@ test "a runner moves to a new class, at a fixed time that displaces a vacancy" w
       classes: club_race.classes + ["D35; C; 3"],
     }
 
+    lists = club_race_lists.with_rows(["18:02; D35; C; Ek Anna; Rasti", "18:05; D21; B; (vacant)"])
     expect run_keeping(event) == CommandResult {
-      stdout: """
-        Test
-        5 runners and 2 vacancies, starting from 18:00 to 18:06. Amended.
-
-        BY MINUTE
-
-        18:00  H21  course A  Aho Eero    Korpi
-
-        18:01  D21  course B  Aho Liisa   Korpi
-
-        18:02  D35  course C  Ek Anna     Rasti
-
-        18:03  D21  course B  (vacant)
-
-        18:04  H21  course A  Berg Olli   Rasti
-
-        18:05  D21  course B  (vacant)
-
-        18:06  H21  course A  Laine Timo  Korpi
-
-        BY CLUB
-
-        Korpi
-        18:00  H21  course A  Aho Eero
-        18:01  D21  course B  Aho Liisa
-        18:06  H21  course A  Laine Timo
-
-        Rasti
-        18:04  H21  course A  Berg Olli
-        18:02  D35  course C  Ek Anna
-
-        (Vacancies for late entries)
-        18:03  D21  course B  (vacant)
-        18:05  D21  course B  (vacant)
-
-        """,
+      stdout: lists.amended(),
       stderr: notes([
         "kept 4, late entries 1, withdrawn 1",
         "late entry: Ek Anna (D35) at 18:02",
@@ -288,51 +109,12 @@ test "a runner moves to a new class, at a fixed time that displaces a vacancy" w
 test "late entries leave the file's order to separate clubmates" with scenarios {
   with_tool(() => {
     event = club_race.with_runners(["Salo Pekka; Korpi; H21", "Niemi Juha; Suunta; H21"])
+    lists = club_race_lists.with_rows([
+      "18:08; H21; A; Niemi Juha; Suunta",
+      "18:10; H21; A; Salo Pekka; Korpi",
+    ])
     expect run_keeping(event, "--from 18:04") == CommandResult {
-      stdout: """
-        Test
-        7 runners and 2 vacancies, starting from 18:00 to 18:10. Amended.
-
-        BY MINUTE
-
-        18:00  H21  course A  Aho Eero    Korpi
-
-        18:01  D21  course B  Aho Liisa   Korpi
-
-        18:02  H21  course A  (vacant)
-
-        18:03  D21  course B  (vacant)
-
-        18:04  H21  course A  Berg Olli   Rasti
-
-        18:05  D21  course B  Ek Anna     Rasti
-
-        18:06  H21  course A  Laine Timo  Korpi
-
-        18:08  H21  course A  Niemi Juha  Suunta
-
-        18:10  H21  course A  Salo Pekka  Korpi
-
-        BY CLUB
-
-        Korpi
-        18:00  H21  course A  Aho Eero
-        18:01  D21  course B  Aho Liisa
-        18:06  H21  course A  Laine Timo
-        18:10  H21  course A  Salo Pekka
-
-        Rasti
-        18:04  H21  course A  Berg Olli
-        18:05  D21  course B  Ek Anna
-
-        Suunta
-        18:08  H21  course A  Niemi Juha
-
-        (Vacancies for late entries)
-        18:02  H21  course A  (vacant)
-        18:03  D21  course B  (vacant)
-
-        """,
+      stdout: lists.amended(),
       stderr: notes([
         "kept 5, late entries 2, withdrawn 0",
         "late entry: Niemi Juha (H21) at 18:08",

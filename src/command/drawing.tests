@@ -1,6 +1,6 @@
 // Drawing the lists.
 import server/scenarios { CommandResult, run_command }
-import ./files { EventFile }
+import ./files { EventFile, Lists }
 import ./helpers { run_drawing, tiny_event, with_tool }
 
 test "an event on standard input" with scenarios {
@@ -59,6 +59,10 @@ fn with_helpers(runners: List<Text>) -> EventFile {
   }
 }
 
+const helpers_lists = Lists {
+  rows: ["14:00; H12; A; Niemi Juha; Rasti", "14:05; D21; B; Ojala Aino; Rasti"],
+}
+
 test "nobody waits until after the helpers for nothing" with scenarios {
   with_tool(() => {
     event = with_helpers([
@@ -66,70 +70,22 @@ test "nobody waits until after the helpers for nothing" with scenarios {
       "Berg Olli; Suunta; H12; 11:04",
       "Laine Ari; Harju; H12",
     ])
-    expect run_drawing(event, 3) == CommandResult {
-      stdout: """
-        Test
-        5 runners and 0 vacancies, starting from 11:00 to 14:05. Drawn with seed 3.
-
-        BY MINUTE
-
-        11:00  H12  course A  Aho Eero    Suunta
-
-        11:02  H12  course A  Laine Ari   Harju
-
-        11:04  H12  course A  Berg Olli   Suunta
-
-        14:00  H12  course A  Niemi Juha  Rasti
-
-        14:05  D21  course B  Ojala Aino  Rasti
-
-        BY CLUB
-
-        Harju
-        11:02  H12  course A  Laine Ari
-
-        Rasti
-        14:00  H12  course A  Niemi Juha
-        14:05  D21  course B  Ojala Aino
-
-        Suunta
-        11:00  H12  course A  Aho Eero
-        11:04  H12  course A  Berg Olli
-
-        """,
-    }
+    lists = helpers_lists.with_rows([
+      "11:00; H12; A; Aho Eero; Suunta",
+      "11:02; H12; A; Laine Ari; Harju",
+      "11:04; H12; A; Berg Olli; Suunta",
+    ])
+    expect run_drawing(event, 3) == CommandResult { stdout: lists.drawn(3) }
   })
 }
 
 test "a runner waits until after a helper who separates them from a clubmate" with scenarios {
   with_tool(() => {
     event = with_helpers(["Aho Eero; Suunta; H12; 11:00", "Berg Olli; Suunta; H12"])
-    expect run_drawing(event, 3) == CommandResult {
-      stdout: """
-        Test
-        4 runners and 0 vacancies, starting from 11:00 to 14:05. Drawn with seed 3.
-
-        BY MINUTE
-
-        11:00  H12  course A  Aho Eero    Suunta
-
-        14:00  H12  course A  Niemi Juha  Rasti
-
-        14:02  H12  course A  Berg Olli   Suunta
-
-        14:05  D21  course B  Ojala Aino  Rasti
-
-        BY CLUB
-
-        Rasti
-        14:00  H12  course A  Niemi Juha
-        14:05  D21  course B  Ojala Aino
-
-        Suunta
-        11:00  H12  course A  Aho Eero
-        14:02  H12  course A  Berg Olli
-
-        """,
-    }
+    lists = helpers_lists.with_rows([
+      "11:00; H12; A; Aho Eero; Suunta",
+      "14:02; H12; A; Berg Olli; Suunta",
+    ])
+    expect run_drawing(event, 3) == CommandResult { stdout: lists.drawn(3) }
   })
 }

@@ -28,7 +28,7 @@ pub fn run_drawing(event: EventFile, seed: Int) -> CommandResult {
 pub fn run_keeping(
   event: EventFile,
   options: Str = "",
-  printed: Str = club_race_lists,
+  printed: Str = club_race_lists.drawn(46),
 ) -> CommandResult {
   write_file("event.txt", event.text())
   write_file("lists.txt", printed)

@@ -1,46 +1,26 @@
 // Names that match though they are written differently.
 import server/scenarios { CommandResult, run_command }
-import ./files { EventFile }
+import ./files { EventFile, Lists }
 import ./helpers { notes, run_drawing, run_keeping, with_tool }
 
 test "a Turkish name that's now written in capitals keeps its start" with scenarios {
   with_tool(() => {
-    printed = """
-      Test
-      3 runners and 1 vacancy, starting from 11:00 to 11:06. Drawn with seed 1.
+    lists = Lists {
+      rows: [
+        "11:00; H12; A; Berg Olli; Rasti",
+        "11:02; H12; A; (vacant)",
+        "11:04; H12; A; Aho Eero; Suunta",
+        "11:06; H12; A; Yılmaz Emre; Korpi",
+      ],
+    }
 
-      BY MINUTE
-
-      11:00  H12  course A  Berg Olli    Rasti
-
-      11:02  H12  course A  (vacant)
-
-      11:04  H12  course A  Aho Eero     Suunta
-
-      11:06  H12  course A  Yılmaz Emre  Korpi
-
-      BY CLUB
-
-      Korpi
-      11:06  H12  course A  Yılmaz Emre
-
-      Rasti
-      11:00  H12  course A  Berg Olli
-
-      Suunta
-      11:04  H12  course A  Aho Eero
-
-      (Vacancies for late entries)
-      11:02  H12  course A  (vacant)
-
-      """
     event = EventFile {
       classes: ["H12; A; 1"],
       runners: ["Berg Olli; Rasti; H12", "Aho Eero; Suunta; H12", "YILMAZ Emre; Korpi; H12"],
     }
 
-    expect run_keeping(event, printed: printed) == CommandResult {
-      stdout: printed.replace("Drawn with seed 1", "Amended").replace("Yılmaz", "YILMAZ"),
+    expect run_keeping(event, printed: lists.drawn(1)) == CommandResult {
+      stdout: lists.amended().replace("Yılmaz", "YILMAZ"),
       stderr: notes(["kept 3, late entries 0, withdrawn 0"]),
     }
   })

@@ -1,36 +1,11 @@
 // A --from that was read from a clock after midnight.
 import server/scenarios { CommandResult, run_command }
 import ../clock
-import ./files { EventFile, twins_race }
+import ./files { EventFile, Lists, twins_race, twins_race_lists }
 import ./helpers { notes, run_keeping, start_in, with_tool }
 
-const night_lists = """
-  Test
-  4 runners and 0 vacancies, starting from 23:50 to 23:56. Drawn with seed 1.
-
-  BY MINUTE
-
-  23:50  H12  course A  Berg Olli  Rasti
-
-  23:52  H12  course A  Laine Ari  Harju
-
-  23:54  H12  course A  Aho Eero   Suunta
-
-  23:56  H12  course A  Berg Onni  Rasti
-
-  BY CLUB
-
-  Harju
-  23:52  H12  course A  Laine Ari
-
-  Rasti
-  23:50  H12  course A  Berg Olli
-  23:56  H12  course A  Berg Onni
-
-  Suunta
-  23:54  H12  course A  Aho Eero
-
-  """
+// These start from 23:50 to 23:56.
+const night_lists = Lists { rows: twins_race_lists.rows.map(row => row.replace("11:0", "23:5")) }
 
 // Since the lists above, Niemi has entered in place of Aho.
 const night_race = EventFile {
@@ -41,7 +16,7 @@ const night_race = EventFile {
 test "a --from that's more than 12 hours before the first start is refused" with scenarios {
   with_tool(() => {
     for (time, suggestion) in [("0:10", "24:10"), ("0:00", "24:00"), ("11.49", "35:49")] {
-      result = run_keeping(night_race, "--from {time}", night_lists)
+      result = run_keeping(night_race, "--from {time}", night_lists.drawn(1))
       expect result.exit_code == 2 and result.stdout == "" and result.stderr.contains(suggestion)
     }
   })
@@ -50,40 +25,16 @@ test "a --from that's more than 12 hours before the first start is refused" with
 test "a --from that's exactly 12 hours before the first start is accepted, as none is"
     with scenarios {
   with_tool(() => {
-    expect run_keeping(night_race, each("--from 11:50", ""), night_lists) == CommandResult {
-      stdout: """
-        Test
-        4 runners and 0 vacancies, starting from 23:50 to 23:56. Amended.
-
-        BY MINUTE
-
-        23:50  H12  course A  Berg Olli   Rasti
-
-        23:52  H12  course A  Laine Ari   Harju
-
-        23:54  H12  course A  Niemi Juha  Korpi
-
-        23:56  H12  course A  Berg Onni   Rasti
-
-        BY CLUB
-
-        Harju
-        23:52  H12  course A  Laine Ari
-
-        Korpi
-        23:54  H12  course A  Niemi Juha
-
-        Rasti
-        23:50  H12  course A  Berg Olli
-        23:56  H12  course A  Berg Onni
-
-        """,
-      stderr: notes([
-        "kept 3, late entries 1, withdrawn 1",
-        "late entry: Niemi Juha (H12) at 23:54",
-        "withdrawn: Aho Eero (H12) from 23:54",
-      ]),
-    }
+    lists = night_lists.with_rows(["23:54; H12; A; Niemi Juha; Korpi"])
+    expect run_keeping(night_race, each("--from 11:50", ""), night_lists.drawn(1))
+      == CommandResult {
+        stdout: lists.amended(),
+        stderr: notes([
+          "kept 3, late entries 1, withdrawn 1",
+          "late entry: Niemi Juha (H12) at 23:54",
+          "withdrawn: Aho Eero (H12) from 23:54",
+        ]),
+      }
   })
 }
 
@@ -91,8 +42,11 @@ test "an early --from is reported after mistakes in the event, and before those 
     with scenarios {
   with_tool(() => {
     mistake = each("Ek Ville; Suo; H99", "Ek Ville; Suo; H12; 0:20")
-    expect run_keeping(night_race.with_runners([mistake]), "--from 0:10", night_lists).exit_code
-      == 1
+    expect run_keeping(
+      night_race.with_runners([mistake]),
+      "--from 0:10",
+      night_lists.drawn(1),
+    ).exit_code == 1
     expect run_keeping(night_race, "--from 0:10", printed: "").stderr.starts_with(
       "startlist: --from 00:10 is more than 12 hours before the first start, 23:50. "
         + "For a time after midnight, write 24:10"

@@ -1,67 +1,22 @@
 // The notes in which an amendment says what it did.
 import server/scenarios { CommandResult }
-import ./files { EventFile, club_race, club_race_lists }
+import ./files { EventFile, Lists, club_race, club_race_lists, twins_race_lists }
 import ./helpers { notes, run_drawing, run_keeping, start_in, with_tool }
-
-const named_twins_lists = """
-  Test
-  4 runners and 0 vacancies, starting from 11:00 to 11:06. Drawn with seed 1.
-
-  BY MINUTE
-
-  11:00  H12  course A  Berg Olli  Rasti
-
-  11:02  H12  course A  Laine Ari  Harju
-
-  11:04  H12  course A  Aho Eero   Suunta
-
-  11:06  H12  course A  Berg Onni  Rasti
-
-  BY CLUB
-
-  Harju
-  11:02  H12  course A  Laine Ari
-
-  Rasti
-  11:00  H12  course A  Berg Olli
-  11:06  H12  course A  Berg Onni
-
-  Suunta
-  11:04  H12  course A  Aho Eero
-
-  """
 
 test "another race's lists give a note for every runner of both" with scenarios {
   with_tool(() => {
     event = EventFile { runners: ["Salo Joonas; Korpi; H12", "Ek Ville; Suo; H12"] }
-    expect run_keeping(event, printed: named_twins_lists) == CommandResult {
-      stdout: """
-        Test
-        2 runners and 2 vacancies, starting from 11:00 to 11:06. Amended.
+    lists = Lists {
+      rows: [
+        "11:00; H12; A; Salo Joonas; Korpi",
+        "11:02; H12; A; Ek Ville; Suo",
+        "11:04; H12; A; (vacant)",
+        "11:06; H12; A; (vacant)",
+      ],
+    }
 
-        BY MINUTE
-
-        11:00  H12  course A  Salo Joonas  Korpi
-
-        11:02  H12  course A  Ek Ville     Suo
-
-        11:04  H12  course A  (vacant)
-
-        11:06  H12  course A  (vacant)
-
-        BY CLUB
-
-        Korpi
-        11:00  H12  course A  Salo Joonas
-
-        Suo
-        11:02  H12  course A  Ek Ville
-
-        (Vacancies for late entries)
-        11:04  H12  course A  (vacant)
-        11:06  H12  course A  (vacant)
-
-        """,
+    expect run_keeping(event, printed: twins_race_lists.drawn(1)) == CommandResult {
+      stdout: lists.amended(),
       stderr: notes([
         "kept 0, late entries 2, withdrawn 4",
         "late entry: Salo Joonas (H12) at 11:00",
@@ -77,7 +32,7 @@ test "another race's lists give a note for every runner of both" with scenarios 
 
 test "a control character in the lists doesn't reach the terminal" with scenarios {
   with_tool(() => {
-    printed = club_race_lists.replace("Ek Anna", "Ek\u{1b}[2J")
+    printed = club_race_lists.drawn(46).replace("Ek Anna", "Ek\u{1b}[2J")
     expect run_keeping(club_race, printed: printed).stderr
       .contains("withdrawn: Ek\u{fffd}[2J (D21)")
   })

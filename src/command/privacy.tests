@@ -1,6 +1,6 @@
 // Private runners, in a draw and in an amendment.
 import server/scenarios { CommandResult }
-import ./files { EventFile, club_race, twins_race }
+import ./files { EventFile, Lists, club_race, club_race_lists, twins_race, twins_race_lists }
 import ./helpers { notes, run_drawing, run_keeping, with_tool }
 
 fn run_private(names: [Str], event: EventFile = club_race) -> CommandResult {
@@ -9,88 +9,20 @@ fn run_private(names: [Str], event: EventFile = club_race) -> CommandResult {
 
 test "a private runner is shown by their initials" with scenarios {
   with_tool(() => {
-    expect run_private(["Berg Olli"]) == CommandResult {
-      stdout: """
-        Test
-        5 runners and 2 vacancies, starting from 18:00 to 18:06. Drawn with seed 46.
-
-        BY MINUTE
-
-        18:00  H21  course A  Aho Eero    Korpi
-
-        18:01  D21  course B  Aho Liisa   Korpi
-
-        18:02  H21  course A  (vacant)
-
-        18:03  D21  course B  (vacant)
-
-        18:04  H21  course A  B. O.       Rasti
-
-        18:05  D21  course B  Ek Anna     Rasti
-
-        18:06  H21  course A  Laine Timo  Korpi
-
-        BY CLUB
-
-        Korpi
-        18:00  H21  course A  Aho Eero
-        18:01  D21  course B  Aho Liisa
-        18:06  H21  course A  Laine Timo
-
-        Rasti
-        18:04  H21  course A  B. O.
-        18:05  D21  course B  Ek Anna
-
-        (Vacancies for late entries)
-        18:02  H21  course A  (vacant)
-        18:03  D21  course B  (vacant)
-
-        """,
-    }
+    lists = club_race_lists.with_rows(["18:04; H21; A; Berg Olli = B. O.; Rasti"])
+    expect run_private(["Berg Olli"]) == CommandResult { stdout: lists.drawn(46) }
   })
 }
 
 test "columns are as wide as what's shown, however private runners are named" with scenarios {
   with_tool(() => {
+    lists = club_race_lists.with_rows([
+      "18:01; D21; B; Aho Liisa = A. L.; Korpi",
+      "18:04; H21; A; Berg Olli = B. O.; Rasti",
+      "18:06; H21; A; Laine Timo = L. T.; Korpi",
+    ])
     expect run_private(["laine  TIMO", "Berg Olli", "Aho Liisa", "Laine Timo (Korpi)"])
-      == CommandResult {
-        stdout: """
-          Test
-          5 runners and 2 vacancies, starting from 18:00 to 18:06. Drawn with seed 46.
-
-          BY MINUTE
-
-          18:00  H21  course A  Aho Eero  Korpi
-
-          18:01  D21  course B  A. L.     Korpi
-
-          18:02  H21  course A  (vacant)
-
-          18:03  D21  course B  (vacant)
-
-          18:04  H21  course A  B. O.     Rasti
-
-          18:05  D21  course B  Ek Anna   Rasti
-
-          18:06  H21  course A  L. T.     Korpi
-
-          BY CLUB
-
-          Korpi
-          18:00  H21  course A  Aho Eero
-          18:01  D21  course B  A. L.
-          18:06  H21  course A  L. T.
-
-          Rasti
-          18:04  H21  course A  B. O.
-          18:05  D21  course B  Ek Anna
-
-          (Vacancies for late entries)
-          18:02  H21  course A  (vacant)
-          18:03  D21  course B  (vacant)
-
-          """,
-      }
+      == CommandResult { stdout: lists.drawn(46) }
   })
 }
 
@@ -106,43 +38,19 @@ test "initials keep their case and accents, and only spaces divide words" with s
       ],
     }
 
-    expect run_private(["Öhman Åsa", "von Essen Anna-Liisa ()", "Kim"], event) == CommandResult {
-      stdout: """
-        Test
-        4 runners and 2 vacancies, starting from 18:00 to 18:05. Drawn with seed 46.
-
-        BY MINUTE
-
-        18:00  H21  course A  K.        Rasti
-
-        18:01  D21  course B  Ö. Å.     Korpi
-
-        18:02  H21  course A  Aho Eero  Korpi
-
-        18:03  D21  course B  (vacant)
-
-        18:04  H21  course A  (vacant)
-
-        18:05  D21  course B  v. E. A.
-
-        BY CLUB
-
-        Korpi
-        18:02  H21  course A  Aho Eero
-        18:01  D21  course B  Ö. Å.
-
-        Rasti
-        18:00  H21  course A  K.
-
-        (No club)
-        18:05  D21  course B  v. E. A.
-
-        (Vacancies for late entries)
-        18:04  H21  course A  (vacant)
-        18:03  D21  course B  (vacant)
-
-        """,
+    lists = Lists {
+      rows: [
+        "18:00; H21; A; Kim = K.; Rasti",
+        "18:02; H21; A; Aho Eero; Korpi",
+        "18:04; H21; A; (vacant)",
+        "18:01; D21; B; Öhman Åsa = Ö. Å.; Korpi",
+        "18:03; D21; B; (vacant)",
+        "18:05; D21; B; von Essen Anna-Liisa = v. E. A.",
+      ],
     }
+
+    expect run_private(["Öhman Åsa", "von Essen Anna-Liisa ()", "Kim"], event)
+      == CommandResult { stdout: lists.drawn(46) }
   })
 }
 
@@ -158,41 +66,19 @@ test "a private runner's row is sorted by their full name" with scenarios {
       ],
     }
 
-    expect run_private(["Autio Anna", "Aho Ville"], event) == CommandResult {
-      stdout: """
-        Test
-        4 runners and 2 vacancies, starting from 18:00 to 18:06. Drawn with seed 46.
-
-        BY MINUTE
-
-        18:00  H21  course A  Alanen Eero  Korpi
-
-        18:01  D21  course B  (vacant)
-
-        18:02  H21  course A  Berg Olli    Rasti
-
-        18:03  D21  course B  A. A.        Korpi
-
-        18:04  H21  course A  (vacant)
-
-        18:06  H21  course A  A. V.        Korpi
-
-        BY CLUB
-
-        Korpi
-        18:06  H21  course A  A. V.
-        18:00  H21  course A  Alanen Eero
-        18:03  D21  course B  A. A.
-
-        Rasti
-        18:02  H21  course A  Berg Olli
-
-        (Vacancies for late entries)
-        18:04  H21  course A  (vacant)
-        18:01  D21  course B  (vacant)
-
-        """,
+    lists = Lists {
+      rows: [
+        "18:00; H21; A; Alanen Eero; Korpi",
+        "18:02; H21; A; Berg Olli; Rasti",
+        "18:04; H21; A; (vacant)",
+        "18:06; H21; A; Aho Ville = A. V.; Korpi",
+        "18:01; D21; B; (vacant)",
+        "18:03; D21; B; Autio Anna = A. A.; Korpi",
+      ],
     }
+
+    expect run_private(["Autio Anna", "Aho Ville"], event)
+      == CommandResult { stdout: lists.drawn(46) }
   })
 }
 
@@ -200,53 +86,11 @@ test "a private runner's namesake is still shown by name" with scenarios {
   with_tool(() => {
     event = EventFile {
       ..club_race,
-      runners: [
-        "Aho Eero; Korpi; H21",
-        "Aho Eero; Rasti; H21",
-        "Laine Timo; Korpi; H21",
-        "Aho Liisa; Korpi; D21",
-        "Ek Anna; Rasti; D21",
-      ],
+      runners: club_race.runners.map(row => row.replace("Berg Olli", "Aho Eero")),
     }
 
-    expect run_private(["Aho Eero (Rasti)"], event) == CommandResult {
-      stdout: """
-        Test
-        5 runners and 2 vacancies, starting from 18:00 to 18:06. Drawn with seed 46.
-
-        BY MINUTE
-
-        18:00  H21  course A  Aho Eero    Korpi
-
-        18:01  D21  course B  Aho Liisa   Korpi
-
-        18:02  H21  course A  (vacant)
-
-        18:03  D21  course B  (vacant)
-
-        18:04  H21  course A  A. E.       Rasti
-
-        18:05  D21  course B  Ek Anna     Rasti
-
-        18:06  H21  course A  Laine Timo  Korpi
-
-        BY CLUB
-
-        Korpi
-        18:00  H21  course A  Aho Eero
-        18:01  D21  course B  Aho Liisa
-        18:06  H21  course A  Laine Timo
-
-        Rasti
-        18:04  H21  course A  A. E.
-        18:05  D21  course B  Ek Anna
-
-        (Vacancies for late entries)
-        18:02  H21  course A  (vacant)
-        18:03  D21  course B  (vacant)
-
-        """,
-    }
+    lists = club_race_lists.with_rows(["18:04; H21; A; Aho Eero = A. E.; Rasti"])
+    expect run_private(["Aho Eero (Rasti)"], event) == CommandResult { stdout: lists.drawn(46) }
   })
 }
 
@@ -320,41 +164,17 @@ test "a late entry has their full name, and a withdrawal what the lists showed" 
   })
 }
 
-// Berg Olli has 11:00, and Berg Onni 11:06.
-const twins_lists = """
-  Test
-  4 runners and 0 vacancies, starting from 11:00 to 11:06. Drawn with seed 1.
-
-  BY MINUTE
-
-  11:00  H12  course A  B. O.      Rasti
-
-  11:02  H12  course A  Laine Ari  Harju
-
-  11:04  H12  course A  Aho Eero   Suunta
-
-  11:06  H12  course A  B. O.      Rasti
-
-  BY CLUB
-
-  Harju
-  11:02  H12  course A  Laine Ari
-
-  Rasti
-  11:00  H12  course A  B. O.
-  11:06  H12  course A  B. O.
-
-  Suunta
-  11:04  H12  course A  Aho Eero
-
-  """
+const private_twins_lists = twins_race_lists.with_rows([
+  "11:00; H12; A; Berg Olli = B. O.; Rasti",
+  "11:06; H12; A; Berg Onni = B. O.; Rasti",
+])
 
 test "a twin who gives up privacy as a private lookalike enters leaves the starts unclear"
     with scenarios {
   with_tool(() => {
     event =
       twins_race.with_runners(["Berg Otto; Rasti; H12"]).with_private(["Berg Otto", "Berg Onni"])
-    expect run_keeping(event, printed: twins_lists) == CommandResult {
+    expect run_keeping(event, printed: private_twins_lists.drawn(1)) == CommandResult {
       exit_code: 1,
       stderr: "startlist: the lists show only B. O. at 11:00, 11:06, so it's unclear which start, "
         + "if any, belongs to Berg Olli or Berg Onni or Berg Otto. Give each a fixed time: "
@@ -370,13 +190,14 @@ test "everyone who is recognized by initials alone gets a note" with scenarios {
       private: ["Berg Otto", "Berg Onni"],
     }
 
-    expect run_keeping(event, each("", "--from 11:30"), twins_lists) == CommandResult {
-      stdout: twins_lists.replace("Drawn with seed 1", "Amended"),
-      stderr: notes([
-        "kept 4, late entries 0, withdrawn 0",
-        "by initials: Berg Onni (H12) at 11:00",
-        "by initials: Berg Otto (H12) at 11:06",
-      ]),
-    }
+    expect run_keeping(event, each("", "--from 11:30"), private_twins_lists.drawn(1))
+      == CommandResult {
+        stdout: private_twins_lists.amended(),
+        stderr: notes([
+          "kept 4, late entries 0, withdrawn 0",
+          "by initials: Berg Onni (H12) at 11:00",
+          "by initials: Berg Otto (H12) at 11:06",
+        ]),
+      }
   })
 }
