@@ -1,6 +1,6 @@
 // Amending published lists with --keep.
 import server/scenarios { CommandResult, run_command, write_file }
-import ./files { EventFile, club_race, club_race_lists }
+import ./files { EventFile, Lists, club_race, club_race_lists }
 import ./helpers { notes, run_keeping, with_tool }
 
 test "lists that are amended with their own event only get a new summary" with scenarios {
@@ -119,6 +119,25 @@ test "late entries leave the file's order to separate clubmates" with scenarios 
         "kept 5, late entries 2, withdrawn 0",
         "late entry: Niemi Juha (H21) at 18:08",
         "late entry: Salo Pekka (H21) at 18:10",
+      ]),
+    }
+  })
+}
+
+test "a longer interval drops a vacancy, so a late entry gets a new minute" with scenarios {
+  with_tool(() => {
+    event = EventFile {
+      courses: ["A; 31; 3"],
+      runners: ["Aho Eero; Suunta; H12", "Berg Olli; Rasti; H12", "Niemi Juha; Korpi; H12"],
+    }
+
+    kept = Lists { rows: ["11:00; H12; A; Aho Eero; Suunta", "11:04; H12; A; Berg Olli; Rasti"] }
+    printed = kept.with_rows(["11:02; H12; A; (vacant)"]).drawn(1)
+    expect run_keeping(event, printed: printed) == CommandResult {
+      stdout: kept.with_rows(["11:07; H12; A; Niemi Juha; Korpi"]).amended(),
+      stderr: notes([
+        "kept 2, late entries 1, withdrawn 0",
+        "late entry: Niemi Juha (H12) at 11:07",
       ]),
     }
   })

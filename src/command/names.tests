@@ -26,6 +26,17 @@ test "a Turkish name that's now written in capitals keeps its start" with scenar
   })
 }
 
+test "a Turkish name and its capitals in one club are a double entry" with scenarios {
+  with_tool(() => {
+    event = EventFile { runners: ["Kaya Sıla; Rasti; H12", "KAYA SILA; rasti; H12"] }
+    expect run_drawing(event, 1) == CommandResult {
+      exit_code: 1,
+      stderr: "startlist: line 10: KAYA SILA is already entered on line 9. "
+        + "If these are two people, add something to one name\n",
+    }
+  })
+}
+
 // Every kind of name has the letter, and so do a private runner's initials. `defined` is how it's
 // written where a name is introduced, and `used` where it's referred to.
 fn event_with_letter(defined: Str, used: Str) -> EventFile {

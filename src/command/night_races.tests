@@ -54,6 +54,27 @@ test "an early --from is reported after mistakes in the event, and before those 
   })
 }
 
+test "fixed times that clash are reported before an early --from" with scenarios {
+  with_tool(() => {
+    event = EventFile {
+      first_start: "23:50",
+      runners: [
+        "Aho Eero; Suunta; H12",
+        "Berg Olli; Rasti; H12",
+        "Niemi Juha; Korpi; H12; 24:10",
+        "Salo Joonas; Harju; H12; 24:11",
+      ],
+    }
+
+    lists = Lists { rows: ["23:50; H12; A; Aho Eero; Suunta", "23:52; H12; A; Berg Olli; Rasti"] }
+    expect run_keeping(event, "--from 0:10", lists.drawn(1)) == CommandResult {
+      exit_code: 1,
+      stderr: "startlist: Niemi Juha (fixed at 24:10) and Salo Joonas (fixed at 24:11) "
+        + "are within course A's interval of 2 min\n",
+    }
+  })
+}
+
 type TimeOfDay = Int where 0 <= it < 24 * 60
 type UnderHalfADay = Int where 0 <= it < 12 * 60
 

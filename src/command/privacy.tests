@@ -201,3 +201,65 @@ test "everyone who is recognized by initials alone gets a note" with scenarios {
       }
   })
 }
+
+test "a private twin whose fixed time is their published one keeps it when the other withdraws"
+    with scenarios {
+  with_tool(() => {
+    event = twins_race
+      .without("Berg Olli")
+      .without("Berg Onni")
+      .with_runners(["Berg Onni; Rasti; H12; 11:06"])
+      .with_private(["Berg Onni"])
+    expect run_keeping(event, printed: private_twins_lists.drawn(1)) == CommandResult {
+      stdout: private_twins_lists.with_rows(["11:00; H12; A; (vacant)"]).amended(),
+      stderr: notes(["kept 3, late entries 0, withdrawn 1", "withdrawn: B. O. (H12) from 11:00"]),
+    }
+  })
+}
+
+// Rows of initials have Myller first. Once they're named, the two sort alike and go by time.
+test "lookalikes whose names sort alike give up privacy, and keep their own starts" with scenarios {
+  with_tool(() => {
+    event = EventFile {
+      runners: ["Müller Otto; Rasti; H12", "Myller Otto; Rasti; H12", "Aho Eero; Suunta; H12"],
+    }
+
+    lists = Lists {
+      rows: [
+        "11:00; H12; A; Müller Otto = M. O.; Rasti",
+        "11:02; H12; A; Aho Eero; Suunta",
+        "11:04; H12; A; Myller Otto = M. O.; Rasti",
+      ],
+    }
+
+    expect run_keeping(event, printed: lists.drawn(1)) == CommandResult {
+      stdout: """
+        Test
+        3 runners and 0 vacancies, starting from 11:00 to 11:04. Amended.
+
+        BY MINUTE
+
+        11:00  H12  course A  Müller Otto  Rasti
+
+        11:02  H12  course A  Aho Eero     Suunta
+
+        11:04  H12  course A  Myller Otto  Rasti
+
+        BY CLUB
+
+        Rasti
+        11:00  H12  course A  Müller Otto
+        11:04  H12  course A  Myller Otto
+
+        Suunta
+        11:02  H12  course A  Aho Eero
+
+        """,
+      stderr: notes([
+        "kept 3, late entries 0, withdrawn 0",
+        "by initials: Müller Otto (H12) at 11:00",
+        "by initials: Myller Otto (H12) at 11:04",
+      ]),
+    }
+  })
+}
