@@ -4,7 +4,7 @@ import ./event { Family }
 import ./lists
 import ./plain_amendment as plain { Slot }
 import ./published as reader
-import ./samples { Early, Sketch, event_of, fewest_pairs, pairs_in, with_privacy }
+import ./samples { Early, Sketch, event_of, fewest_pairs_after, pairs_in, with_privacy }
 
 const courses = "A;31;2,B;32;2"
 const classes = "H21;A;1,D21;B;1"
@@ -180,7 +180,7 @@ test "amendments agree with a plain model, or leave fewer consecutive clubmates"
         late.filter(id => event.entries[id].class == class).map(id => event.entries[id].club())
       pairs = pairs_in(plain.clubs_in(event, slots, class))
       if clubs.size <= 6 {  // Trying every order of more would be too slow.
-        expect pairs <= fewest_pairs(plain.clubs_in(event, settled, class), clubs)
+        expect pairs <= fewest_pairs_after(plain.clubs_in(event, settled, class), clubs)
       }
     }
 

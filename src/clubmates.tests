@@ -1,5 +1,5 @@
 import ./draw
-import ./samples { event_of, fewest_pairs, pairs_in, runners_of }
+import ./samples { event_of, fewest_pairs_after, pairs_in, runners_of }
 
 expect count_pairs([]) == 0 and count_pairs([none, none]) == 0
 expect count_pairs([0, 0, 0, 1, none, 1, 1]) == 3
@@ -37,7 +37,7 @@ test "an order passes exactly if none that begins with the fixed runners is bett
         if choice / 2.pow(at) % 2 == 1 { fixed.push(club) } else { free.push(club) }
       }
 
-      expect is_best_after(fixed, order) == (pairs_in(order) <= fewest_pairs(fixed, free))
+      expect is_best_after(fixed, order) == (pairs_in(order) <= fewest_pairs_after(fixed, free))
     }
   }
 }

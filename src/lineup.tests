@@ -1,4 +1,4 @@
-import ./samples { fewest_pairs }
+import ./samples { fewest_pairs_after }
 
 type Club = ClubId where it <= 2
 
@@ -19,7 +19,7 @@ test "the outlook is the best that any order of the waiting runners can do" (
   few_waiting = waiting.first_items(6).map(club => widen(club))
   for club in few_waiting { lineup.add_waiting(club) }
   clubs = by_minute.entry_list().sorted_by(entry => entry.key).map(entry => entry.value)
-  expect lineup.outlook() == fewest_pairs(clubs, few_waiting)
+  expect lineup.outlook() == fewest_pairs_after(clubs, few_waiting)
 }
 
 test "taking a start back restores the lineup" {

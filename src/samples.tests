@@ -46,10 +46,10 @@ pub fn pairs_in(clubs: [Size?]) -> Int {
 }
 
 // Tries every order of the waiting runners after the placed ones.
-pub fn fewest_pairs(placed: [Size?], waiting: [Size?]) -> Int {
+pub fn fewest_pairs_after(placed: [Size?], waiting: [Size?]) -> Int {
   counts = List.filled_by(
     waiting.size,
-    at => fewest_pairs(placed + [waiting[at]], waiting[..at] + waiting[at + 1..]),
+    at => fewest_pairs_after(placed + [waiting[at]], waiting[..at] + waiting[at + 1..]),
   )
   counts.min() else pairs_in(placed)
 }
@@ -58,6 +58,11 @@ pub fn fewest_pairs(placed: [Size?], waiting: [Size?]) -> Int {
 pub fn runners_of(class: Str, clubs: Str) -> Text {
   List.filled_by(clubs.size, at => "{class}-{at};{clubs[at..at + 1]};{class}").join(",")
 }
+
+// An event of many parts has the same rows for each, with the part's number in their names.
+pub const part_count = 20
+
+pub fn rows_of_parts(rows: fn(Int) -> Text) -> Text { List.filled_by(part_count, rows).join(",") }
 
 // Generated events use few values, so that runners often share a club, a course or a checkpoint.
 pub type Few = Int where 0 <= it <= 2

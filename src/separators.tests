@@ -24,18 +24,18 @@ test "whatever a class's order, its separators are enough to do as well" {
 }
 
 // Tries every way to give the free runners the empty minutes, or to put them at the end.
-fn fewest_pairs(minutes: [Size?], free: [Size], order: [Size?]) -> Int {
+fn fewest_pairs_around_fixed(minutes: [Size?], free: [Size], order: [Size?]) -> Int {
   if minutes.is_empty() and free.is_empty() { return pairs_in(order) }
   if minutes.first() is some(some(fixed)) {
-    return fewest_pairs(minutes[1..], free, order + [fixed])
+    return fewest_pairs_around_fixed(minutes[1..], free, order + [fixed])
   }
 
   rest = minutes[min(1, minutes.size)..]
   var counts = List.filled_by(
     free.size,
-    at => fewest_pairs(rest, free[..at] + free[at + 1..], order + [free[at]]),
+    at => fewest_pairs_around_fixed(rest, free[..at] + free[at + 1..], order + [free[at]]),
   )
-  if not minutes.is_empty() { counts.push(fewest_pairs(rest, free, order)) }
+  if not minutes.is_empty() { counts.push(fewest_pairs_around_fixed(rest, free, order)) }
   counts.min() else panic("there's a minute or a runner left")
 }
 
@@ -52,7 +52,7 @@ test "in every small class with fixed times, no order has fewer pairs" {
       }
 
       list = draw.draw(event_of("A;31;1", "H21;A", rows.join(",")), pattern, 20)
-      expect pairs_in(clubs_in_order(list, 0)) == fewest_pairs(minutes, free, [])
+      expect pairs_in(clubs_in_order(list, 0)) == fewest_pairs_around_fixed(minutes, free, [])
     }
   }
 }
