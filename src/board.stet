@@ -115,14 +115,17 @@ pub fn Board.take_back_class(edit self, class: ClassId) {
   for entry in drawn { @take_back(entry) }
 }
 
-pub fn Board.set_deadline(edit self, class: ClassId, deadline: Minute?) {
-  @lineups[class].deadline = deadline
-}
-
-// Places the entry, unless its class's outlook would then be more than `most_pairs`.
-pub fn Board.try_place(edit self, entry: EntryId, minute: Minute, most_pairs: Int) -> Bool {
+// Places the entry, unless its class's outlook for this deadline would then be more than
+// `most_pairs`.
+pub fn Board.try_place(
+  edit self,
+  entry: EntryId,
+  minute: Minute,
+  most_pairs: Int,
+  deadline: Minute? = none,
+) -> Bool {
   @place(entry, minute)
-  if @lineups[@event.entries[entry].class].outlook() <= most_pairs { return true }
+  if @lineups[@event.entries[entry].class].outlook(deadline) <= most_pairs { return true }
   @take_back(entry)
   false
 }

@@ -9,7 +9,6 @@ pub type Lineup {
   pairs: Int = 0,
   waiting: Int = 0,
   waiting_by_club: Map<ClubId, Int> = Map(),
-  pub deadline: Minute? = none,  // the minute that the waiting runners are meant to start before
 }
 
 pub fn are_clubmates(a: ClubId?, b: ClubId?) -> Bool { a is not none and a == b }
@@ -39,8 +38,8 @@ pub fn Lineup.take_back(edit self, minute: Minute) {
 //
 // A club's waiting runners, and its members just before and after them, have a gap between each
 // two. The others who are waiting can each fill one.
-pub fn Lineup.outlook(self) -> Int {
-  at = if @deadline is some(minute) { @position(minute) } else { @placed.size }
+pub fn Lineup.outlook(self, deadline: Minute? = none) -> Int {
+  at = if deadline is some(minute) { @position(minute) } else { @placed.size }
   (before, after) = (@club_at(at - 1), @club_at(at))
   var unseparated = 0
   for club, count in @waiting_by_club {

@@ -10,6 +10,11 @@ import ./event { ClassId, EntryId, Event, Minute }
 // starts, or before its first or after its last.
 data Stretch { class: ClassId, low: Minute, high: Minute, is_between_clubmates: Bool }
 
+// The two time limits of a class that's placed again by itself. Its waiting runners and vacancies
+// go before the `deadline`, so that's where its outlook counts on having room. A separator may go
+// later than that, between fixed starts, but nobody is placed from the `end` on.
+pub data Limits { deadline: Minute, end: Minute } where deadline <= end
+
 pub fn place(edit board: Board, stray_chance: F64, edit rng: Rng) {
   var stretches = find_stretches(board)
   rng.shuffle(edit stretches)
@@ -17,24 +22,26 @@ pub fn place(edit board: Board, stray_chance: F64, edit rng: Rng) {
     stretches.sort_by(stretch => not stretch.is_between_clubmates)
   }
 
-  for stretch in stretches { use_stretch(edit board, stretch, stray_chance, edit rng) }
+  for stretch in stretches {
+    use_stretch(edit board, stretch, none, stray_chance, edit rng)
+  }
 }
 
-// Places separators before `end` for a class that has only its fixed starts, until its outlook is
-// `most_pairs`. Returns false if it couldn't. The stretches after its deadline come last.
+// Places separators for a class that has only its fixed starts, until its outlook is `most_pairs`.
+// Returns false if it couldn't. The stretches after the deadline come last.
 pub fn place_in_class(
   edit board: Board,
   class: ClassId,
   most_pairs: Int,
-  end: Minute,
+  limits: Limits,
   stray_chance: F64,
   edit rng: Rng,
 ) -> Bool {
   lineup = board.lineups[class]
-  deadline = lineup.deadline else end
+  Limits { deadline, end } = limits
   var stretches = List<Stretch>(), low = board.event.first_start
   for high in lineup.minutes().filter(minute => minute < end) + [end] {
-    if low < high and high != min(deadline, end) {
+    if low < high and high != deadline {
       stretches.push(Stretch {
         class,
         low,
@@ -49,11 +56,11 @@ pub fn place_in_class(
   stretches.sort_by(stretch => (stretch.low > deadline, not stretch.is_between_clubmates))
   if rng.chance(stray_chance) { rng.shuffle(edit stretches) }
   for stretch in stretches {
-    if board.lineups[class].outlook() <= most_pairs { break }
-    use_stretch(edit board, stretch, stray_chance, edit rng)
+    if board.lineups[class].outlook(deadline) <= most_pairs { break }
+    use_stretch(edit board, stretch, deadline, stray_chance, edit rng)
   }
 
-  board.lineups[class].outlook() <= most_pairs
+  board.lineups[class].outlook(deadline) <= most_pairs
 }
 
 // Returns a board with the fixed starts, and just enough of an attempt's others that no class's
@@ -102,10 +109,16 @@ fn find_stretches(board: Board) -> List<Stretch> {
 
 // With a probability of `stray_chance`, the stretch is used from a random minute on, in case
 // another class needs its first ones.
-fn use_stretch(edit board: Board, whole: Stretch, stray_chance: F64, edit rng: Rng) {
+fn use_stretch(
+  edit board: Board,
+  whole: Stretch,
+  deadline: Minute?,
+  stray_chance: F64,
+  edit rng: Rng,
+) {
   low = if rng.chance(stray_chance) { rng.between(whole.low, whole.high - 1) } else { whole.low }
   stretch = Stretch { ..whole, low }
-  outlook = board.lineups[stretch.class].outlook()
+  outlook = board.lineups[stretch.class].outlook(deadline)
   if outlook == 0 { return }
   var waiting = board.waiting_in(stretch.class)
   waiting.retain(
@@ -116,17 +129,25 @@ fn use_stretch(edit board: Board, whole: Stretch, stray_chance: F64, edit rng: R
       )
   )
   rng.shuffle(edit waiting)
-  if place_any(edit board, waiting, stretch, outlook - 1) { return }
+  if place_any(edit board, waiting, stretch, outlook - 1, deadline) { return }
 
   // Splitting this pair may only move it to the end of the class. That's still worth doing, since
   // a runner in the new pair is free to go in another stretch.
-  if stretch.is_between_clubmates { _ = place_any(edit board, waiting, stretch, outlook) }
+  if stretch.is_between_clubmates {
+    _ = place_any(edit board, waiting, stretch, outlook, deadline)
+  }
 }
 
-fn place_any(edit board: Board, entries: [EntryId], stretch: Stretch, most_pairs: Int) -> Bool {
+fn place_any(
+  edit board: Board,
+  entries: [EntryId],
+  stretch: Stretch,
+  most_pairs: Int,
+  deadline: Minute?,
+) -> Bool {
   for entry in entries {
     minute = board.first_fit(entry, stretch.low, stretch.high) else continue
-    if board.try_place(entry, minute, most_pairs) { return true }
+    if board.try_place(entry, minute, most_pairs, deadline) { return true }
   }
 
   false

@@ -2,11 +2,11 @@
 //
 // The search counts on having room at the end of every class, which may be hours away, and its
 // score only sees the event's last start. So each class that's left waiting is placed again by
-// itself, with a deadline.
+// itself, within the time limits that `separators.Limits` explains.
 import random { Rng }
 import ./board { Board }
 import ./event { ClassId, EntryId, Event, Minute }
-import ./separators
+import ./separators { Limits }
 import ./timetable
 
 // A try's work is about the square of its class's size, and every class may need some.
@@ -16,7 +16,8 @@ const most_tries = 50
 // A class's starts that aren't fixed, latest first.
 data Placing { pairs: Int, minutes: List<Minute>, entries: List<EntryId> }
 
-// One class is to have at most `pairs`, and all of its drawn starts before `end`.
+// One class is to have at most `pairs`, and all of its drawn starts before `end`. Each try at that
+// chooses its own deadline.
 data Goal { class: ClassId, pairs: Int, end: Minute }
 
 // Takes a start for each entry. No class gains a pair, and the last start gets no later. It uses
@@ -71,12 +72,11 @@ fn make_room(edit board: Board, edit bare: Board, class: ClassId, fixed: [Minute
 
   for number in 0..tries(board, class) {
     goal = Goal { class, pairs: now.pairs, end: pick(ends, number, edit rng) }
-    bare.set_deadline(class, goal.end)
     is_separated = separators.place_in_class(
       edit bare,
       class,
       goal.pairs,
-      goal.end,
+      Limits { deadline: goal.end, end: goal.end },
       stray_chance(number, edit rng),
       edit rng,
     )
@@ -122,9 +122,7 @@ fn displace(
   }
 
   wanted.put_on(edit board)
-  board.set_deadline(goal.class, goal.end)
   var fits = timetable.fill_class(edit board, goal.class, goal.end, 0.0, edit rng)
-  board.set_deadline(goal.class, none)
   for class, was in rivals {
     end = fixed.first_where(minute => minute >= goal.end and minute > was.minutes[0])
       else last_start + 1
@@ -154,10 +152,14 @@ fn best_placing(edit board: Board, goal: Goal, edit rng: Rng) -> Placing? {
   for number in 0..tries(board, class) {
     deadline = pick(deadlines, number, edit rng)
     chance = stray_chance(number, edit rng)
-    board.set_deadline(class, deadline)
-    fits = separators.place_in_class(edit board, class, pairs, end, chance, edit rng)
-      and timetable.fill_class(edit board, class, deadline, chance, edit rng)
-    board.set_deadline(class, none)
+    fits = separators.place_in_class(
+      edit board,
+      class,
+      pairs,
+      Limits { deadline, end },
+      chance,
+      edit rng,
+    ) and timetable.fill_class(edit board, class, deadline, chance, edit rng)
     if fits { found.push(Placing.of(board, class)) }
     board.take_back_class(class)
     if found.last()?.minutes.first() == soonest { break }

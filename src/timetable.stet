@@ -30,19 +30,19 @@ pub fn fill(take board: Board, stray_chance: F64, edit rng: Rng) -> Board {
 }
 
 // Places just one class's waiting entries, in the minutes that are free. Returns false if they
-// didn't all fit before `end`.
+// didn't all fit before the deadline.
 pub fn fill_class(
   edit board: Board,
   class: ClassId,
-  end: Minute,
+  deadline: Minute,
   stray_chance: F64,
   edit rng: Rng,
 ) -> Bool {
   var waiting = board.waiting_in(class)
-  for minute in board.event.first_start..end {
+  for minute in board.event.first_start..deadline {
     if waiting.is_empty() { break }
     if board.is_open(board.event.classes[class].course, minute) {
-      _ = start_one(edit board, edit waiting, minute, stray_chance, edit rng)
+      _ = start_one(edit board, edit waiting, minute, deadline, stray_chance, edit rng)
     }
   }
 
@@ -113,7 +113,7 @@ fn Timetable.start_on_course(edit self, course: CourseId, minute: Minute, edit r
   }
 
   for class in classes {
-    if start_one(edit @board, edit @queues[class].waiting, minute, @stray_chance, edit rng) {
+    if start_one(edit @board, edit @queues[class].waiting, minute, none, @stray_chance, edit rng) {
       return
     }
   }
@@ -127,6 +127,7 @@ fn start_one(
   edit board: Board,
   edit waiting: List<EntryId>,
   minute: Minute,
+  deadline: Minute?,
   stray_chance: F64,
   edit rng: Rng,
 ) -> Bool {
@@ -134,7 +135,8 @@ fn start_one(
   if not rng.chance(stray_chance) { waiting.sort_by_int(entry => -urgency(board, entry, minute)) }
 
   for entry in waiting {
-    if board.suits_family(entry, minute) and try_start(edit board, entry, minute, waiting) {
+    if board.suits_family(entry, minute)
+        and try_start(edit board, entry, minute, deadline, waiting) {
       waiting.retain(other => board.starts[other] is none)
       return true
     }
@@ -145,10 +147,16 @@ fn start_one(
 
 // Before a fixed start, a runner may make a pair that the next one then breaks up. So if the entry
 // can't be placed alone, this tries it together with another from `waiting`.
-fn try_start(edit board: Board, entry: EntryId, minute: Minute, waiting: [EntryId]) -> Bool {
+fn try_start(
+  edit board: Board,
+  entry: EntryId,
+  minute: Minute,
+  deadline: Minute?,
+  waiting: [EntryId],
+) -> Bool {
   class = board.event.entries[entry].class
-  outlook = board.lineups[class].outlook()
-  if board.try_place(entry, minute, outlook) { return true }
+  outlook = board.lineups[class].outlook(deadline)
+  if board.try_place(entry, minute, outlook, deadline) { return true }
   next_start = board.lineups[class].next_start_after(minute) else return false
   club = board.event.entries[entry].club()
   if board.lineups[class].would_follow_clubmate(minute, club) { return false }
@@ -157,7 +165,7 @@ fn try_start(edit board: Board, entry: EntryId, minute: Minute, waiting: [EntryI
   for follower in waiting {
     if follower == entry { continue }
     later = board.first_fit(follower, minute, next_start) else continue
-    if board.try_place(follower, later, outlook) { return true }
+    if board.try_place(follower, later, outlook, deadline) { return true }
   }
 
   board.take_back(entry)
