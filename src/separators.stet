@@ -6,8 +6,7 @@ import random { Rng }
 import ./board { Board }
 import ./event { ClassId, EntryId, Event, Minute }
 
-// The minutes from `low` up to `high`, which are all that lie between two of a class's fixed
-// starts, or before its first or after its last.
+// The minutes from `low` up to `high`, among which a class has no fixed start.
 data Stretch { class: ClassId, low: Minute, high: Minute, is_between_clubmates: Bool }
 
 // The two time limits of a class that's placed again by itself. Its waiting runners and vacancies
@@ -16,7 +15,7 @@ data Stretch { class: ClassId, low: Minute, high: Minute, is_between_clubmates: 
 pub data Limits { deadline: Minute, end: Minute } where deadline <= end
 
 pub fn place(edit board: Board, stray_chance: F64, edit rng: Rng) {
-  var stretches = find_stretches(board)
+  var stretches = stretches_of_event(board)
   rng.shuffle(edit stretches)
   if not rng.chance(stray_chance) {
     stretches.sort_by(stretch => not stretch.is_between_clubmates)
@@ -37,22 +36,12 @@ pub fn place_in_class(
   stray_chance: F64,
   edit rng: Rng,
 ) -> Bool {
-  lineup = board.lineups[class]
   Limits { deadline, end } = limits
-  var stretches = List<Stretch>(), low = board.event.first_start
-  for high in lineup.minutes().filter(minute => minute < end) + [end] {
-    if low < high and high != deadline {
-      stretches.push(Stretch {
-        class,
-        low,
-        high,
-        is_between_clubmates: lineup.would_add(low, none) < 0,
-      })
-    }
+  highs = board.lineups[class].minutes().filter(minute => minute < end) + [end]
+  var stretches = stretches_before(board, highs.map(high => (class, high)))
 
-    low = high + 1
-  }
-
+  // The waiting runners will fill the stretch before the deadline, so it needs no separator.
+  stretches.retain(stretch => stretch.high != deadline)
   stretches.sort_by(stretch => (stretch.low > deadline, not stretch.is_between_clubmates))
   if rng.chance(stray_chance) { rng.shuffle(edit stretches) }
   for stretch in stretches {
@@ -69,7 +58,7 @@ pub fn of_attempt(event: Event, starts: [Minute]) -> Board {
   from event
 
   var board = Board.new(event)
-  stretches = find_stretches(board).map(stretch => {
+  stretches = stretches_of_event(board).map(stretch => {
     inside =
       board.waiting_in(stretch.class).filter(entry => stretch.low <= starts[entry] < stretch.high)
     (stretch.class, inside)
@@ -91,16 +80,21 @@ pub fn of_attempt(event: Event, starts: [Minute]) -> Board {
   board
 }
 
-fn find_stretches(board: Board) -> List<Stretch> {
-  event = board.event
-  var stretches = List<Stretch>(), lows = List.filled(event.classes.size, event.first_start)
-  fixed =
-    event.entries.filter_map(entry => some((try entry.fixed_start(), entry.class, entry.club())))
-  for (fixed_start, class, club) in fixed.sorted_by(start => start.0) {
-    low = replace(edit lows[class], fixed_start + 1)
-    is_between_clubmates = board.lineups[class].would_follow_clubmate(fixed_start, club)
-    if low < fixed_start {
-      stretches.push(Stretch { class, low, high: fixed_start, is_between_clubmates })
+// Returns the stretch before each fixed start, in order of time. The waiting runners will go after
+// a class's last one, so they need no separator there.
+fn stretches_of_event(board: Board) -> List<Stretch> {
+  fixed = board.event.entries.filter_map(entry => some((entry.class, try entry.fixed_start())))
+  stretches_before(board, fixed.sorted_by(start => start.1))
+}
+
+// Cuts each class at its `highs`, which are in order of time, and leaves out any empty stretch.
+fn stretches_before(board: Board, highs: [(ClassId, Minute)]) -> List<Stretch> {
+  var stretches = List<Stretch>(), lows = Map<ClassId, Minute>()
+  for (class, high) in highs {
+    low = replace(edit lows.get_or_insert(class, board.event.first_start), high + 1)
+    is_between_clubmates = board.lineups[class].would_add(high, none) < 0
+    if low < high {
+      stretches.push(Stretch { class, low, high, is_between_clubmates })
     }
   }
 
