@@ -45,10 +45,35 @@ pub fn Board.new(event: Event) -> Board {
 // Whether the course's interval and its first checkpoint allow another start in this minute.
 pub fn Board.is_open(self, course_id: CourseId, minute: Minute) -> Bool {
   course = @event.courses[course_id]
-  taken = @sorted_by_course[course_id]
-  next = taken.partition_point(start => start <= minute - course.interval)
-  (next == taken.size or taken[next] >= minute + course.interval)
+  keeps_interval(@sorted_by_course[course_id], minute, course.interval)
     and not @busy_checkpoints.has((course.first_checkpoint, minute))
+}
+
+fn keeps_interval(sorted: [Minute], minute: Minute, interval: Gap) -> Bool {
+  next = sorted.partition_point(start => start <= minute - interval)
+  next == sorted.size or sorted[next] >= minute + interval
+}
+
+// Returns when a class would end if its entries without fixed times had the first minutes that all
+// the other starts leave free. It doesn't matter where those entries are now.
+pub fn Board.soonest_finish(self, class: ClassId) -> Minute {
+  course_id = @event.classes[class].course
+  course = @event.courses[course_id]
+  drawn = @drawn_in(class)
+  own = Set.of(drawn.filter_map(entry => @starts[entry]))
+  others = @sorted_by_course[course_id].filter(start => not own.has(start))
+  var next = @event.first_start, last = next
+  for _ in drawn {
+    while not keeps_interval(others, next, course.interval)
+        or (@busy_checkpoints.has((course.first_checkpoint, next)) and not own.has(next)) {
+      next += 1
+    }
+
+    last = next
+    next += course.interval
+  }
+
+  last
 }
 
 pub fn Board.suits_family(self, entry: EntryId, minute: Minute) -> Bool {
@@ -109,10 +134,9 @@ pub fn Board.take_back(edit self, entry: EntryId) {
 
 // Leaves the class with only its fixed starts.
 pub fn Board.take_back_class(edit self, class: ClassId) {
-  drawn = @entries_by_class[class].filter(
-    entry => @starts[entry] is not none and @event.entries[entry].fixed_start() is none
-  )
-  for entry in drawn { @take_back(entry) }
+  for entry in @drawn_in(class) {
+    if @starts[entry] is not none { @take_back(entry) }
+  }
 }
 
 // Places the entry, unless its class's outlook for this deadline would then be more than
@@ -137,6 +161,11 @@ pub fn Board.first_fit(self, entry: EntryId, low: Minute, high: Minute) -> Minut
   }
 
   none
+}
+
+// Returns the class's entries that have no fixed time, whether or not they've been placed.
+pub fn Board.drawn_in(self, class: ClassId) -> List<EntryId> {
+  @entries_by_class[class].filter(entry => @event.entries[entry].fixed_start() is none)
 }
 
 pub fn Board.waiting_in(self, class: ClassId) -> List<EntryId> {

@@ -47,7 +47,7 @@ pub fn bring_forward(event: Event, starts: [Minute], given_rng: Rng) -> List<Min
 fn use_free_minutes(edit board: Board, class: ClassId, fixed: [Minute], edit rng: Rng) {
   now = Placing.of(board, class)
   last = now.minutes.first() else return
-  soonest = soonest_finish(edit board, class)
+  soonest = board.soonest_finish(class)
 
   // A separator may also have strayed far toward a late fixed time of its own class.
   is_waiting = fixed.any(minute => soonest < minute < last)
@@ -66,7 +66,7 @@ fn use_free_minutes(edit board: Board, class: ClassId, fixed: [Minute], edit rng
 fn make_room(edit board: Board, edit bare: Board, class: ClassId, fixed: [Minute], edit rng: Rng) {
   now = Placing.of(board, class)
   last = now.minutes.first() else return
-  soonest = soonest_finish(edit board, class)
+  soonest = board.soonest_finish(class)
   ends = fixed.filter(minute => soonest < minute < last)
   if ends.is_empty() { return }
 
@@ -146,7 +146,7 @@ fn place_again(edit board: Board, goal: Goal, edit rng: Rng) -> Bool {
 // The class has only its fixed starts, and is left that way.
 fn best_placing(edit board: Board, goal: Goal, edit rng: Rng) -> Placing? {
   Goal { class, pairs, end } = goal
-  soonest = soonest_finish(edit board, class)
+  soonest = board.soonest_finish(class)
   deadlines = board.lineups[class].minutes().filter(minute => soonest < minute < end) + [end]
   var found = List<Placing>()
   for number in 0..tries(board, class) {
@@ -183,23 +183,6 @@ fn pick(deadlines: [Minute], try_number: Int, edit rng: Rng) -> Minute {
 
 fn stray_chance(try_number: Int, edit rng: Rng) -> F64 {
   if try_number % 2 == 0 { 0.0 } else { rng.float() }
-}
-
-// Returns when a class would end if its drawn starts were the first that the others leave free. A
-// fixed time after that is a late one.
-fn soonest_finish(edit board: Board, class: ClassId) -> Minute {
-  now = Placing.of(board, class)
-  board.take_back_class(class)
-  course = board.event.classes[class].course
-  var next = board.event.first_start, last = next
-  for _ in board.waiting_in(class) {
-    while not board.is_open(course, next) { next += 1 }
-    last = next
-    next += board.event.courses[course].interval
-  }
-
-  now.put_on(edit board)
-  last
 }
 
 fn Placing.of(board: Board, class: ClassId) -> Placing {
