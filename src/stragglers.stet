@@ -13,8 +13,10 @@ import ./timetable
 const work_limit = 5_000_000
 const most_tries = 50
 
-// A class's starts that aren't fixed, latest first.
-data Placing { pairs: Int, minutes: List<Minute>, entries: List<EntryId> }
+data Start { minute: Minute, entry: EntryId }
+
+// A class's starts that aren't fixed, in order of time.
+data Placing { pairs: Int, starts: List<Start> }
 
 // One class is to have at most `pairs`, and all of its drawn starts before `end`. Each try at that
 // chooses its own deadline.
@@ -33,8 +35,7 @@ pub fn bring_forward(event: Event, starts: [Minute], given_rng: Rng) -> List<Min
   for _ in 0..2 {
     before = board.all_starts()
     for class in 0..event.classes.size {
-      use_free_minutes(edit board, class, fixed, edit rng)
-      make_room(edit board, edit bare, class, fixed, edit rng)
+      bring_class_forward(edit board, edit bare, class, fixed, edit rng)
     }
 
     if board.all_starts() == before { break }
@@ -43,35 +44,58 @@ pub fn bring_forward(event: Event, starts: [Minute], given_rng: Rng) -> List<Min
   board.all_starts()
 }
 
-// Moves a class earlier, and disturbs no other.
-fn use_free_minutes(edit board: Board, class: ClassId, fixed: [Minute], edit rng: Rng) {
-  now = Placing.of(board, class)
-  last = now.minutes.first() else return
+// A class first moves by itself. Others only make way if it's then still behind a late fixed time.
+// `fixed` has all of the event's fixed times, in order, and `bare` is a board with only those.
+fn bring_class_forward(
+  edit board: Board,
+  edit bare: Board,
+  class: ClassId,
+  fixed: [Minute],
+  edit rng: Rng,
+) {
+  var now = Placing.of(board, class)
+  if now.starts.is_empty() { return }
+
+  // Any fixed time after this is a late one for the class.
   soonest = board.soonest_finish(class)
+  late = fixed.filter(minute => minute > soonest)
 
   // A separator may also have strayed far toward a late fixed time of its own class.
-  is_waiting = fixed.any(minute => soonest < minute < last)
-    or (soonest < last and board.lineups[class].next_start_after(last) is not none)
-  if not is_waiting { return }
+  has_strayed = now.last_start() > soonest
+    and board.lineups[class].next_start_after(now.last_start()) is not none
+  if has_strayed or not now.times_missed(late).is_empty() {
+    move_alone(edit board, class, now, edit rng)
+    now = Placing.of(board, class)
+  }
 
+  missed = now.times_missed(late)
+  if not missed.is_empty() {
+    move_with_others(edit board, edit bare, class, now, missed, fixed, edit rng)
+  }
+}
+
+// Moves a class earlier if it can, in the minutes that the others leave free.
+fn move_alone(edit board: Board, class: ClassId, now: Placing, edit rng: Rng) {
   board.take_back_class(class)
-  found = best_placing(edit board, Goal { class, pairs: now.pairs, end: last + 1 }, edit rng)
+  found =
+    best_placing(edit board, Goal { class, pairs: now.pairs, end: now.last_start() + 1 }, edit rng)
   best = if found is some(better) and better.rank() < now.rank() { better } else { now }
   best.put_on(edit board)
 }
 
-// A class may only fit before a late fixed time if others move. It may need their minutes for
-// separators, which are found on `bare`, a board with only the fixed starts. Or a parent's partner
-// may be in the way.
-fn make_room(edit board: Board, edit bare: Board, class: ClassId, fixed: [Minute], edit rng: Rng) {
-  now = Placing.of(board, class)
-  last = now.minutes.first() else return
-  soonest = board.soonest_finish(class)
-  ends = fixed.filter(minute => soonest < minute < last)
-  if ends.is_empty() { return }
-
+// Tries to end a class before one of the `missed` times, by moving others too. It may need their
+// minutes for separators, which are found on `bare`. Or a parent's partner may be in the way.
+fn move_with_others(
+  edit board: Board,
+  edit bare: Board,
+  class: ClassId,
+  now: Placing,
+  missed: [Minute],
+  fixed: [Minute],
+  edit rng: Rng,
+) {
   for number in 0..tries(board, class) {
-    goal = Goal { class, pairs: now.pairs, end: pick(ends, number, edit rng) }
+    goal = Goal { class, pairs: now.pairs, end: pick(missed, number, edit rng) }
     is_separated = separators.place_in_class(
       edit bare,
       class,
@@ -85,8 +109,11 @@ fn make_room(edit board: Board, edit bare: Board, class: ClassId, fixed: [Minute
     if not is_separated { continue }
 
     // Moving the partners may fail by itself, so every second try leaves them.
-    var others = if number % 2 == 0 { drawn_partners(board, now.entries) } else { [] }
-    for at, entry in wanted.entries { others.append(board.in_the_way(entry, wanted.minutes[at])) }
+    var others = if number % 2 == 0 { drawn_partners(board, now) } else { [] }
+    for start in wanted.latest_first() {
+      others.append(board.in_the_way(start.entry, start.minute))
+    }
+
     others.retain(other => board.event.entries[other].class != class)
     if not others.is_empty() and displace(edit board, others, wanted, goal, fixed, edit rng) {
       return
@@ -94,15 +121,16 @@ fn make_room(edit board: Board, edit bare: Board, class: ClassId, fixed: [Minute
   }
 }
 
-fn drawn_partners(board: Board, entries: [EntryId]) -> List<EntryId> {
-  entries
-    .flat_map(entry => board.partners[entry].map(partner => partner.entry))
+fn drawn_partners(board: Board, placing: Placing) -> List<EntryId> {
+  placing.latest_first()
+    .flat_map(start => board.partners[start.entry].map(partner => partner.entry))
     .filter(partner => board.event.entries[partner].fixed_start() is none)
 }
 
 // Places a class as if the `others` weren't there, with the separators that it wants, and then
-// places their classes again. Returns false and changes nothing if the goal isn't met, or if one of
-// those classes would gain a pair, or pass a fixed time that's as late as the goal's end.
+// places their classes again, in that order. Returns false and changes nothing if the goal isn't
+// met, or if one of those classes would gain a pair, or pass a fixed time that's as late as the
+// goal's end.
 fn displace(
   edit board: Board,
   others: [EntryId],
@@ -124,7 +152,7 @@ fn displace(
   wanted.put_on(edit board)
   var fits = timetable.fill_class(edit board, goal.class, goal.end, 0.0, edit rng)
   for class, was in rivals {
-    end = fixed.first_where(minute => minute >= goal.end and minute > was.minutes[0])
+    end = fixed.first_where(minute => minute >= goal.end and minute > was.last_start())
       else last_start + 1
     fits = fits and place_again(edit board, Goal { class, pairs: was.pairs, end }, edit rng)
   }
@@ -162,7 +190,7 @@ fn best_placing(edit board: Board, goal: Goal, edit rng: Rng) -> Placing? {
     ) and timetable.fill_class(edit board, class, deadline, chance, edit rng)
     if fits { found.push(Placing.of(board, class)) }
     board.take_back_class(class)
-    if found.last()?.minutes.first() == soonest { break }
+    if found.last()?.last_start() == soonest { break }
   }
 
   found.min_by(placing => placing.rank())
@@ -186,21 +214,27 @@ fn stray_chance(try_number: Int, edit rng: Rng) -> F64 {
 }
 
 fn Placing.of(board: Board, class: ClassId) -> Placing {
-  drawn = board.entries_by_class[class]
-    .filter(entry => board.event.entries[entry].fixed_start() is none)
-    .filter_map(entry => some((try board.starts[entry], entry)))
-    .sorted()
-    .reversed()
-  Placing {
-    pairs: board.lineups[class].outlook(),
-    minutes: drawn.map(start => start.0),
-    entries: drawn.map(start => start.1),
-  }
+  starts = board.drawn_in(class)
+    .filter_map(entry => some(Start { minute: try board.starts[entry], entry }))
+  Placing { pairs: board.lineups[class].outlook(), starts: starts.sorted_by(start => start.minute) }
 }
 
-// Fewer pairs come first, and then earlier starts.
-fn Placing.rank(self) -> (Int, List<Minute>) { (@pairs, @minutes) }
+fn Placing.last_start(self) -> Minute {
+  @starts.last()?.minute else panic("a class that moves has a drawn start")
+}
+
+// Returns the times that come before the last start.
+fn Placing.times_missed(self, times: [Minute]) -> List<Minute> {
+  times.filter(time => time < @last_start())
+}
+
+fn Placing.latest_first(self) -> List<Start> { @starts.reversed() }
+
+// Fewer pairs come first, then an earlier last start, then an earlier one before that, and so on.
+fn Placing.rank(self) -> (Int, List<Minute>) {
+  (@pairs, @latest_first().map(start => start.minute))
+}
 
 fn Placing.put_on(self, edit board: Board) {
-  for at, entry in @entries { board.place(entry, @minutes[at]) }
+  for start in @starts { board.place(start.entry, start.minute) }
 }
