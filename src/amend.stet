@@ -7,7 +7,7 @@ import ./clubmates
 import ./event { ClassId, Entry, EntryId, Event, Minute, Runner }
 import ./late_entries
 import ./matching
-import ./published { Published, Start }
+import ./published { Published, Row, Start }
 import ./recognize
 import ./rules { StartList }
 import ./sheet
@@ -53,7 +53,7 @@ pub fn amend(event: Event, published: Published, earliest: Minute) -> Amendment 
   // A runner whose own entry hasn't changed never moves.
   claim if succeeds {
     every id, entry in edited.entries {
-      every start in published.starts {
+      every start in published.starts() {
         if recognize.is_named_at(edited, entry, start) { result.list.starts[id] == start.minute }
       }
     }
@@ -62,11 +62,11 @@ pub fn amend(event: Event, published: Published, earliest: Minute) -> Amendment 
   // One who was published by initials keeps that start, or one whose row looks the same.
   claim if succeeds {
     every id, entry in edited.entries {
-      every start in published.by_initials {
+      every start in published.by_initials() {
         if recognize.is_hidden_at(edited, published, entry, start) {
-          any row in published.by_initials {
+          any row in published.by_initials() {
             row.person == start.person
-              and row.class == start.class
+              and row.class_key == start.class_key
               and result.list.starts[id] == row.minute
           }
         }
@@ -78,7 +78,7 @@ pub fn amend(event: Event, published: Published, earliest: Minute) -> Amendment 
   claim if succeeds {
     every id, entry in edited.entries {
       entry.fixed_start() is not none
-        or (any start in published.starts {
+        or (any start in published.starts() {
           recognize.is_named_at(edited, entry, start) and result.list.starts[id] == start.minute
         })
         or changes.names(result.changes.late_entries, edited, id, result.list.starts[id])
@@ -90,8 +90,8 @@ pub fn amend(event: Event, published: Published, earliest: Minute) -> Amendment 
   claim if succeeds {
     every id, entry in edited.entries {
       result.list.event.entries[id] == entry
-        or (any start in published.starts { recognize.is_named_at(edited, entry, start) })
-        or any start in published.by_initials { recognize.may_be_at(edited, entry, start) }
+        or (any start in published.starts() { recognize.is_named_at(edited, entry, start) })
+        or any start in published.by_initials() { recognize.may_be_at(edited, entry, start) }
     }
   }
 
@@ -107,8 +107,8 @@ pub fn amend(event: Event, published: Published, earliest: Minute) -> Amendment 
   runners = with_kept_starts(entered, kept)
   prove every id, entry in entered.entries {
     kept[id] is none
-      or (any start in published.starts { recognize.is_named_at(entered, entry, start) })
-      or any start in published.by_initials { recognize.may_be_at(entered, entry, start) }
+      or (any start in published.starts() { recognize.is_named_at(entered, entry, start) })
+      or any start in published.by_initials() { recognize.may_be_at(entered, entry, start) }
   }
 
   if rules.find_breach(runners, runners.fixed_starts()) is some(breach) {
@@ -118,7 +118,8 @@ pub fn amend(event: Event, published: Published, earliest: Minute) -> Amendment 
     )
   }
 
-  (starts, vacancies) = place(runners, unclaimed_starts(entered, published, kept), earliest)
+  not_kept = published.rows_not_kept(kept)
+  (starts, vacancies) = place(runners, as_vacancies(entered, not_kept), earliest)
   if starts.is_empty() and vacancies.is_empty() {
     fail sheet.only_mistake(none, "there are no runners or vacancies")
   }
@@ -137,7 +138,7 @@ pub fn amend(event: Event, published: Published, earliest: Minute) -> Amendment 
     }
   }
 
-  Amendment { list, changes: changes.find(entered, published, kept, list.starts) }
+  Amendment { list, changes: changes.find(entered, kept, list.starts, not_kept) }
 }
 
 fn with_kept_starts(event: Event, kept: [Start?]) -> Event {
@@ -161,16 +162,15 @@ fn with_kept_start(entry: Entry, kept: Start?) -> Entry {
   Entry { ..entry, runner: Runner { ..runner, fixed_start: start.minute } }
 }
 
-// Returns the published starts that nobody keeps and whose classes remain, in their printed order.
-fn unclaimed_starts(event: Event, published: Published, kept: [Start?]) -> List<Vacancy> {
-  claimed = Set.of(kept.filter_map(start => start))
+// Keeps the rows' order, and leaves out those whose classes are gone.
+fn as_vacancies(event: Event, rows: [Row]) -> List<Vacancy> {
   var class_ids = Map<Text, ClassId>()
   for id, class in event.classes { class_ids[matching.key(class.name)] = id }
 
-  published.starts.filter_map(start => {
-    if claimed.has(start) { return none }
-    some(Vacancy { class: try class_ids.get(start.class), minute: start.minute })
-  })
+  rows.filter_map(row => some(Vacancy {
+    class: try class_ids.get(row.start.class_key),
+    minute: row.start.minute,
+  }))
 }
 
 // Returns the runners' starts, and the vacancies that were neither dropped nor taken.

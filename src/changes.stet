@@ -3,7 +3,10 @@
 import printf
 import ./clock
 import ./event { EntryId, Event, Minute }
-import ./published { Mention, Published, Start }
+import ./published { Row, Start }
+
+// A runner as a note names them.
+pub data Mention { name: Text, class: Text, minute: Minute }
 
 // Each list is in order of time.
 pub data Changes {
@@ -25,8 +28,8 @@ pub spec fn names(mentions: [Mention], event: Event, id: Int, minute: Int) -> Bo
 }
 
 // The event has only runners. `kept` has the published start that each keeps, and `starts` the one
-// that they have now.
-pub fn find(event: Event, published: Published, kept: [Start?], starts: [Minute]) -> Changes {
+// that they have now. `not_kept` has the other published rows.
+pub fn find(event: Event, kept: [Start?], starts: [Minute], not_kept: [Row]) -> Changes {
   require kept.size == event.entries.size and starts.size >= kept.size
   claim every id, entry in event.entries {
     if kept[id] is some(start) {
@@ -50,7 +53,7 @@ pub fn find(event: Event, published: Published, kept: [Start?], starts: [Minute]
   Changes {
     kept: ids.size - late.size,
     late_entries: late.map(id => mention(event, id, starts[id])),
-    withdrawn: withdrawn(published, kept),
+    withdrawn: withdrawn(not_kept),
     by_initials: guessed.map(id => mention(event, id, starts[id])),
   }
 }
@@ -61,11 +64,10 @@ fn mention(event: Event, id: EntryId, minute: Minute) -> Mention {
   Mention { name: runner.name, class: event.classes[entry.class].name, minute }
 }
 
-fn withdrawn(published: Published, kept: [Start?]) -> List<Mention> {
-  claimed = Set.of(kept.filter_map(start => start))
-  published.runners
-    .filter(row => not claimed.has(row.start))
-    .map(row => row.shown)
+fn withdrawn(not_kept: [Row]) -> List<Mention> {
+  not_kept
+    .filter(row => row.start.person is not none)
+    .map(row => Mention { name: row.name, class: row.class, minute: row.start.minute })
     .sorted_by(runner => runner.minute)
 }
 

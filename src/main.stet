@@ -51,11 +51,7 @@ fn main() -> u8 {
 
   claim before amend.amend(event, kept, _) {
     (any event_file.read(_) returned parsed { parsed == event })
-      and any published.parse(_) returned parsed {
-        parsed.starts == kept.starts
-          and parsed.by_initials == kept.by_initials
-          and parsed.runners == kept.runners
-      }
+      and any published.parse(_) returned parsed { parsed == kept }
   }
 
   claim before lists.render(list, origin) {

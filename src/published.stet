@@ -6,44 +6,57 @@ import ./lists
 import ./matching
 import ./sheet { Mistake }
 
-// Every name here is a `matching.key`, so that it matches as in an event file.
+// The name and club are each a `matching.key`, so that they match as in an event file.
 pub data Person {
-  name: Text,
-  club: Text?,
+  name_key: Text,
+  club_key: Text?,
   is_initials: Bool = false,  // If so, this may fit several runners.
 }
 
-// With no person, it's a vacancy.
-pub data Start { minute: Minute, class: Text, course: Text, person: Person? }
+// What a row means, so its rows in the two lists have equal Starts. With no person, it's a vacancy.
+pub data Start { minute: Minute, class_key: Text, course_key: Text, person: Person? }
 
 pub fn Start.shows_initials(self) -> Bool { @person is some(person) and person.is_initials }
 
-// A runner's start in the words that a person reads, and not as keys.
-pub data Mention { name: Text, class: Text, minute: Minute }
+// A start, with where and how it was printed, for messages.
+pub data Row { start: Start, line: Int, name: Text, class: Text }
 
-pub data Row { line: Int, start: Start, shown: Mention }
-
+// The two lists, which have the same starts, each in its printed order.
 pub type Published {
-  pub readonly starts: List<Start> = [],       // in the order of the list by minute
-  pub readonly by_initials: List<Start> = [],  // those that show initials, as in the list by club
-  pub readonly runners: List<Row> = [],        // the list by minute, without its vacancies
-  positions: Map<Person, Size> = Map(),
+  pub readonly by_minute: List<Row>,
+  pub readonly by_club: List<Row>,
+  positions: Map<Person, Size>,  // where each full name is in `by_minute`
 }
-  claim every at, start in @starts {
-    if start.person is some(person) and not person.is_initials { @positions.get(person) == at }
-  }
-  claim every start in @by_initials { start.shows_initials() }
-  claim every person, at in @positions { at < @starts.size and @starts[at].person == person }
+  claim are_positions_in(@by_minute, @positions)
+
+spec fn are_positions_in(rows: [Row], positions: Map<Person, Size>) -> Bool {
+  (every at, row in rows {
+    if row.start.person is some(person) and not person.is_initials { positions.get(person) == at }
+  }) and every person, at in positions { at < rows.size and rows[at].start.person == person }
+}
+
+pub spec fn Published.starts(self) -> List<Start> { @by_minute.map(row => row.start) }
+
+// Returns the starts that show initials, in the order of the list by club, which tells them apart.
+pub fn Published.by_initials(self) -> List<Start> {
+  @by_club.filter(row => row.start.shows_initials()).map(row => row.start)
+}
+
+// Returns the vacancies and the withdrawn runners' rows, in the order of the list by minute.
+pub fn Published.rows_not_kept(self, kept: [Start?]) -> List<Row> {
+  claimed = Set.of(kept.filter_map(start => start))
+  @by_minute.filter(row => not claimed.has(row.start))
+}
 
 pub fn Published.start_of(self, person: Person) -> read Start? {
   require not person.is_initials
-  claim every start in @starts {
+  claim every start in @starts() {
     if start.person == person { result == start }
   }
 
-  claim if result is some(start) { @starts.has(start) and start.person == person }
+  claim if result is some(start) { @starts().has(start) and start.person == person }
 
-  @starts[try @positions.get(person)]
+  @by_minute[try @positions.get(person)].start
 }
 
 data Line { number: Int, text: Str }
@@ -65,8 +78,8 @@ pub fn parse(file: [u8]) -> Published {
     else fail mistake(none, "this is cut short, since it has no list by club")
   by_minute = read_by_minute(body[..middle])
   by_club = read_by_club(body[middle + 1..])
-  published = without_repeats(by_minute)
-  _ = without_repeats(by_club)
+  refuse_repeats(by_minute)
+  refuse_repeats(by_club)
   if first_unmatched(by_minute, by_club) is some(line) {
     fail mistake(line, "the list by club lacks this start, so it's cut short or the lists disagree")
   }
@@ -76,14 +89,14 @@ pub fn parse(file: [u8]) -> Published {
   }
 
   // A runner who was lost from both lists would pass for a late entry, and be moved.
-  runners = by_minute.filter(row => row.start.person is not none)
-  counts = lists.counts(runners.size, by_minute.size - runners.size)
+  runners = by_minute.count(row => row.start.person is not none)
+  counts = lists.counts(runners, by_minute.size - runners)
   if not lines[1].text.starts_with("{counts},") {
     fail mistake(2, "the summary doesn't agree with the lists, which have {counts}")
   }
 
-  by_initials = by_club.map(row => row.start).filter(start => start.shows_initials())
-  Published { ..published, by_initials, runners }
+  positions = positions_by_name(by_minute)
+  Published { by_minute, by_club, positions }
 }
 
 fn mistake(line: Int?, message: Str) -> Mistake { Mistake { line, message } }
@@ -137,44 +150,49 @@ fn read_row(line: Line, cells: [Str], club: Str?) -> Row {
       none
     } else {
       Person {
-        name: key(name),
-        club: club.map(text => key(text)),
+        name_key: cell_key(name),
+        club_key: club.map(text => cell_key(text)),
         is_initials: initials.look_like(sheet.without_invisibles(name)),
       }
     }
 
-    start = Start { minute, class: key(class), course: key(course), person }
-    return Row { line: line.number, start, shown: Mention { name, class, minute } }
+    start = Start { minute, class_key: cell_key(class), course_key: cell_key(course), person }
+    return Row { start, line: line.number, name, class }
   }
 
   fail mistake(line.number, "expected a start, with its time, class, course and name")
 }
 
-fn key(name: Str) -> Text {
-  matching.key(sheet.single_spaced(sheet.without_invisibles(name)))
+// An editor may have changed the lists, so this first tidies a cell as an event file's are tidied.
+fn cell_key(cell: Str) -> Text {
+  matching.key(sheet.single_spaced(sheet.without_invisibles(cell)))
 }
 
 // Clubmates may share their initials, but not a start.
-fn without_repeats(rows: [Row]) -> Published {
-  var published = Published {}, seen = Set<Start>()
+fn refuse_repeats(rows: [Row]) {
+  var named = Set<Person>(), by_initials = Set<Start>()
   for row in rows {
-    if row.start.shows_initials() and not seen.add(row.start) { fail row.repeated() }
-    published.add(row)
+    person = row.start.person else continue
+    is_new = if person.is_initials { by_initials.add(row.start) } else { named.add(person) }
+    if not is_new {
+      fail mistake(row.line, "this runner is in the same list twice")
+    }
   }
-
-  published
 }
 
-fn Published.add(edit self, row: Row) {
-  if row.start.person is some(person) and not person.is_initials {
-    if @positions.has(person) { fail row.repeated() }
-    @positions[person] = @starts.size
+fn positions_by_name(rows: [Row]) -> Map<Person, Size> {
+  claim are_positions_in(rows, result)
+
+  var positions = Map<Person, Size>()
+  for at, row in rows {
+    if row.start.person is some(person) and not person.is_initials {
+      if positions.has(person) { panic("repeats have been refused") }
+      positions[person] = at
+    }
   }
 
-  @starts.push(row.start)
+  positions
 }
-
-fn Row.repeated(self) -> Mistake { mistake(@line, "this runner is in the same list twice") }
 
 // Returns the line of the first row that has no equal left among the others.
 fn first_unmatched(rows: [Row], others: [Row]) -> Int? {

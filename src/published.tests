@@ -39,6 +39,8 @@ fn refusal(file: [u8]) -> Text? {
   none
 }
 
+fn starts_in(file: [u8]) -> List<Start> { parse(file).by_minute.map(row => row.start) }
+
 fn with_line(number: Int, text: Str) -> Text {
   var lines = sample.lines()
   lines[number - 1] = text
@@ -49,15 +51,15 @@ fn reads_back(list: StartList) -> Bool {
   event = list.event
   expected = List.filled_by(list.starts.size, id => Start {
     minute: list.starts[id],
-    class: matching.key(event.classes[event.entries[id].class].name),
-    course: matching.key("course {event.course(id).name}"),
+    class_key: matching.key(event.classes[event.entries[id].class].name),
+    course_key: matching.key("course {event.course(id).name}"),
     person: event.entries[id].runner.map(runner => Person {
-      name: matching.key(runner.name),
-      club: runner.club.map(club => matching.key(event.clubs[club])),
+      name_key: matching.key(runner.name),
+      club_key: runner.club.map(club => matching.key(event.clubs[club])),
     }),
   })
 
-  starts = parse(lists.render(list, :drawn(1))).starts
+  starts = starts_in(lists.render(list, :drawn(1)))
   starts.size == expected.size and Set.of(starts) == Set.of(expected)
 }
 
@@ -85,7 +87,7 @@ test "what an editor may change doesn't matter" {
     sample.replace("\n", "  \n"),
     sample.replace("Korpi", "Kor\u{ad}pi"),
   )
-  expect parse(edited).starts == parse(sample).starts
+  expect starts_in(edited) == starts_in(sample)
 }
 
 test "lists that are cut short anywhere are refused" {
@@ -114,14 +116,14 @@ test "a runner who is in one list twice is refused" {
 
 test "clubmates may have the same initials, but not the same start" {
   printed = sample.replace("Aho Eero", "A. E.").replace("Rasti", "Korpi")
-  expect parse(printed).by_initials.map(start => start.minute) == [1080, 1084]
+  expect parse(printed).by_initials().map(start => start.minute) == [1080, 1084]
   expect refusal(printed.replace("18:04", "18:00")) == "11: this runner is in the same list twice"
 }
 
 test "initials are read back in the order of their full names" {
   event = event_of("A;31;1", "H21;A", "Autio;a;H21,Alanen;a;H21,Aho;a;H21")
   list = try StartList.checked(with_privacy(event, runner => runner.name != "Alanen"), [0, 1, 2])
-  expect parse(lists.render(list, :amended)).by_initials.map(start => start.minute) == [2, 0]
+  expect parse(lists.render(list, :amended)).by_initials().map(start => start.minute) == [2, 0]
 }
 
 test "lists that disagree are refused" {
@@ -147,5 +149,5 @@ test "lists that have lost a runner from both are refused" {
 test "a damaged byte never changes a start" (position: u16, new_byte: u8) {
   var file = copy sample.bytes
   file[Int(position) % sample.size] = new_byte
-  if refusal(file) is none { expect parse(file).starts == parse(sample).starts }
+  if refusal(file) is none { expect starts_in(file) == starts_in(sample) }
 }

@@ -12,7 +12,7 @@ import ./published { Person, Published, Start }
 import ./sheet
 
 // All that a row of initials says about its runner. Runners who fit the same one are lookalikes.
-data Label { person: Person?, class: Text }
+data Label { person: Person?, class_key: Text }
 
 type Rows = Map<Label, List<Start>>
 
@@ -30,7 +30,7 @@ pub fn kept_starts(event: Event, published: Published) -> List<Start?> {
   claim if succeeds { suit_fixed_times(event, result) }
   claim if succeeds {
     every id, entry in event.entries {
-      every start in published.starts {
+      every start in published.starts() {
         if is_named_at(event, entry, start) { result[id] == start }
       }
     }
@@ -38,9 +38,11 @@ pub fn kept_starts(event: Event, published: Published) -> List<Start?> {
 
   claim if succeeds {
     every id, entry in event.entries {
-      every start in published.by_initials {
+      every start in published.by_initials() {
         if is_hidden_at(event, published, entry, start) and entry.fixed_start() is none {
-          result[id] is some(row) and row.person == start.person and row.class == start.class
+          result[id] is some(row)
+            and row.person == start.person
+            and row.class_key == start.class_key
         }
       }
     }
@@ -49,8 +51,8 @@ pub fn kept_starts(event: Event, published: Published) -> List<Start?> {
   claim if succeeds {
     every id, entry in event.entries {
       if result[id] is some(start) {
-        (published.starts.has(start) and is_named_at(event, entry, start))
-          or (published.by_initials.has(start) and may_be_at(event, entry, start))
+        (published.starts().has(start) and is_named_at(event, entry, start))
+          or (published.by_initials().has(start) and may_be_at(event, entry, start))
       }
     }
   }
@@ -65,7 +67,7 @@ pub fn kept_starts(event: Event, published: Published) -> List<Start?> {
 fn kept_by_initials(event: Event, published: Published) -> Map<EntryId, Start> {
   claim if succeeds {
     every id, entry in event.entries {
-      every start in published.by_initials {
+      every start in published.by_initials() {
         if is_hidden_at(event, published, entry, start) and entry.fixed_start() is none {
           result.get(id) is some(row) and label_on(row) == label_on(start)
         }
@@ -76,7 +78,7 @@ fn kept_by_initials(event: Event, published: Published) -> Map<EntryId, Start> {
   claim if succeeds {
     every id, start in result {
       id < event.entries.size
-        and published.by_initials.has(start)
+        and published.by_initials().has(start)
         and may_be_at(event, event.entries[id], start)
     }
   }
@@ -94,24 +96,24 @@ fn kept_by_initials(event: Event, published: Published) -> Map<EntryId, Start> {
 fn rows_by_label(published: Published) -> Rows {
   claim are_rows_of(published, result)
 
-  published.by_initials.group_by(start => label_on(start))
+  published.by_initials().group_by(start => label_on(start))
 }
 
-fn label_on(start: Start) -> Label { Label { person: start.person, class: start.class } }
+fn label_on(start: Start) -> Label { Label { person: start.person, class_key: start.class_key } }
 
 // A runner keeps their published start, unless they now have another class or another fixed time.
 fn kept_by_name(event: Event, published: Published, entry: Entry) -> Start? {
-  claim every start in published.starts {
+  claim every start in published.starts() {
     if is_named_at(event, entry, start) { result == start }
   }
 
   claim if result is some(start) {
-    published.starts.has(start) and is_named_at(event, entry, start)
+    published.starts().has(start) and is_named_at(event, entry, start)
   }
 
   runner = try entry.runner
   start = try published.start_of(person(event, runner))
-  if start.class != matching.key(event.classes[entry.class].name) { return none }
+  if start.class_key != matching.key(event.classes[entry.class].name) { return none }
   if may_keep(runner, start) { start } else { none }
 }
 
@@ -121,8 +123,8 @@ fn may_keep(runner: Runner, start: Start) -> Bool {
 
 fn person(event: Event, runner: Runner) -> Person {
   Person {
-    name: matching.key(runner.name),
-    club: runner.club.map(club => matching.key(event.clubs[club])),
+    name_key: matching.key(runner.name),
+    club_key: runner.club.map(club => matching.key(event.clubs[club])),
   }
 }
 
@@ -130,7 +132,7 @@ fn all_candidates(event: Event, published: Published, rows: Rows) -> List<Candid
   proved require are_rows_of(published, rows)
   claim every one in result { is_candidate(event, published, one) }
   claim every id, entry in event.entries {
-    every start in published.by_initials {
+    every start in published.by_initials() {
       if is_hidden_at(event, published, entry, start) {
         any one in result { one.id == id and one.is_hidden }
       }
@@ -148,7 +150,7 @@ fn all_candidates(event: Event, published: Published, rows: Rows) -> List<Candid
 // Someone who isn't private now may have been when the lists were printed.
 fn candidate(event: Event, published: Published, rows: Rows, id: EntryId) -> Candidate? {
   proved require are_rows_of(published, rows) and id < event.entries.size
-  claim every start in published.by_initials {
+  claim every start in published.by_initials() {
     if is_hidden_at(event, published, event.entries[id], start) {
       result is some(one) and one.is_hidden and one.label == label_on(start)
     }
@@ -160,16 +162,21 @@ fn candidate(event: Event, published: Published, rows: Rows, id: EntryId) -> Can
   named = person(event, runner)
   if published.start_of(named) is not none { return none }
 
-  class = matching.key(event.classes[event.entries[id].class].name)
-  as_shown = label_of(runner.shown_name(), named.club, class)
+  class_key = matching.key(event.classes[event.entries[id].class].name)
+  as_shown = label_of(runner.shown_name(), named.club_key, class_key)
   is_hidden = rows.has(as_shown)
-  label = if is_hidden { as_shown } else { label_of(initials.of(runner.name), named.club, class) }
+  label = if is_hidden {
+    as_shown
+  } else {
+    label_of(initials.of(runner.name), named.club_key, class_key)
+  }
+
   if not (try rows.get(label)).any(start => may_keep(runner, start)) { return none }
   Candidate { id, runner, label, is_hidden }
 }
 
-fn label_of(shown: Str, club: Text?, class: Str) -> Label {
-  Label { person: Person { name: matching.key(shown), club, is_initials: true }, class }
+fn label_of(shown: Str, club_key: Text?, class_key: Str) -> Label {
+  Label { person: Person { name_key: matching.key(shown), club_key, is_initials: true }, class_key }
 }
 
 // Such a runner may be unchanged, so they're never taken for a late entry.

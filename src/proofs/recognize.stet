@@ -11,7 +11,7 @@ pub spec fn is_hidden_at(event: Event, published: Published, entry: Entry, start
   runner = entry.runner else return false
   start.shows_initials()
     and fits(event, entry, meaning.public_name(runner), start)
-    and every other in published.starts {
+    and every other in published.starts() {
       other.shows_initials() or not shows(event, runner, runner.name, other)
     }
 }
@@ -27,7 +27,7 @@ spec fn fits(event: Event, entry: Entry, name: Text?, start: Start) -> Bool {
   runner = entry.runner else return false
   class = event.classes.get(entry.class) else return false
   shows(event, runner, name, start)
-    and key_of(class.name) == start.class
+    and key_of(class.name) == start.class_key
     and (runner.fixed_start is none or runner.fixed_start == start.minute)
 }
 
@@ -35,11 +35,11 @@ spec fn fits(event: Event, entry: Entry, name: Text?, start: Start) -> Bool {
 spec fn shows(event: Event, runner: Runner, name: Text?, start: Start) -> Bool {
   text = name else return false
   shown = start.person else return false
-  key_of(text) == shown.name
+  key_of(text) == shown.name_key
     and if runner.club is some(club) {
-      club < event.clubs.size and shown.club is some(key) and key_of(event.clubs[club]) == key
+      club < event.clubs.size and shown.club_key is some(key) and key_of(event.clubs[club]) == key
     } else {
-      shown.club is none
+      shown.club_key is none
     }
 }
 
@@ -51,9 +51,9 @@ pub spec fn suit_fixed_times(event: Event, kept: [Start?]) -> Bool {
 
 spec fn is_own_row(event: Event, published: Published, id: Int, row: Start) -> Bool {
   entry = event.entries.get(id) else return false
-  published.by_initials.has(row)
+  published.by_initials().has(row)
     and may_be_at(event, entry, row)
-    and every start in published.by_initials {
+    and every start in published.by_initials() {
       if is_hidden_at(event, published, entry, start) { label_on(row) == label_on(start) }
     }
 }
@@ -72,19 +72,19 @@ proof fn offers_own_row(
 }
 
 spec fn are_rows_of(published: Published, rows: Rows) -> Bool {
-  (every start in published.by_initials {
+  (every start in published.by_initials() {
     rows.get(label_on(start)) is some(starts) and starts.has(start)
   })
     and every label, starts in rows {
       every start in starts {
-        published.by_initials.has(start) and label_on(start) == label
+        published.by_initials().has(start) and label_on(start) == label
       }
     }
 }
 
 spec fn is_candidate(event: Event, published: Published, one: Candidate) -> Bool {
   entry = event.entries.get(one.id) else return false
-  entry.runner == one.runner and every start in published.by_initials {
+  entry.runner == one.runner and every start in published.by_initials() {
     if one.label == label_on(start) {
       may_be_at(event, entry, start) == may_keep(one.runner, start)
     } else {
