@@ -41,29 +41,30 @@ spec fn has_rules_of(listed: Event, entered: Event) -> Bool {
     }
 }
 
-// The list's own event has the runners, whose kept starts have become fixed times, and then the
-// vacancies that are left. No late entry without a fixed time starts before `earliest`.
+// `event` has only runners, since the vacancies come from the published lists. The result's own
+// event has those runners, whose kept starts have become fixed times, and then the vacancies that
+// are left. No late entry without a fixed time starts before `earliest`.
 pub fn amend(event: Event, published: Published, earliest: Minute) -> Amendment {
-  spec edited = event.without_vacancies()
-  claim if succeeds { has_rules_of(result.list.event, edited) }
+  proved require every entry in event.entries { entry.runner is not none }
+  claim if succeeds { has_rules_of(result.list.event, event) }
   claim if succeeds {
     every class in 0..event.classes.size { clubmates.are_separated(result.list, class) }
   }
 
   // A runner whose own entry hasn't changed never moves.
   claim if succeeds {
-    every id, entry in edited.entries {
+    every id, entry in event.entries {
       every start in published.starts() {
-        if recognize.is_named_at(edited, entry, start) { result.list.starts[id] == start.minute }
+        if recognize.is_named_at(event, entry, start) { result.list.starts[id] == start.minute }
       }
     }
   }
 
   // One who was published by initials keeps that start, or one whose row looks the same.
   claim if succeeds {
-    every id, entry in edited.entries {
+    every id, entry in event.entries {
       every start in published.by_initials() {
-        if recognize.is_hidden_at(edited, published, entry, start) {
+        if recognize.is_hidden_at(event, published, entry, start) {
           any row in published.by_initials() {
             row.person == start.person
               and row.class_key == start.class_key
@@ -76,50 +77,49 @@ pub fn amend(event: Event, published: Published, earliest: Minute) -> Amendment 
 
   // Nobody gets a start that they didn't ask for and weren't published at, unless they're named.
   claim if succeeds {
-    every id, entry in edited.entries {
+    every id, entry in event.entries {
       entry.fixed_start() is not none
         or (any start in published.starts() {
-          recognize.is_named_at(edited, entry, start) and result.list.starts[id] == start.minute
+          recognize.is_named_at(event, entry, start) and result.list.starts[id] == start.minute
         })
-        or changes.names(result.changes.late_entries, edited, id, result.list.starts[id])
-        or changes.names(result.changes.by_initials, edited, id, result.list.starts[id])
+        or changes.names(result.changes.late_entries, event, id, result.list.starts[id])
+        or changes.names(result.changes.by_initials, event, id, result.list.starts[id])
     }
   }
 
   // Only a kept start is added to the fixed times, which are what excuses consecutive clubmates.
   claim if succeeds {
-    every id, entry in edited.entries {
+    every id, entry in event.entries {
       result.list.event.entries[id] == entry
-        or (any start in published.starts() { recognize.is_named_at(edited, entry, start) })
-        or any start in published.by_initials() { recognize.may_be_at(edited, entry, start) }
+        or (any start in published.starts() { recognize.is_named_at(event, entry, start) })
+        or any start in published.by_initials() { recognize.may_be_at(event, entry, start) }
     }
   }
 
   // No late entry is given a minute that has already passed.
   claim if succeeds {
-    every id in 0..edited.entries.size {
+    every id in 0..event.entries.size {
       result.list.event.entries[id].fixed_start() is not none or result.list.starts[id] >= earliest
     }
   }
 
-  entered = event.without_vacancies()
-  kept = recognize.kept_starts(entered, published)
-  runners = with_kept_starts(entered, kept)
-  prove every id, entry in entered.entries {
+  kept = recognize.kept_starts(event, published)
+  runners = with_kept_starts(event, kept)
+  prove every id, entry in event.entries {
     kept[id] is none
-      or (any start in published.starts() { recognize.is_named_at(entered, entry, start) })
-      or any start in published.by_initials() { recognize.may_be_at(entered, entry, start) }
+      or (any start in published.starts() { recognize.is_named_at(event, entry, start) })
+      or any start in published.by_initials() { recognize.may_be_at(event, entry, start) }
   }
 
   if rules.find_breach(runners, runners.fixed_starts()) is some(breach) {
     fail sheet.only_mistake(
       none,
-      breach.message(runners, id => describe(entered.entries[id], kept[id])),
+      breach.message(runners, id => describe(event.entries[id], kept[id])),
     )
   }
 
   not_kept = published.rows_not_kept(kept)
-  (starts, vacancies) = place(runners, as_vacancies(entered, not_kept), earliest)
+  (starts, vacancies) = place(runners, as_vacancies(event, not_kept), earliest)
   if starts.is_empty() and vacancies.is_empty() {
     fail sheet.only_mistake(none, "there are no runners or vacancies")
   }
@@ -138,7 +138,7 @@ pub fn amend(event: Event, published: Published, earliest: Minute) -> Amendment 
     }
   }
 
-  Amendment { list, changes: changes.find(entered, kept, list.starts, not_kept) }
+  Amendment { list, changes: changes.find(event, kept, list.starts, not_kept) }
 }
 
 fn with_kept_starts(event: Event, kept: [Start?]) -> Event {

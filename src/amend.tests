@@ -16,7 +16,7 @@ fn read_back(list: StartList) -> Published {
 }
 
 fn amend_list(event: Event, published: Published, earliest: Minute) -> StartList {
-  amend(event, published, earliest).list
+  amend(event.without_vacancies(), published, earliest).list
 }
 
 // Returns the starts after amending the lists above, with a dash for a vacancy, or else the

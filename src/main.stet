@@ -50,7 +50,7 @@ fn main() -> u8 {
   }
 
   claim before amend.amend(event, kept, _) {
-    (any event_file.read(_) returned parsed { parsed == event })
+    (any event_file.read(_) returned parsed { parsed.without_vacancies() == event })
       and any published.parse(_) returned parsed { parsed == kept }
   }
 
@@ -127,7 +127,7 @@ fn amend_lists(file: [u8], lists_file: cli.File, earliest: Minute?) -> u8 {
     return report_mistakes("{lists_file.text()}: ", [mistake])
   }
 
-  amended = amend.amend(event, kept, earliest else 0) catch mistakes {
+  amended = amend.amend(event.without_vacancies(), kept, earliest else 0) catch mistakes {
     return report_mistakes("", mistakes.all)
   }
 
