@@ -213,7 +213,13 @@ pub fn notes(list: StartList) -> List<Note> {
   found
 }
 
-pub fn Note.message(self, event: Event) -> Text {
+pub fn messages(list: StartList) -> List<Text> {
+  claim result == notes(list).map(note => note.message(list.event))
+
+  notes(list).map(note => note.message(list.event))
+}
+
+fn Note.message(self, event: Event) -> Text {
   who = @followers.with_noun("runner starts", "runners start")
   reason = if @is_forced {
     "One club has too many of its runners for any order to do better"

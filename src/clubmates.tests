@@ -46,7 +46,7 @@ test "the notes say which classes have consecutive clubmates, and why" {
   runners = "{runners_of("H21", "aaaab")},{runners_of("H35", "aab")},"
     + "Aino;a;D21;0:00,Ulla;a;D21;0:03,Iida;b;D21"
   event = event_of("A;31;2,B;32;2", "H21;A,H35;A,D21;B", runners)
-  expect notes(draw.draw(event, 1)).map(note => note.message(event)) == [
+  expect messages(draw.draw(event, 1)) == [
     "in H21, 2 runners start straight after a clubmate. One club has too many of its runners for "
       + "any order to do better.",
     "in D21, 1 runner starts straight after a clubmate. The draw found nothing better around the "

@@ -2,15 +2,13 @@ import cli
 import io
 import system
 import ./amend
-import ./changes { Changes }
 import ./clock
 import ./clubmates
 import ./draw
 import ./event { Event, Minute, minutes_per_day }
 import ./event_file
-import ./lists { Origin }
+import ./lists
 import ./published
-import ./rules { StartList }
 import ./sheet { Mistake }
 
 // Draws or amends the start times for an orienteering race, and prints them by minute and by club.
@@ -67,28 +65,31 @@ fn main() -> u8 {
     any lists.render(_, _) returned rendered { rendered.bytes == text }
   }
 
-  claim draw.draw.calls.size <= 1 and io.write_stdout.calls.size <= 1
+  claim draw.draw.calls.size <= 1
+    and lists.render.calls.size <= 1
+    and io.write_stdout.calls.size <= 1
   claim never uses Stdout except [io.write_stdout, cli.read, cli.report]
 
   // A failure prints no lists.
   claim if result is 1 | 2 { io.write_stdout never called }
 
   // Success means that the organizer has both the lists and their notes.
-  claim if result == 0 {
-    io.write_stdout returned _ and report_clubmates returned true
-  }
-
-  claim if result == 0 { amend.amend never called or report_changes returned true }
-  claim before report_changes(changed) {
-    any amend.amend(_, _, _) returned amended { amended.changes == changed }
-  }
-
+  claim if result == 0 { io.write_stdout returned _ and write_notes returned true }
   claim if result == 0 {
     every Stderr.write(_) returned answer { answer is :done }
   }
 
-  claim before report_clubmates(list) {
-    any lists.render(printed, _) returned _ { printed == list }
+  // The notes are about the lists that were printed, and an amendment's own come first.
+  claim if result == 0 { amend.amend never called or lists.render(_, :amended) called }
+  claim before write_notes(notes) {
+    any lists.render(list, origin) returned _ {
+      match origin {
+        :drawn(_) => notes == clubmates.messages(list)
+        :amended => any amend.amend(_, _, _) returned amended {
+          amended.list == list and notes == amended.changes.messages() + clubmates.messages(list)
+        }
+      }
+    }
   }
 
   options = cli.read<Options>("startlist") catch e { return cli.report(e) }
@@ -111,7 +112,8 @@ fn main() -> u8 {
 
 fn draw_lists(file: [u8], seed: Int) -> u8 {
   event = event_file.parse(file) catch mistakes { return report_mistakes("", mistakes.all) }
-  print_lists(draw.draw(event, seed), :drawn(seed))
+  list = draw.draw(event, seed)
+  print_with_notes(lists.render(list, :drawn(seed)), clubmates.messages(list))
 }
 
 fn amend_lists(file: [u8], lists_file: cli.File, earliest: Minute?) -> u8 {
@@ -131,7 +133,8 @@ fn amend_lists(file: [u8], lists_file: cli.File, earliest: Minute?) -> u8 {
     return report_mistakes("", mistakes.all)
   }
 
-  print_lists(amended.list, :amended, amended.changes)
+  notes = amended.changes.messages() + clubmates.messages(amended.list)
+  print_with_notes(lists.render(amended.list, :amended), notes)
 }
 
 // Such a time was probably read from a clock after midnight. Mistakes in the event come first.
@@ -142,53 +145,31 @@ fn refuse_early_from(event: Event, earliest: Minute) -> u8 {
   cli.report(cli.invalid("startlist", "{system.unquoted_line(message)}"))
 }
 
-fn print_lists(list: StartList, origin: Origin, changed: Changes? = none) -> u8 {
-  io.write_stdout(lists.render(list, origin)) catch e {
+// Returns the exit code.
+fn print_with_notes(text: Str, notes: [Text]) -> u8 {
+  io.write_stdout(text) catch e {
     return io.report(3, "startlist: the lists are incomplete: {e}")
   }
 
-  if changed is some(all) and not report_changes(all) { return 3 }
-  if report_clubmates(list) { 0 } else { 3 }
+  if write_notes(notes) { 0 } else { 3 }
 }
 
-// This and the next return false if a note couldn't be written, which `io.print_error` would
-// ignore.
-fn report_changes(changed: Changes) -> Bool {
-  claim if result { Stderr.write.calls.size == changed.messages().size }
+// Returns false if a note couldn't be written, which `io.print_error` would ignore.
+fn write_notes(notes: [Text]) -> Bool {
+  claim if result { Stderr.write.calls.size == notes.size }
   claim if result {
-    every message in changed.messages() { Stderr.write(note_line(message).bytes) called }
+    every note in notes { Stderr.write(note_line(note).bytes) called }
   }
 
   claim if result {
     every Stderr.write(_) returned answer { answer is :done }
   }
 
-  for message in changed.messages() {
-    if Stderr.write(note_line(message)) is not :done { return false }
+  for note in notes {
+    if Stderr.write(note_line(note)) is not :done { return false }
   }
 
   true
-}
-
-fn report_clubmates(list: StartList) -> Bool {
-  claim if result { Stderr.write.calls.size == clubmates.notes(list).size }
-  claim if result {
-    every note in clubmates.notes(list) { Stderr.write(clubmates_line(list, note).bytes) called }
-  }
-
-  claim if result {
-    every Stderr.write(_) returned answer { answer is :done }
-  }
-
-  for note in clubmates.notes(list) {
-    if Stderr.write(clubmates_line(list, note)) is not :done { return false }
-  }
-
-  true
-}
-
-fn clubmates_line(list: StartList, note: clubmates.Note) -> Text {
-  note_line(note.message(list.event))
 }
 
 fn note_line(message: Str) -> Text { "startlist: note: {message}\n" }
