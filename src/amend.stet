@@ -5,6 +5,7 @@ import ./changes { Changes }
 import ./clock
 import ./clubmates
 import ./event { ClassId, Entry, EntryId, Event, Minute, Runner }
+import ./event_file
 import ./late_entries
 import ./matching
 import ./published { Published, Row, Start }
@@ -120,14 +121,11 @@ pub fn amend(event: Event, published: Published, earliest: Minute) -> Amendment 
 
   not_kept = published.rows_not_kept(kept)
   (starts, vacancies) = place(runners, as_vacancies(event, not_kept), earliest)
-  if starts.is_empty() and vacancies.is_empty() {
-    fail sheet.only_mistake(none, "there are no runners or vacancies")
-  }
+  listed = with_vacancies(runners, vacancies)
+  event_file.check_not_empty(listed)
 
-  list = StartList.checked(
-    with_vacancies(runners, vacancies),
-    starts + vacancies.map(vacancy => vacancy.minute),
-  ) else panic("an amendment keeps every rule")
+  list = StartList.checked(listed, starts + vacancies.map(vacancy => vacancy.minute))
+    else panic("an amendment keeps every rule")
   for class in 0..event.classes.size {
     if not clubmates.are_separated(list, class) { panic("an amendment separates clubmates") }
   }

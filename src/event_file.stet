@@ -12,22 +12,32 @@ import ./meaning { key_of }
 import ./rules
 import ./sheet { Row, Section }
 
-// Fails with every mistake in the first section that has any. Later sections refer to that one, so
-// their mistakes might only be echoes.
-pub fn parse(file: [u8]) -> Event {
+// Also refuses an event that can't be drawn, since it's empty or its fixed times clash.
+pub fn parse_for_draw(file: [u8]) -> Event {
   // An event that's accepted has no fixed times that clash.
   claim if succeeds { rules.find_breach(result, result.fixed_starts()) is none }
 
   // No row is lost, repeated or misread.
   claim if succeeds { meaning.is_read_from(sheet.read_rows(file), result) }
 
-  event = read(file)
+  event = read_event(sheet.read_rows(file))
+  check_not_empty(event)
+  check_fixed_times(event)
+  event
+}
+
+// Accepts an event that's empty or whose fixed times clash, since an amendment judges those
+// together with the published starts.
+pub fn parse_for_amendment(file: [u8]) -> Event {
+  claim if succeeds { meaning.is_read_from(sheet.read_rows(file), result) }
+
+  read_event(sheet.read_rows(file))
+}
+
+pub fn check_not_empty(event: Event) {
   if event.entries.is_empty() {
     fail sheet.only_mistake(none, "there are no runners or vacancies")
   }
-
-  check_fixed_times(event)
-  event
 }
 
 pub fn check_fixed_times(event: Event) {
@@ -36,14 +46,8 @@ pub fn check_fixed_times(event: Event) {
   }
 }
 
-// Unlike `parse`, this accepts an event that's empty or whose fixed times clash. An amendment
-// judges those together with the published starts.
-pub fn read(file: [u8]) -> Event {
-  claim if succeeds { meaning.is_read_from(sheet.read_rows(file), result) }
-
-  read_event(sheet.read_rows(file))
-}
-
+// Fails with every mistake in the first section that has any. Later sections refer to that one, so
+// their mistakes might only be echoes.
 fn read_event(rows: [Row]) -> Event {
   claim if succeeds { meaning.is_read_from(rows, result) }
 

@@ -16,7 +16,7 @@ const preamble = """
 fn mistakes(rows: Str) -> List<Text> { mistakes_in("{preamble}\n{rows}") }
 
 fn mistakes_in(file: Str) -> List<Text> {
-  _ = parse(file) catch e {
+  _ = parse_for_draw(file) catch e {
     return e.all.map(m => if m.line is some(line) { "{line}: {m.message}" } else { m.message })
   }
 
@@ -26,7 +26,7 @@ fn mistakes_in(file: Str) -> List<Text> {
 test "sections come in any order, and names match whatever their case" {
   file =
     "[families]\nÄSSÄ; aino; 75\n{preamble}\nÄssä; Häme; h21; 10:30\nAino; HÄME; D21\nUlla;; D21"
-  expect parse(file) == Event {
+  expect parse_for_draw(file) == Event {
     name: "Start list",
     first_start: 600,
     courses: [
@@ -91,7 +91,7 @@ test "a name that has its own meaning in the lists is refused" {
 
 test "a family tells namesakes apart by their clubs" {
   runners = "Matti; KR; H21\nMatti; TP; H21\nMatti;; H21\n[families]"
-  expect parse("{preamble}\n{runners}\nMatti (tp); Matti (); 60").families
+  expect parse_for_draw("{preamble}\n{runners}\nMatti (tp); Matti (); 60").families
     == [Family { one: 2, other: 3, gap: 60 }]
   expect mistakes("{runners}\nMatti; Matti (KR); 9\nMatti (KR); Ulla; 9\nMatti (KR); Matti (KR); 9")
     == [
@@ -103,9 +103,11 @@ test "a family tells namesakes apart by their clubs" {
 
 test "a private runner is named as in a family, and twice is the same as once" {
   runners = "Matti; KR; H21\nMatti; TP; H21\nMatti;; H21\nAino;; D21"
-  event = parse("[Private]\nAINO\t\t\nMatti (tp)\n{preamble}\n{runners}\n[private]\nAino ()")
+  event =
+    parse_for_draw("[Private]\nAINO\t\t\nMatti (tp)\n{preamble}\n{runners}\n[private]\nAino ()")
   expect event.entries.filter_map(entry => entry.runner?.is_private) == [false, true, false, true]
-  expect parse("{preamble}\n{runners}\n[private]") == parse("{preamble}\n{runners}")
+  expect parse_for_draw("{preamble}\n{runners}\n[private]")
+    == parse_for_draw("{preamble}\n{runners}")
 }
 
 test "fixed times that break a rule are refused" {
@@ -122,7 +124,7 @@ test "a damaged file is read or refused, without a panic" (position: u16, new_by
   var file = concat([preamble, "\nÄssä; KR; H21; 10:00\nAino; KR; D21\n[families]\nAino; Ässä; 60"])
   index = Int(position) % file.size
   if new_byte is some(byte) { file[index] = byte } else { file.truncate(index) }
-  _ = parse(file) catch e {
+  _ = parse_for_draw(file) catch e {
     expect not e.all.is_empty()
     return
   }
@@ -161,7 +163,7 @@ fn file_of(event: Event) -> Text {
 // The claims are only about files that are accepted.
 test "every event that can be drawn is accepted, and reads back the same" (sketch: Sketch) {
   file = file_of(sketch.event())
-  expect file_of(parse(file)) == file
+  expect file_of(parse_for_draw(file)) == file
 }
 
 test "a spreadsheet's error is reported, whichever cell it's in" {
@@ -181,7 +183,7 @@ test "a spreadsheet's error is reported, whichever cell it's in" {
 }
 
 test "a club that was pasted with a soft hyphen is still the same club" {
-  expect parse("{preamble}\nAino; Kiertäjät; D21\nUlla; Kier\u{ad}täjät; D21").clubs
+  expect parse_for_draw("{preamble}\nAino; Kiertäjät; D21\nUlla; Kier\u{ad}täjät; D21").clubs
     == ["Kiertäjät"]
 }
 
@@ -197,6 +199,6 @@ test "an invisible character never changes what a file means" {
   for at in 0..=file.size {
     pasted = "{file[..at]}{invisible}{file[at..]}"
     expect mistakes_in(pasted) == mistakes_in(file)
-    if mistakes_in(file).is_empty() { expect parse(pasted) == parse(file) }
+    if mistakes_in(file).is_empty() { expect parse_for_draw(pasted) == parse_for_draw(file) }
   }
 }

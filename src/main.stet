@@ -30,16 +30,16 @@ const seed_count = 1_000_000
 
 fn main() -> u8 {
   // The event that's drawn is the one in the file, and the lists that are printed are that draw's.
-  claim before event_file.parse(file) {
+  claim before event_file.parse_for_draw(file) {
     any io.Reader.read_all returned bytes { bytes == file }
   }
 
   claim before draw.draw(event, _, _) {
-    any event_file.parse(_) returned parsed { parsed == event }
+    any event_file.parse_for_draw(_) returned parsed { parsed == event }
   }
 
   // The same goes for an amendment, which starts from the lists that were read.
-  claim before event_file.read(file) {
+  claim before event_file.parse_for_amendment(file) {
     any io.Reader.read_all returned bytes { bytes == file }
   }
 
@@ -48,7 +48,7 @@ fn main() -> u8 {
   }
 
   claim before amend.amend(event, kept, _) {
-    (any event_file.read(_) returned parsed { parsed.without_vacancies() == event })
+    (any event_file.parse_for_amendment(_) returned parsed { parsed.without_vacancies() == event })
       and any published.parse(_) returned parsed { parsed == kept }
   }
 
@@ -111,7 +111,10 @@ fn main() -> u8 {
 }
 
 fn draw_lists(file: [u8], seed: Int) -> u8 {
-  event = event_file.parse(file) catch mistakes { return report_mistakes("", mistakes.all) }
+  event = event_file.parse_for_draw(file) catch mistakes {
+    return report_mistakes("", mistakes.all)
+  }
+
   list = draw.draw(event, seed)
   print_with_notes(lists.render(list, :drawn(seed)), clubmates.messages(list))
 }
@@ -120,7 +123,10 @@ fn amend_lists(file: [u8], lists_file: cli.File, earliest: Minute?) -> u8 {
   claim never uses Random
 
   printed = io.read(lists_file.path()) catch e { return io.report(2, "startlist: {e}") }
-  event = event_file.read(file) catch mistakes { return report_mistakes("", mistakes.all) }
+  event = event_file.parse_for_amendment(file) catch mistakes {
+    return report_mistakes("", mistakes.all)
+  }
+
   if earliest is some(minute) and event.first_start - minute > minutes_per_day / 2 {
     return refuse_early_from(event, minute)
   }

@@ -8,7 +8,7 @@ import ./rules { StartList }
 pub fn event_of(courses: Str, classes: Str, runners: Str = "", families: Str = "") -> Event {
   rows = "[event],first start;0:00,[courses],{courses},[classes],{classes},[runners],{runners},"
     + "[families],{families}"
-  event_file.parse(rows.replace(",", "\n")) catch e { panic("{e.all[0].message}") }
+  event_file.parse_for_draw(rows.replace(",", "\n")) catch e { panic("{e.all[0].message}") }
 }
 
 // Makes exactly the chosen runners private.
