@@ -9,7 +9,7 @@ import ./event { Event, Minute, minutes_per_day }
 import ./event_file
 import ./lists
 import ./published
-import ./sheet { Mistake }
+import ./sheet { Mistake, Mistakes }
 
 // Draws or amends the start times for an orienteering race, and prints them by minute and by club.
 data Options {
@@ -24,6 +24,10 @@ data Options {
 Options is cli.Cli {
   event as "EVENT", seed as "--seed N", keep as "--keep LISTS", earliest as "--from TIME"
 }
+
+// A --from that's more than 12 hours before the first start. It was probably read from a clock
+// after midnight.
+data EarlyFrom { time: Minute, first_start: Minute }
 
 // A new seed has at most six digits, so that it's easy to copy from a printed list.
 const seed_count = 1_000_000
@@ -123,12 +127,11 @@ fn amend_lists(file: [u8], lists_file: cli.File, earliest: Minute?) -> u8 {
   claim never uses Random
 
   printed = io.read(lists_file.path()) catch e { return io.report(2, "startlist: {e}") }
-  event = event_file.parse_for_amendment(file) catch mistakes {
-    return report_mistakes("", mistakes.all)
-  }
-
-  if earliest is some(minute) and event.first_start - minute > minutes_per_day / 2 {
-    return refuse_early_from(event, minute)
+  event = event_to_amend(file, earliest) catch refusal {
+    return match refusal {
+      Mistakes(mistakes) => report_mistakes("", mistakes.all)
+      EarlyFrom(early) => report_early_from(early)
+    }
   }
 
   kept = published.parse(printed) catch mistake {
@@ -143,12 +146,16 @@ fn amend_lists(file: [u8], lists_file: cli.File, earliest: Minute?) -> u8 {
   print_with_notes(lists.render(amended.list, :amended), notes)
 }
 
-// Such a time was probably read from a clock after midnight. Mistakes in the event come first.
-fn refuse_early_from(event: Event, earliest: Minute) -> u8 {
-  event_file.check_fixed_times(event) catch mistakes { return report_mistakes("", mistakes.all) }
-  message = "--from {clock.show(earliest)} is more than 12 hours before the first start, "
-    + "{clock.show(event.first_start)}. For a time after midnight, write {clock.show(earliest + minutes_per_day)}"
-  cli.report(cli.invalid("startlist", "{system.unquoted_line(message)}"))
+// Makes the checks that don't need the lists. Every mistake in the event outranks an early --from.
+fn event_to_amend(file: [u8], earliest: Minute?) -> Event {
+  event = event_file.parse_for_amendment(file)
+  if earliest is some(time) and event.first_start - time > minutes_per_day / 2 {
+    // There will be no amendment to find fixed times that clash.
+    event_file.check_fixed_times(event)
+    fail EarlyFrom { time, first_start: event.first_start }
+  }
+
+  event
 }
 
 // Returns the exit code.
@@ -188,4 +195,11 @@ fn report_mistakes(prefix: Str, mistakes: [Mistake]) -> u8 {
   }
 
   1
+}
+
+fn report_early_from(early: EarlyFrom) -> u8 {
+  message = "--from {clock.show(early.time)} is more than 12 hours before the first start, "
+    + "{clock.show(early.first_start)}. For a time after midnight, write "
+    + clock.show(early.time + minutes_per_day)
+  cli.report(cli.invalid("startlist", "{system.unquoted_line(message)}"))
 }
