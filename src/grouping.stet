@@ -1,7 +1,7 @@
 // Who is under which heading in the list by club, and in what order.
-import unicode
 import ./alphabet
 import ./event { ClassId, ClubId, EntryId, Event }
+import ./lookalike_order { Rank }
 import ./matching
 import ./rules { StartList }
 
@@ -141,7 +141,7 @@ fn sorted_listing(list: StartList, group: Group, ids: [EntryId], names: [Text]) 
   by_time = ids.sorted_by(
     id => (if group is :vacancies { list.event.entries[id].class } else { 0 }, list.starts[id])
   )
-  untied = lookalikes_by_spelling(list.event, by_time)
+  untied = lookalikes_by_rank(list.event, by_time)
   sorted = alphabet.sorted_ids(untied, names)
   proof permutation_transitive(untied, by_time, ids)
   proof permutation_transitive(sorted, untied, ids)
@@ -149,19 +149,17 @@ fn sorted_listing(list: StartList, group: Group, ids: [EntryId], names: [Text]) 
 }
 
 // An amendment tells lookalikes apart by the order of their rows, so that can't depend on their
-// times. Those whose names sort alike are gathered where the first of them was.
-fn lookalikes_by_spelling(event: Event, ids: [EntryId]) -> List<EntryId> {
+// times. Those whose names sort alike are gathered where the first of them was, in order of rank.
+// Sorting by name afterward keeps that order, and puts the other lookalikes in theirs.
+fn lookalikes_by_rank(event: Event, ids: [EntryId]) -> List<EntryId> {
   claim is_permutation(result, ids)
 
-  var firsts = Map<(ClassId, Text, List<Int>), Int>(), keys = Map<EntryId, (Int, Text)>()
+  var firsts = Map<(ClassId, Text, List<Int>), Int>(), keys = Map<EntryId, (Int, Rank)>()
   for at, id in ids {
     runner = event.entries[id].runner else return ids
-    tie = (
-      event.entries[id].class,
-      matching.key(runner.shown_name()),
-      alphabet.sort_key(runner.name),
-    )
-    keys[id] = (firsts.get_or_insert(tie, at), unicode.name_key(runner.name))
+    rank = lookalike_order.rank(runner.name)
+    tie = (event.entries[id].class, matching.key(runner.shown_name()), rank.alphabetical)
+    keys[id] = (firsts.get_or_insert(tie, at), rank)
   }
 
   ids.sorted_by(id => keys.get(id) else panic("every runner has a key"))

@@ -1,11 +1,10 @@
 // Finds the published start that each runner keeps, by their name or their initials.
 part proofs/recognize
 
-import unicode
-import ./alphabet
 import ./clock
 import ./event { Entry, EntryId, Event, Minute, Runner }
 import ./initials
+import ./lookalike_order
 import ./matching
 import ./meaning { key_of }
 import ./published { Person, Published, Start }
@@ -234,9 +233,7 @@ fn pair_in_order(lookalikes: [Candidate], starts: [Start]) -> List<(EntryId, Sta
   claim if succeeds { is_shared_out(lookalikes, starts, result) }
 
   if lookalikes.size != starts.size { fail unclear(lookalikes, starts) }
-  in_order = lookalikes.sorted_by(
-    one => (alphabet.sort_key(one.runner.name), unicode.name_key(one.runner.name))
-  )
+  in_order = lookalikes.sorted_by(one => lookalike_order.rank(one.runner.name))
   var pairs = List<(EntryId, Start)>()
   for at, one in in_order {
     if not may_keep(one.runner, starts[at]) { fail unclear(lookalikes, starts) }
