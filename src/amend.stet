@@ -65,7 +65,7 @@ pub fn amend(event: Event, published: Published, earliest: Minute) -> Amendment 
   claim if succeeds {
     every id, entry in event.entries {
       every start in published.by_initials() {
-        if recognize.is_hidden_at(event, published, entry, start) {
+        if recognize.still_shows_initials_at(event, published, entry, start) {
           any row in published.by_initials() {
             row.person == start.person
               and row.class_key == start.class_key

@@ -20,7 +20,7 @@ data Candidate {
   id: EntryId,
   runner: Runner,
   label: Label,
-  is_hidden: Bool,  // The lists would still show them that way.
+  still_shows_initials: Bool,  // They're private now, or were entered by those initials.
 }
 
 // Returns one item for each entry, which is none for a late entry. Fails if initials leave it
@@ -38,7 +38,7 @@ pub fn kept_starts(event: Event, published: Published) -> List<Start?> {
   claim if succeeds {
     every id, entry in event.entries {
       every start in published.by_initials() {
-        if is_hidden_at(event, published, entry, start) and entry.fixed_start() is none {
+        if still_shows_initials_at(event, published, entry, start) and entry.fixed_start() is none {
           result[id] is some(row)
             and row.person == start.person
             and row.class_key == start.class_key
@@ -67,7 +67,7 @@ fn kept_by_initials(event: Event, published: Published) -> Map<EntryId, Start> {
   claim if succeeds {
     every id, entry in event.entries {
       every start in published.by_initials() {
-        if is_hidden_at(event, published, entry, start) and entry.fixed_start() is none {
+        if still_shows_initials_at(event, published, entry, start) and entry.fixed_start() is none {
           result.get(id) is some(row) and label_on(row) == label_on(start)
         }
       }
@@ -132,8 +132,8 @@ fn all_candidates(event: Event, published: Published, rows: Rows) -> List<Candid
   claim every one in result { is_candidate(event, published, one) }
   claim every id, entry in event.entries {
     every start in published.by_initials() {
-      if is_hidden_at(event, published, entry, start) {
-        any one in result { one.id == id and one.is_hidden }
+      if still_shows_initials_at(event, published, entry, start) {
+        any one in result { one.id == id and one.still_shows_initials }
       }
     }
   }
@@ -150,8 +150,8 @@ fn all_candidates(event: Event, published: Published, rows: Rows) -> List<Candid
 fn candidate(event: Event, published: Published, rows: Rows, id: EntryId) -> Candidate? {
   proved require are_rows_of(published, rows) and id < event.entries.size
   claim every start in published.by_initials() {
-    if is_hidden_at(event, published, event.entries[id], start) {
-      result is some(one) and one.is_hidden and one.label == label_on(start)
+    if still_shows_initials_at(event, published, event.entries[id], start) {
+      result is some(one) and one.still_shows_initials and one.label == label_on(start)
     }
   }
 
@@ -163,15 +163,15 @@ fn candidate(event: Event, published: Published, rows: Rows, id: EntryId) -> Can
 
   class_key = matching.key(event.classes[event.entries[id].class].name)
   as_shown = label_of(runner.shown_name(), named.club_key, class_key)
-  is_hidden = rows.has(as_shown)
-  label = if is_hidden {
+  still_shows_initials = rows.has(as_shown)
+  label = if still_shows_initials {
     as_shown
   } else {
     label_of(initials.of(runner.name), named.club_key, class_key)
   }
 
   if not (try rows.get(label)).any(start => may_keep(runner, start)) { return none }
-  Candidate { id, runner, label, is_hidden }
+  Candidate { id, runner, label, still_shows_initials }
 }
 
 fn label_of(shown: Str, club_key: Text?, class_key: Str) -> Label {
@@ -179,7 +179,7 @@ fn label_of(shown: Str, club_key: Text?, class_key: Str) -> Label {
 }
 
 // Such a runner may be unchanged, so they're never taken for a late entry.
-fn Candidate.must_stay(self) -> Bool { @is_hidden and @runner.fixed_start is none }
+fn Candidate.must_stay(self) -> Bool { @still_shows_initials and @runner.fixed_start is none }
 
 fn share_out_all(candidates: [Candidate], rows: Rows) -> Map<EntryId, Start> {
   claim if succeeds {
@@ -212,23 +212,40 @@ fn share_out_all(candidates: [Candidate], rows: Rows) -> Map<EntryId, Start> {
 fn share_out(lookalikes: [Candidate], starts: [Start]) -> List<(EntryId, Start)> {
   claim if succeeds { is_shared_out(lookalikes, starts, result) }
 
-  if lookalikes.any(one => one.must_stay()) {
-    // One who is shown by name now may own a row, and one who is hidden may be a late entry.
-    if lookalikes.size > starts.size { fail unclear(lookalikes, starts) }
-    return pair_in_order(lookalikes.filter(one => one.is_hidden), starts)
+  if are_settled_by_fixed_times(lookalikes, starts) {
+    pair_by_fixed_times(lookalikes, starts)
+  } else {
+    pair_in_order(claimants(lookalikes, starts), starts)
   }
+}
 
-  fixed = lookalikes.filter_map(one => {
+// They all have fixed times, or fixed times claim every row and the rest are shown by name. A
+// candidate's fixed time is always that of one of the rows.
+fn are_settled_by_fixed_times(lookalikes: [Candidate], starts: [Start]) -> Bool {
+  fixed = lookalikes.count(one => one.runner.fixed_start is not none)
+  fixed == lookalikes.size or (fixed >= starts.size and not lookalikes.any(one => one.must_stay()))
+}
+
+fn pair_by_fixed_times(lookalikes: [Candidate], starts: [Start]) -> List<(EntryId, Start)> {
+  lookalikes.filter_map(one => {
     start = try starts.first_where(start => one.runner.fixed_start == start.minute)
     some((one.id, start))
   })
-
-  if fixed.size == lookalikes.size or fixed.size >= starts.size { return fixed }
-  pair_in_order(lookalikes, starts)
 }
 
-// The list by club has the rows in the order of their full names, which only says whose each is if
-// there's one for each runner.
+// Returns those who need a row each, or else fixed times. That's all of them if there are too many
+// for the rows, since any could be the late entry. Otherwise, if one has to stay, the rows are only
+// for those who still show initials, since one who is shown by name may have replaced their twin.
+fn claimants(lookalikes: [Candidate], starts: [Start]) -> List<Candidate> {
+  if lookalikes.size <= starts.size and lookalikes.any(one => one.must_stay()) {
+    lookalikes.filter(one => one.still_shows_initials)
+  } else {
+    lookalikes
+  }
+}
+
+// The order of the list by club only says whose each row is if there's one for each runner, and no
+// fixed time disagrees. This fails otherwise.
 fn pair_in_order(lookalikes: [Candidate], starts: [Start]) -> List<(EntryId, Start)> {
   claim if succeeds { is_shared_out(lookalikes, starts, result) }
 

@@ -7,7 +7,12 @@ pub spec fn is_named_at(event: Event, entry: Entry, start: Start) -> Bool {
 }
 
 // The same for initials that the lists would still show, if they don't have the runner's full name.
-pub spec fn is_hidden_at(event: Event, published: Published, entry: Entry, start: Start) -> Bool {
+pub spec fn still_shows_initials_at(
+  event: Event,
+  published: Published,
+  entry: Entry,
+  start: Start,
+) -> Bool {
   runner = entry.runner else return false
   start.shows_initials()
     and fits(event, entry, meaning.public_name(runner), start)
@@ -54,7 +59,9 @@ spec fn is_own_row(event: Event, published: Published, id: Int, row: Start) -> B
   published.by_initials().has(row)
     and may_be_at(event, entry, row)
     and every start in published.by_initials() {
-      if is_hidden_at(event, published, entry, start) { label_on(row) == label_on(start) }
+      if still_shows_initials_at(event, published, entry, start) {
+        label_on(row) == label_on(start)
+      }
     }
 }
 
@@ -88,7 +95,7 @@ spec fn is_candidate(event: Event, published: Published, one: Candidate) -> Bool
     if one.label == label_on(start) {
       may_be_at(event, entry, start) == may_keep(one.runner, start)
     } else {
-      not is_hidden_at(event, published, entry, start)
+      not still_shows_initials_at(event, published, entry, start)
     }
   }
 }
