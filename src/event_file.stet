@@ -8,7 +8,8 @@ import ./event {
 }
 import ./lists
 import ./matching
-import ./meaning { key_of }
+import ./meaning
+import ./naming { key_of }
 import ./rules
 import ./sheet { Row, Section }
 

@@ -3,7 +3,7 @@ import unicode
 import ./clock
 import ./event { EntryId, Event }
 import ./grouping { Group }
-import ./meaning
+import ./naming
 import ./rules { StartList }
 
 // These stand where a runner's or a club's name would, so nobody may be called by them.
@@ -130,7 +130,7 @@ spec fn shows(row: [Text], list: StartList, id: Int) -> Bool {
     and row[1] == class.name
     and row[2] == "course {list.event.courses[class.course].name}"
     and if entry.runner is some(runner) {
-      meaning.public_name(runner) == row[3]
+      naming.public_name(runner) == row[3]
     } else {
       row[3] == "(vacant)"
     }

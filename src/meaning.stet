@@ -1,8 +1,8 @@
 // What the rows of an event file mean, for the claims about reading it.
 import ./clock
-import ./event { Class, ClubId, Course, Entry, Event, Family, Minute, Runner }
-import ./initials
+import ./event { Class, ClubId, Course, Entry, Event, Family, Minute }
 import ./matching
+import ./naming { is_same_name, key_of }
 import ./sheet { Row, Section }
 
 // The event has one course, class, runner or family for each row, as the row says, and no others.
@@ -138,15 +138,3 @@ pub spec fn is_called(runner: Row, key: Str) -> Bool {
 }
 
 pub fn key_with_club(runner: Row) -> Text? { matching.key("{runner.cell(0)} ({runner.cell(1)})") }
-
-// All that the lists may show of a runner's name.
-pub spec fn public_name(runner: Runner) -> Text? {
-  if runner.is_private { initials_of(runner.name) } else { runner.name }
-}
-
-pub fn initials_of(name: Str) -> Text? { initials.of(name) }
-
-pub spec fn is_same_name(a: Str, b: Str) -> Bool { key_of(a) is some(key) and key_of(b) == key }
-
-// To a proof, this is none if the call doesn't return.
-pub fn key_of(name: Str) -> Text? { matching.key(name) }

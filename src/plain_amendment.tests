@@ -1,5 +1,5 @@
-// A slow, plain amendment, written from the ticket's words. It shares no code with the real one,
-// and never departs from the file's order. Its names are matched exactly.
+// A slow, plain amendment, written from the rules in README.md and NOTES.md. It shares no code with
+// the real one, and never departs from the file's order. Its names are matched exactly.
 import ./event { Event }
 import ./rules { StartList }
 import ./samples { pairs_in }

@@ -6,7 +6,7 @@ import ./event { Entry, EntryId, Event, Minute, Runner }
 import ./initials
 import ./lookalike_order
 import ./matching
-import ./meaning { key_of }
+import ./naming { key_of }
 import ./published { Person, Published, Start }
 import ./sheet
 

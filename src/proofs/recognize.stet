@@ -15,7 +15,7 @@ pub spec fn still_shows_initials_at(
 ) -> Bool {
   runner = entry.runner else return false
   start.shows_initials()
-    and fits(event, entry, meaning.public_name(runner), start)
+    and fits(event, entry, naming.public_name(runner), start)
     and every other in published.starts() {
       other.shows_initials() or not shows(event, runner, runner.name, other)
     }
@@ -25,7 +25,7 @@ pub spec fn may_be_at(event: Event, entry: Entry, start: Start) -> Bool {
   opaque
   runner = entry.runner else return false
   fits(event, entry, runner.name, start)
-    or fits(event, entry, meaning.initials_of(runner.name), start)
+    or fits(event, entry, naming.initials_of(runner.name), start)
 }
 
 spec fn fits(event: Event, entry: Entry, name: Text?, start: Start) -> Bool {
