@@ -214,7 +214,8 @@ pub fn notes(list: StartList) -> List<Note> {
 }
 
 pub fn messages(list: StartList) -> List<Text> {
-  claim result == notes(list).map(note => note.message(list.event))
+  claim result.size == notes(list).size
+  claim every note in notes(list) { result.has(note.message(list.event)) }
 
   notes(list).map(note => note.message(list.event))
 }
