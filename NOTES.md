@@ -21,9 +21,12 @@ Rules 1 to 7 hold for drawn and amended lists alike. In an amendment, kept start
 - Invisible characters, such as soft hyphens and zero-width spaces, are dropped. A row with a control character or a mark that changes the direction of text is refused.
 - Lines end with LF or CR LF. A comment with another kind of line break inside it is refused, since it could hide a row.
 - A spreadsheet's error is `#N/A`, `#PUUTTUU`, or # and a word in capitals that ends with ! or ?. So the comment `#HUOM!` is refused, and `# HUOM!` isn't.
+- In names of runners, clubs, classes and courses, i, I, ı and İ all match each other, and the number of spaces between words is ignored.
+- A runner can't be called `(vacant)`, nor a club `(No club)` or `(Vacancies for late entries)`.
+- `[private]` names one runner on each row, as a family does.
 - A no-break space divides a name's words as any space does. A name that begins with [ can't be listed in `[private]`, where it reads as a heading.
 - The same name twice in one club, or twice with no club, is refused as a double entry, even in different classes.
-- There's no list of clubs, so a misspelled or shortened name is another club, whose runners may follow their real clubmates with no note. A dash is a club too.
+- There's no list of clubs, so any other spelling is another club, with no note. A dash is a club too.
 - Intervals and families' gaps are whole minutes from 1 to 1,440, a class has at most 1,440 vacancies, and a time in the file is at most 47:59. Drawn times have no limit.
 - An event with no runners or vacancies is refused. In an amendment, the vacancies that count are those that survive from the lists, so every runner may withdraw.
 - Fixed or kept starts that break one of rules 1 to 4 are refused, and only the first breach is reported.
@@ -39,6 +42,7 @@ Rules 1 to 7 hold for drawn and amended lists alike. In an amendment, kept start
 
 ### The lists
 - The list by club is in Finnish alphabetical order, by club and then by name as written. Runners with no club follow, and then the vacancies. A club is printed as it was first written.
+- Initials keep their case, and only spaces divide a name's words, so von Essen Anna-Liisa is `v. E. A.` A private runner's row is still sorted by their full name.
 - Private lookalikes whose names sort alike, such as Müller and Myller, are listed by their exact spelling, in which ı isn't i, and not by time.
 - The lists don't show first checkpoints or families' requests, since they're public.
 
@@ -48,7 +52,9 @@ Rules 1 to 7 hold for drawn and amended lists alike. In an amendment, kept start
   - *By fixed times,* if they all have one, or if fixed times claim every row and the rest are shown by name. The rest are then late entries.
   - *In the order of the list by club,* if there's one row each and no fixed time disagrees. If one who is still shown by initials has no fixed time, they all have to be shown that way.
 - An amendment knows a class by its name, so renaming one makes late entries of its runners, and drops its vacancies.
-- Of two vacancies that clash, the one that's higher in the published list by minute survives. A withdrawn runner's row counts as a vacancy there.
+- A withdrawn runner's row becomes a vacancy. A vacancy is dropped if it's before the first start, or clashes with a kept or fixed runner, or with a surviving vacancy that's higher in the published list by minute.
+- A late entry without a fixed time gets a vacancy of their class, or a new minute that disturbs nobody. The fewest consecutive clubmates decides, then a vacancy before a new minute, and then the earliest.
 - Late entries are first all placed in the file's order. Each class that then has consecutive clubmates is tried once more, and this time an entry goes to the end of the class, or waits for later ones, if that keeps clubmates apart. The second try only stands if it leaves fewer. It moves nobody in another class, so a parent who is placed again has to fit around their partner.
-- In the notes, runners who start in the same minute are in the order of the list by minute. One who is recognized by initials counts as kept, and gets that note even if they're no longer private.
+- Every amendment's notes give its counts, and then its late entries, withdrawals, runners recognized by initials and consecutive clubmates. Runners are in the order of the list by minute. One who is recognized by initials counts as kept, and gets that note unless they have a fixed time, even if they're no longer private.
+- A `--from` that's more than 12 hours before the first start is refused as a wrong option, and the message suggests that time after midnight.
 - Problems are reported in this order: a wrong option or an unreadable file, mistakes in the event, a `--from` that's too early, mistakes in the lists, and then starts that are unclear or clash. If `--from` is too early, fixed times that clash count as mistakes in the event.
