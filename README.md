@@ -84,14 +84,14 @@ On the day, add `--from 11:15` to place no late entry before then, unless their 
 
 **Read the notes before you publish.** Another race's lists, a renamed class or club, and an event file that's cut short are all accepted, and only show up there.
 
-- A runner whose name, club, class or fixed time changes counts as a withdrawal and a late entry. To correct a name and keep the start, give that start as their fixed time.
+- A runner who gets another name, club or class, or is fixed at another time, counts as a withdrawal and a late entry. To correct a name and keep the start, give that start as their fixed time.
 - The vacancies come from the published lists, and the event's counts are ignored.
 - If the kept starts break the edited event's rules, as after a longer interval, no lists are printed, and the message names the runners. Give one of them another fixed time.
 - Runners can become private or give that up, and keep their starts. Privacy hides nothing from someone who has the earlier lists.
 
 ### Runners who were published by initials
 
-These runners are recognized by their initials, in either case, with their club and class. *Lookalikes* share all three, as twins may, and only their alphabetical order in the list by club tells them apart. When one enters, withdraws or changes, even if they aren't private, it may be unclear whose a start is. Then no lists are printed, and the message says who needs a fixed time. To know their starts, keep a copy that's printed without `[private]`.
+These runners are recognized by their initials, club and class, and `v. E.` is the same as `V. E.` *Lookalikes* share their initials, club and class, as twins may, and only their alphabetical order in the list by club tells them apart. When one enters, withdraws or changes, even if they aren't private, it may be unclear whose a start is. Then no lists are printed, and the message says who needs a fixed time. To know their starts, keep a copy that's printed without `[private]`.
 
 **An amendment can mix up lookalikes, and no check or proof prevents it.** The files can't show that one has replaced another, or had their name corrected. The newcomer then inherits a start, even one before `--from`, and an unchanged twin may get the other's. The only warning is a note such as `by initials: Berg Onni (H12) at 11:00`, so check those. To be safe, amend for a withdrawal first, and give twins fixed times before you correct a name.
 
@@ -111,7 +111,7 @@ The proofs are about runs that finish. None says that a file is accepted or that
 - The event has exactly the first start, courses, classes, runners, families and privacy that the file's cells give.
 - Each list has exactly one row for every start, with its time, class, course, and name or initials. One list is in order of time, and the other is sorted by club and name.
 - A class gets a note exactly if it has consecutive clubmates. The note counts them, and only blames the entry counts if no order does better.
-- An amendment has exactly the edited event's runners. Unless they have another fixed time, each keeps the start that was published with their full name, club and class, and one who is still shown by initials gets a start that had those initials, club and class.
+- An amendment has exactly the edited event's runners. Unless they have another fixed time, each keeps the start that was published with their full name, club and class, and one who was and still is shown by initials gets a start that had those initials, club and class.
 - In an amendment, every runner without a fixed time keeps the start that was published under their full name, or is named in a note.
 - The command draws or amends what it read, and amends without random numbers. It only exits with 0 after writing both lists and every note, and prints no lists if it exits with 1 or 2.
 
